@@ -1,0 +1,40 @@
+// The grid that everything stands on. A step goes to any of a spot's eight neighbors.
+
+pub const max_size = 26  // Each column is named by a letter.
+
+pub type Coordinate = Int where 0 <= it < max_size
+pub data Spot { x: Coordinate, y: Coordinate }
+
+// The spot's name on the board, such as "C4". A1 is at the top left.
+pub fn Spot.label(self) -> Text { "{column_label(@x)}{@y + 1}" }
+
+pub fn column_label(x: Coordinate) -> Text { "{Char(u8(x) + 'A')}" }
+
+pub fn steps_between(from: Spot, to: Spot) -> Int {
+  max((to.x - from.x).abs(), (to.y - from.y).abs())
+}
+
+// Whether two different spots share a row, a column or a diagonal.
+pub fn are_in_line(from: Spot, to: Spot) -> Bool {
+  (across, down) = ((to.x - from.x).abs(), (to.y - from.y).abs())
+  from != to and (across == 0 or down == 0 or across == down)
+}
+
+// Whether a straight line runs from one spot to the other, and passes over `spot` on its way.
+pub fn is_between(spot: Spot, from: Spot, to: Spot) -> Bool {
+  claim if result { spot != from and spot != to }
+  claim if result {
+    steps_between(from, spot) + steps_between(spot, to) == steps_between(from, to)
+  }
+
+  are_in_line(from, spot) and are_in_line(spot, to) and heading(from, spot) == heading(spot, to)
+}
+
+fn heading(from: Spot, to: Spot) -> (Int, Int) {
+  ((to.x - from.x).clamp(-1, 1), (to.y - from.y).clamp(-1, 1))
+}
+
+// Every spot of a square grid, in reading order.
+pub fn all_spots(size: Int) -> List<Spot> {
+  List.filled_by(size * size, i => Spot { x: i % size, y: i / size })
+}
