@@ -1,7 +1,33 @@
+import ./chart
 import ./grid { Spot }
+import ./seabed { Crab, Seabed }
+import ./tangle { Tangle }
 
 // The spot that has a name such as "C4".
 pub fn spot(label: Str) -> Spot {
   row = label[1..].to_int() else panic("not the name of a spot")
   Spot { x: Int(label[0] - 'A'), y: row - 1 }
+}
+
+// Sky has C5 and E3, and stands over Coral, who has D3 and A5. Coral can reach C5 too.
+pub fn two_crabs() -> Seabed {
+  chart.parse("""
+    . . S . .  | 2 4
+    . . . . .
+    C . s * *  | 2 3
+    . . . . .
+    * . * . .
+    """)
+}
+
+// A tangle with legs that are written as in "coral:D3 sky:C5".
+pub fn tangle_of(ground: Seabed, legs: Str) -> Tangle {
+  var made = Tangle(ground)
+  for leg in legs.words() {
+    (name, some(foot)) = leg.cut(':') else panic("a leg needs a foot")
+    crab = Crab.from_name(name) else panic("no crab has this name")
+    made.assign(crab, spot(foot)) catch _ { panic("the leg was refused") }
+  }
+
+  made
 }

@@ -1,0 +1,102 @@
+// A player's answer so far: which feet have been given to which crabs, and who stands over whom.
+import ./grid { Spot }
+import ./seabed { Body, Crab, Leg, Seabed }
+
+// `ranking` begins with the tallest crab.
+pub type Tangle {
+  pub readonly seabed: Seabed,
+  pub readonly legs: List<Leg>,
+  pub readonly ranking: List<Crab>,
+}
+  // No foot has two owners.
+  claim every later in 0..@legs.size {
+    every earlier in 0..later { @legs[earlier].foot != @legs[later].foot }
+  }
+  // No crab has more legs of a reach than its list gives it.
+  claim every crab: Crab {
+    every reach: Int {
+      count_legs(@legs, crab, reach) <= @seabed.listed(crab, reach)
+    }
+  }
+  claim every leg in @legs { is_sound(leg, @seabed) }
+  claim is_permutation(@ranking, @seabed.crabs())
+
+// A leg runs straight from its own crab's body to a foot, and over no other body or foot.
+spec fn is_sound(leg: Leg, ground: Seabed) -> Bool {
+  ground.bodies.any(body => body.crab == leg.crab and body.at == leg.hip)
+    and ground.feet.has(leg.foot)
+    and grid.are_in_line(leg.hip, leg.foot)
+    and ground.obstacle(leg) is none
+}
+
+pub fn count_legs(legs: [Leg], crab: Crab, reach: Int) -> Int {
+  legs.count(leg => leg.crab == crab and leg.reach() == reach)
+}
+
+// Why a crab can't have a foot.
+pub type Refusal =
+  | not_on_seabed
+  | not_in_line
+  | blocked(by: Spot)
+  | not_listed(reach: Int)
+  | used_up(reach: Int)
+
+pub fn Tangle.new(take ground: Seabed) -> Tangle {
+  Tangle { ranking: ground.crabs(), seabed: ground, legs: [] }
+}
+
+pub fn Tangle.owner(self, foot: Spot) -> Crab? { @legs.first_where(leg => leg.foot == foot)?.crab }
+
+// How many legs of this reach the crab has yet to place.
+pub fn Tangle.spare(self, crab: Crab, reach: Int) -> Int {
+  @seabed.listed(crab, reach) - count_legs(@legs, crab, reach)
+}
+
+// Returns none if the crab could put another leg on this foot, whoever has it now.
+pub fn Tangle.refusal(self, crab: Crab, foot: Spot) -> Refusal? {
+  body = @seabed.body_of(crab) else return :not_on_seabed
+  leg = body.leg_to(foot)
+  if not @seabed.feet.has(foot) { return :not_on_seabed }
+  if not grid.are_in_line(body.at, foot) { return :not_in_line }
+  if @seabed.obstacle(leg) is some(spot) { return :blocked(spot) }
+  if @seabed.listed(crab, leg.reach()) == 0 { return :not_listed(leg.reach()) }
+  if @spare(crab, leg.reach()) == 0 { return :used_up(leg.reach()) }
+  none
+}
+
+// Gives a foot to a crab, taking it from any other that had it.
+pub fn Tangle.assign(edit self, crab: Crab, foot: Spot) {
+  claim fails == ((old self).refusal(crab, foot) is not none)
+  claim if fails { identical(self, old self) }
+  claim if succeeds { @legs.any(leg => leg.crab == crab and leg.foot == foot) }
+  claim every leg in old @legs { leg.foot == foot or @legs.has(leg) }
+
+  if @refusal(crab, foot) is some(reason) { fail reason }
+  body = @seabed.body_of(crab) else fail Refusal.not_on_seabed
+  @legs = @legs.filter(leg => leg.foot != foot) + [body.leg_to(foot)]
+}
+
+pub fn Tangle.release(edit self, foot: Spot) {
+  claim @legs == (old @legs).filter(leg => leg.foot != foot)
+
+  @legs.retain(leg => leg.foot != foot)
+}
+
+// Moves the crab at one place in the ranking to another, and leaves the rest in order.
+pub fn Tangle.move_rank(edit self, from: Size, to: Size) {
+  require from < @ranking.size and to < @ranking.size
+
+  crab = @ranking.remove(from)
+  @ranking.insert(to, crab)
+}
+
+// One number on a crab's list.
+pub data Slot { reach: Int, is_filled: Bool }
+
+pub fn Tangle.slots(self, body: Body) -> List<Slot> {
+  List.filled_by(body.reaches.size, i => {
+    reach = body.reaches[i]
+    earlier = body.reaches[..i].count(it => it == reach)
+    Slot { reach, is_filled: earlier < count_legs(@legs, body.crab, reach) }
+  })
+}
