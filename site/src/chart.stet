@@ -28,6 +28,7 @@ pub fn parse(chart: Str) -> Seabed {
     }
   }
 
+  parsed.bodies.sort_by(body => Int(body.crab))
   parsed
 }
 

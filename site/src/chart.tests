@@ -9,9 +9,9 @@ test "a chart gives its bodies, feet and marks" {
     """)
   expect parsed.size == 4
   expect parsed.bodies == [
+    Body { crab: :coral, at: spot("A2"), reaches: [3] },
     Body { crab: :sky, at: spot("B1"), reaches: [2] },
     Body { crab: :kelp, at: spot("D1"), reaches: [2, 3] },
-    Body { crab: :coral, at: spot("A2"), reaches: [3] },
   ]
   expect parsed.feet == [spot("D2"), spot("B3")]
   expect parsed.marks == [Mark { at: spot("B2"), top: :coral }]

@@ -25,6 +25,10 @@ pub fn Leg.reach(self) -> Int { grid.steps_between(@hip, @foot) }
 
 pub fn Leg.passes(self, spot: Spot) -> Bool { grid.is_between(spot, @hip, @foot) }
 
+pub fn Leg.goes_over(self, mark: Mark) -> Bool { @crab == mark.top and @passes(mark.at) }
+
+pub fn Leg.goes_under(self, mark: Mark) -> Bool { @crab != mark.top and @passes(mark.at) }
+
 pub data Seabed { size: Int, bodies: List<Body>, feet: List<Spot>, marks: List<Mark> }
 
 pub fn Seabed.crabs(self) -> List<Crab> { @bodies.map(body => body.crab) }

@@ -1,0 +1,82 @@
+// What the marks make of a tangle, and whether it's solved.
+import ./grid { Spot }
+import ./seabed { Crab, Leg, Mark }
+import ./tangle { Tangle, count_legs }
+
+// Two legs that meet at a mark, which says that `over` has to be taller than `under`.
+pub data Crossing { at: Spot, over: Crab, under: Crab }
+
+pub fn crossings(legs: [Leg], marks: [Mark]) -> List<Crossing> {
+  claim every it: Crossing {
+    result.has(it) == (marks.has(Mark { at: it.at, top: it.over }) and is_made(it, legs))
+  }
+
+  marks.flat_map(mark => crossings_at(legs, mark))
+}
+
+spec fn is_made(crossing: Crossing, legs: [Leg]) -> Bool {
+  crossing.over != crossing.under
+    and legs.any(leg => leg.crab == crossing.over and leg.passes(crossing.at))
+    and legs.any(leg => leg.crab == crossing.under and leg.passes(crossing.at))
+}
+
+fn crossings_at(legs: [Leg], mark: Mark) -> List<Crossing> {
+  claim every it: Crossing {
+    result.has(it) == (it.at == mark.at and it.over == mark.top and is_made(it, legs))
+  }
+
+  if not legs.any(leg => leg.goes_over(mark)) { return [] }
+  legs
+    .filter(leg => leg.goes_under(mark))
+    .map(leg => Crossing { at: mark.at, over: mark.top, under: leg.crab })
+}
+
+pub fn is_taller(ranking: [Crab], crab: Crab, other: Crab) -> Bool {
+  ranking.find(crab) is some(place) and ranking.find(other) is some(lower) and place < lower
+}
+
+// A mark is `upside_down` if its legs cross, but the ranking puts the wrong one on top.
+pub type MarkState = uncrossed | upside_down | right
+
+pub fn mark_state(attempt: Tangle, mark: Mark) -> MarkState {
+  claim (result == :right) == is_kept(attempt, mark)
+
+  under = attempt.legs.filter(leg => leg.goes_under(mark))
+  if under.is_empty() or not attempt.legs.any(leg => leg.goes_over(mark)) { return :uncrossed }
+  if under.all(leg => is_taller(attempt.ranking, mark.top, leg.crab)) {
+    :right
+  } else {
+    :upside_down
+  }
+}
+
+pub fn is_solved(attempt: Tangle) -> Bool {
+  spec marks_are_kept = every mark in attempt.seabed.marks { is_kept(attempt, mark) }
+  claim result == (feet_are_owned(attempt) and lists_match(attempt) and marks_are_kept)
+
+  ground = attempt.seabed
+  ground.feet.all(foot => attempt.owner(foot) is not none)
+    and ground.bodies.all(body => body.reaches.all(reach => attempt.spare(body.crab, reach) == 0))
+    and ground.marks.all(mark => mark_state(attempt, mark) == :right)
+}
+
+spec fn feet_are_owned(attempt: Tangle) -> Bool {
+  every foot in attempt.seabed.feet { attempt.legs.any(leg => leg.foot == foot) }
+}
+
+spec fn lists_match(attempt: Tangle) -> Bool {
+  every crab: Crab {
+    every reach: Int {
+      count_legs(attempt.legs, crab, reach) == attempt.seabed.listed(crab, reach)
+    }
+  }
+}
+
+// The mark's own crab crosses at least one other there, and is taller than all that it crosses.
+spec fn is_kept(attempt: Tangle, mark: Mark) -> Bool {
+  attempt.legs.any(leg => leg.goes_over(mark))
+    and attempt.legs.any(leg => leg.goes_under(mark))
+    and attempt.legs.all(
+      leg => not leg.goes_under(mark) or is_taller(attempt.ranking, mark.top, leg.crab)
+    )
+}
