@@ -1,0 +1,30 @@
+import ./chart
+import ./helpers { spot, two_crabs }
+
+test "each step names what forces it" {
+  solution = solve(two_crabs()) else panic("it has an answer")
+  expect solution.steps.map(step => (step.leg.foot.label(), step.need)) == [
+    ("C5", Need.over(two_crabs().marks[0])),
+    ("A5", Need.reach(:coral, 2)),
+    ("D3", Need.reach(:coral, 3)),
+    ("E3", Need.reach(:sky, 2)),
+  ]
+  expect solution.solved.ranking == [:sky, :coral]
+}
+
+test "a seabed whose marks leave the ranking open has no solution" {
+  expect solve(Seabed { ..two_crabs(), marks: [] }) is none
+}
+
+test "a foot that nobody can reach leaves no solution" {
+  expect solve(Seabed { ..two_crabs(), feet: two_crabs().feet + [spot("E4")] }) is none
+}
+
+test "nothing is forced where two feet could be swapped" {
+  ground = chart.parse("""
+    * . S  | 2
+    . . .
+    C . *  | 2
+    """)
+  expect next_step(Tangle(ground)) is none
+}
