@@ -32,6 +32,24 @@ pub fn parse(chart: Str) -> Seabed {
   parsed
 }
 
+// The way to add a seabed to the source is to generate one and print it with this.
+pub fn format(ground: Seabed) -> Text {
+  rows = List.filled_by(ground.size, y => {
+    cells = List.filled_by(ground.size, x => cell_at(ground, Spot { x, y }))
+    bodies = ground.bodies.filter(body => body.at.y == y).sorted_by(body => body.at.x)
+    lists = bodies.map(body => "  | " + body.reaches.map(reach => "{reach}").join(" "))
+    cells.join(" ") + lists.join("")
+  })
+
+  rows.join("\n")
+}
+
+fn cell_at(ground: Seabed, at: Spot) -> Text {
+  if ground.bodies.first_where(it => it.at == at) is some(body) { return body.crab.label[..1] }
+  if ground.marks.first_where(it => it.at == at) is some(mark) { return mark.top.name[..1] }
+  if ground.feet.has(at) { "*" } else { "." }
+}
+
 fn crab_named(initial: Str) -> Crab {
   Crab.all.first_where(crab => crab.name.starts_with(initial.lower_ascii()))
     else panic("no crab has this initial")
