@@ -1,0 +1,26 @@
+// Places in the picture, whose units are the SVG's own.
+import ./grid { Spot }
+
+pub const step_length = 60.0
+
+// The sand that's left round the grid, for its letters and numbers.
+pub const margin = 56.0
+
+pub data Point { x: F64, y: F64 }
+
+pub fn of(spot: Spot) -> Point {
+  Point { x: F64(spot.x) * step_length, y: F64(spot.y) * step_length }
+}
+
+pub fn picture_width(size: Int) -> F64 { F64(size - 1) * step_length + 2.0 * margin }
+
+pub fn Point.toward(self, other: Point, share: F64) -> Point {
+  Point { x: @x + (other.x - @x) * share, y: @y + (other.y - @y) * share }
+}
+
+// The joints of a leg as it's drawn.
+pub data Joints { hip: Point, knee: Point, ankle: Point, foot: Point }
+
+pub fn straight_leg(hip: Point, foot: Point) -> Joints {
+  Joints { hip, knee: hip.toward(foot, 0.45), ankle: hip.toward(foot, 0.72), foot }
+}
