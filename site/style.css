@@ -42,6 +42,21 @@
 .play { display: grid; grid-template-columns: var(--pool) minmax(0, 1fr); gap: 0 1.75rem; }
 .pool { position: relative; overflow: hidden; border-radius: 1.5rem; box-shadow: 0 1rem 3rem #0006; }
 
+.message {
+  display: grid;
+  place-items: center;
+  min-height: 4rem;
+  margin: 0.6rem 0;
+  padding: 0.4rem 1rem;
+  border-radius: 1rem;
+  font-size: 1rem;
+  line-height: 1.35;
+  text-align: center;
+  text-wrap: balance;
+}
+
+.message.notice { background: var(--sand); color: var(--ink); }
+
 @media (max-width: 50rem) {
   .sea { --pool: min(100vw - 1rem, 36rem); grid-template-columns: var(--pool); }
   .masthead { min-height: 3.25rem; }

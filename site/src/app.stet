@@ -1,12 +1,17 @@
 import ./board { Board }
-import ./tangle { Tangle }
-import ./tour
+import ./game
+import ./words
 
 view Page() {
   <div class="sea dark">
     <header class="masthead"><h1>"Whose Leg Is That"</h1></header>
     <main class="play">
-      <div class="pool"><Board attempt={Tangle(tour.levels[0].seabed)}/></div>
+      <div>
+        <div class="pool"><Board/></div>
+        <p class="message" class.notice={game.current.notice is not none} role="status">
+          {words.status(game.current)}
+        </p>
+      </div>
     </main>
   </div>
 }

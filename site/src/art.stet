@@ -35,20 +35,22 @@ pub view Shell(crab: Crab, slots: [Slot] = []) {
       </g>
     }
     <path class="carapace" d={shell_path}/>
-    <ellipse class="plate" cy="6" rx="30" ry="24"/>
+    <rect class="plate" x="-30" y="-18" width="60" height="46" rx="19"/>
     if slots.is_empty() {
       <g transform="translate(0 6) scale(1.6)"><Emblem crab={crab}/></g>
     } else {
       <g transform="translate(0 -25) scale(0.55)"><Emblem crab={crab}/></g>
-      <ReachRow slots={slots[..slots.size / 2]} y={3}/>
-      <ReachRow slots={slots[slots.size / 2..]} y={22}/>
+      <ReachRow slots={slots[..slots.size.ceil_div(2)]} y={3}/>
+      <ReachRow slots={slots[slots.size.ceil_div(2)..]} y={22}/>
     }
   </g>
 }
 
 view ReachRow(slots: [Slot], y: Int) {
+  spacing = if slots.size < 3 { 11 } else { 9 }
+
   for i, slot in slots key i {
-    <text class="reach" class.filled={slot.is_filled} x={(2 * i + 1 - slots.size) * 8} y={y}>
+    <text class="reach" class.filled={slot.is_filled} x={(2 * i + 1 - slots.size) * spacing} y={y}>
       "{slot.reach}"
     </text>
   }
@@ -61,7 +63,7 @@ pub view Limb(joints: Joints) {
 }
 
 view Segment(from: Point, to: Point, width: Int) {
-  line = "M{from.x} {from.y}L{to.x} {to.y}"
+  line = point.path([from, to])
 
   <path class="outline" d={line} stroke-width={width + 4}/>
   <path class="flesh" d={line} stroke-width={width}/>

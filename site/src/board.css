@@ -1,6 +1,19 @@
-.board { display: block; width: 100%; height: auto; user-select: none; }
+.board { display: block; width: 100%; height: auto; user-select: none; touch-action: manipulation; }
 
-.rim { fill: none; stroke: var(--shade); stroke-width: 10; }
-.band { fill: none; stroke: var(--shell); stroke-width: 6; }
-.dimple { fill: #a8956640; stroke: #fffbe8; stroke-width: 2; }
-.toe { fill: #4d4132; }
+.suggestion {
+  stroke: var(--shade);
+  stroke-width: 4;
+  stroke-linecap: round;
+  stroke-dasharray: 0.1 10;
+  opacity: 0.55;
+}
+
+.shadow { stroke: #1d4a4526; stroke-width: 11; stroke-linecap: round; translate: 4px 7px; }
+
+@media (prefers-reduced-motion: no-preference) {
+  .leg { animation: stretch 0.25s cubic-bezier(0.3, 1.25, 0.6, 1); }
+}
+
+@keyframes stretch {
+  from { scale: 0.3; }
+}

@@ -1,49 +1,44 @@
-// The seabed as the player sees it.
-import ./art { Emblem, Shell }
+// The seabed as the player sees it, drawn from the sand upward.
+import ./art { Limb }
+import ./game
+import ./pieces { CrabBody, Foot, Ring }
 import ./point
 import ./sand { Sand }
-import ./tangle { Tangle }
+import ./seabed { Leg }
 
-pub view Board(attempt: Tangle) {
-  ground = attempt.seabed
-  width = point.picture_width(ground.size)
+pub view Board() {
+  live ground = game.attempt.seabed
+  live width = point.picture_width(@ground.size)
 
   <svg
     class="board"
-    viewBox="{-point.margin} {-point.margin} {width} {width}"
+    viewBox="{-point.margin} {-point.margin} {@width} {@width}"
     role="group"
     aria-label="The seabed"
   >
-    <Sand size={ground.size}/>
-    for mark in ground.marks key mark.at {
-      at = point.of(mark.at)
-      <g
-        class="mark crab-{mark.top.name}"
-        transform="translate({at.x} {at.y})"
-        role="img"
-        aria-label="{mark.top.label}'s ring at {mark.at.label()}"
-      >
-        <circle class="rim" r="18"/>
-        <circle class="band" r="18"/>
-        <Emblem crab={mark.top}/>
-      </g>
+    <g on.pointerup={game.make(:let_go)}><Sand size={@ground.size}/></g>
+    for leg in game.current.suggestions() key leg {
+      <path class="suggestion crab-{leg.crab.name}" d={line_of(leg)}/>
     }
-    for foot in ground.feet key foot {
-      at = point.of(foot)
-      <g class="foot" id="foot-{foot.label()}" transform="translate({at.x} {at.y})">
-        <circle class="dimple" r="16"/>
-        <path class="toe" d="M-6-8Q0-12 6-8Q7 2 0 11Q-7 2-6-8Z"/>
-      </g>
-    }
-    for body in ground.bodies {
-      at = point.of(body.at)
-      <g
-        class="body crab-{body.crab.name}"
-        id="body-{body.crab.name}"
-        transform="translate({at.x} {at.y})"
-      >
-        <Shell crab={body.crab} slots={attempt.slots(body)}/>
-      </g>
-    }
+    <Legs/>
+    for mark in @ground.marks key mark { <Ring mark={mark}/> }
+    for body in @ground.bodies { <CrabBody body={body}/> }
+    for foot in @ground.feet key foot { <Foot foot={foot}/> }
   </svg>
 }
+
+view Legs() {
+  for leg in game.attempt.legs key leg { <path class="shadow" d={line_of(leg)}/> }
+  for leg in game.attempt.legs_from_lowest() key leg {
+    hip = point.of(leg.hip)
+    <g
+      class="leg crab-{leg.crab.name}"
+      id="leg-{leg.foot.label()}"
+      style.transform-origin="{hip.x}px {hip.y}px"
+    >
+      <Limb joints={point.straight_leg(hip, point.of(leg.foot))}/>
+    </g>
+  }
+}
+
+fn line_of(leg: Leg) -> Text { point.path([point.of(leg.hip), point.of(leg.foot)]) }

@@ -18,6 +18,11 @@ pub fn Point.toward(self, other: Point, share: F64) -> Point {
   Point { x: @x + (other.x - @x) * share, y: @y + (other.y - @y) * share }
 }
 
+pub fn Point.translation(self) -> Text { "translate({@x} {@y})" }
+
+// An SVG path through the points.
+pub fn path(points: [Point]) -> Text { "M" + points.map(it => "{it.x} {it.y}").join("L") }
+
 // The joints of a leg as it's drawn.
 pub data Joints { hip: Point, knee: Point, ankle: Point, foot: Point }
 

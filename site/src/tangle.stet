@@ -52,6 +52,10 @@ pub fn Tangle.spare(self, crab: Crab, reach: Int) -> Int {
   @seabed.listed(crab, reach) - count_legs(@legs, crab, reach)
 }
 
+pub fn Tangle.has_all_legs(self, crab: Crab) -> Bool {
+  @seabed.body_of(crab)?.reaches.size == @legs.count(leg => leg.crab == crab)
+}
+
 // Returns none if the crab could put another leg on this foot, whoever has it now.
 pub fn Tangle.refusal(self, crab: Crab, foot: Spot) -> Refusal? {
   body = @seabed.body_of(crab) else return :not_on_seabed
@@ -88,6 +92,19 @@ pub fn Tangle.move_rank(edit self, from: Size, to: Size) {
 
   crab = @ranking.remove(from)
   @ranking.insert(to, crab)
+}
+
+// 0 is the place of the tallest crab.
+pub fn Tangle.rank_of(self, crab: Crab) -> Int { @ranking.find(crab) else @ranking.size }
+
+// The order in which to draw the legs, so that a taller crab is on top wherever two of them cross.
+pub fn Tangle.legs_from_lowest(self) -> List<Leg> {
+  claim is_permutation(result, @legs)
+  claim every upper in 0..result.size {
+    every lower in 0..upper { @rank_of(result[upper].crab) <= @rank_of(result[lower].crab) }
+  }
+
+  @legs.sorted_by(leg => -@rank_of(leg.crab))
 }
 
 // One number on a crab's list.

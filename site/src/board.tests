@@ -1,0 +1,72 @@
+// On the first seabed, Coral is at D3 with 2 3 3 4, and Sky is at C5 with 2 3 4 4.
+import test_tabs { css, open_tab }
+import ./page_steps { body, foot, give, leg_count, message }
+
+with test_tabs
+
+test "a leg is drawn from its crab to its foot, and comes off the crab's list" {
+  tab = open_tab("/")
+  give(tab, "coral", "A3")
+  expect tab.attribute(css(".shadow"), "d") == "M180 120L0 120"
+  expect tab.count(css("#leg-A3.crab-coral .flesh[d^='M180 120']")) == 1
+  expect tab.count(css("#leg-A3.crab-coral .flesh[d$='L0 120']")) == 1
+  expect tab.texts(css("#body-coral .filled")) == ["3"]
+  expect tab.name_of(body("coral")) == "Coral at D3 needs 2, 3, 4"
+  expect tab.name_of(foot("A3")) == "Coral's foot at A3"
+
+  tab.click(foot("A3"))
+  expect leg_count(tab) == 0 and tab.name_of(foot("A3")) == "Nobody's foot at A3"
+}
+
+test "the feet that a chosen crab can reach are numbered with their distance" {
+  tab = open_tab("/")
+  tab.click(body("sky"))
+  expect tab.texts(css(".distance")) == ["4", "4", "2", "3", "2"]  // C1, G1, A3, F5 and E7.
+  tab.click(foot("E7"))
+  expect tab.texts(css(".distance")) == ["4", "4", "3"]
+  tab.click(body("sky"))
+  expect tab.count(css(".distance")) == 0
+}
+
+test "a foot can be chosen first, and stays chosen if the wrong crab is tried" {
+  tab = open_tab("/")
+  tab.click(foot("F5"))
+  expect tab.count(css(".suggestion")) == 2
+  tab.click(foot("D1"))
+  tab.click(body("sky"))
+  expect message(tab) == "Legs are straight, and D1 isn't on a row, column or diagonal of Sky's."
+  tab.click(body("coral"))
+  expect tab.name_of(foot("D1")) == "Coral's foot at D1"
+}
+
+test "a foot that's taken by a second crab leaves the first" {
+  tab = open_tab("/")
+  give(tab, "coral", "A3")
+  give(tab, "sky", "A3")
+  expect leg_count(tab) == 1 and tab.name_of(foot("A3")) == "Sky's foot at A3"
+  expect tab.count(css("#body-coral .filled")) == 0
+}
+
+test "a number on the list can't be used twice" {
+  tab = open_tab("/")
+  give(tab, "sky", "A3 E7")
+  expect message(tab) == "E7 is 2 steps away, and Sky has no 2 left. Lift one first."
+  expect leg_count(tab) == 1
+}
+
+test "a crab is let go once it has all its feet" {
+  tab = open_tab("/")
+  give(tab, "coral", "D1 A3 G3")
+  expect tab.attribute(body("coral"), "aria-pressed") == "true"
+  tab.click(foot("D7"))
+  expect tab.attribute(body("coral"), "aria-pressed") == "false"
+}
+
+test "the keyboard goes from a chosen crab to the feet that it can reach" {
+  tab = open_tab("/")
+  tab.press_in(body("sky"), "enter")
+  tab.press("tab")
+  tab.press("tab")
+  tab.press("space")
+  expect tab.name_of(foot("G1")) == "Sky's foot at G1"
+}

@@ -1,0 +1,16 @@
+// Steps and questions that the page tests share.
+import test_tabs { BrowserTab, css }
+
+pub fn body(crab: Str) -> Text { css("#body-{crab}") }
+
+pub fn foot(label: Str) -> Text { css("#foot-{label}") }
+
+// Chooses a crab, and then each of some feet, such as "A3 D1".
+pub fn give(tab: BrowserTab, crab: Str, feet: Str) {
+  tab.click(body(crab))
+  for label in feet.words() { tab.click(foot(label)) }
+}
+
+pub fn message(tab: BrowserTab) -> Text { tab.texts(css(".message")).join("") }
+
+pub fn leg_count(tab: BrowserTab) -> Int { tab.count(css(".leg")) }

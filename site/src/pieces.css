@@ -1,0 +1,20 @@
+.piece { cursor: pointer; outline: none; -webkit-tap-highlight-color: transparent; }
+.target { fill: transparent; }
+
+.halo { fill: white; fill-opacity: 0; pointer-events: none; transition: fill-opacity 0.15s; }
+.piece[aria-pressed="true"] .halo { fill-opacity: 0.6; stroke: var(--shade, var(--ink)); stroke-width: 2; }
+.piece:focus-visible .halo { stroke: var(--ink); stroke-width: 3; stroke-dasharray: 7 5; }
+
+@media (hover: hover) {
+  .piece:hover .halo { fill-opacity: 0.45; }
+}
+
+.dimple { fill: #a8956650; stroke: #fffbe8; stroke-width: 2; }
+.print { fill: #4d4132; }
+.sock { fill: var(--shell); stroke: var(--shade); stroke-width: 2.5; }
+.distance circle { fill: var(--shade); }
+.distance text { fill: white; font-size: 20px; font-weight: 800; text-anchor: middle; }
+
+.mark { pointer-events: none; }
+.rim { fill: none; stroke: var(--shade); stroke-width: 10; }
+.band { fill: none; stroke: var(--shell); stroke-width: 6; }

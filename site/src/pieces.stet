@@ -1,0 +1,86 @@
+// The things that stand on the seabed.
+import ./art { Emblem, Shell }
+import ./game
+import ./grid { Spot }
+import ./point
+import ./seabed { Body, Mark }
+
+pub view CrabBody(body: Body) {
+  live slots = game.attempt.slots(body)
+  live spare = @slots.filter(slot => not slot.is_filled).map(slot => "{slot.reach}")
+  live needs = if @spare.is_empty() { "has all its feet" } else { "needs {@spare.join(", ")}" }
+
+  fn choose() { game.make(:choose_crab(body.crab)) }
+
+  <g
+    class="piece body crab-{body.crab.name}"
+    id="body-{body.crab.name}"
+    transform={point.of(body.at).translation()}
+    role="button"
+    tabindex="0"
+    aria-label="{body.crab.label} at {body.at.label()} {@needs}"
+    aria-pressed={game.current.selection == :crab(body.crab)}
+    on.click={choose()}
+    on.keydown.enter={choose()}
+    on.keydown.space.prevent={choose()}
+  >
+    <circle class="halo" cy="-5" r="56"/>
+    <Shell crab={body.crab} slots={@slots}/>
+  </g>
+}
+
+pub view Foot(foot: Spot) {
+  live owner = game.attempt.owner(foot)
+  live is_in_reach = game.current.is_in_reach(foot)
+
+  // While a crab is chosen, Tab stops only at the feet that concern it.
+  live is_skipped = game.current.selection is :crab(crab) and @owner != crab and not @is_in_reach
+
+  fn choose() { game.make(:choose_foot(foot)) }
+
+  <g
+    class="piece foot"
+    id="foot-{foot.label()}"
+    transform={point.of(foot).translation()}
+    role="button"
+    tabindex={if @is_skipped { -1 } else { 0 }}
+    aria-label="{@owner?.label else "Nobody"}'s foot at {foot.label()}"
+    aria-pressed={game.current.selection == :foot(foot)}
+    on.click={choose()}
+    on.keydown.enter={choose()}
+    on.keydown.space.prevent={choose()}
+  >
+    <rect class="target" x="-30" y="-30" width="60" height="60"/>
+    <circle class="halo" r="25"/>
+    <circle class="dimple" r="16"/>
+    if @owner is some(crab) {
+      <g class="crab-{crab.name}">
+        <circle class="sock" r="12"/>
+        <g transform="scale(0.7)"><Emblem crab={crab}/></g>
+      </g>
+    } else {
+      <path class="print" d="M0 10C-10 9-12-3-5-11Q-5-3 0 0Q5-3 5-11C12-3 10 9 0 10Z"/>
+    }
+    if @is_in_reach and game.current.suggestions().first_where(it => it.foot == foot) is some(leg) {
+      <g class="distance crab-{leg.crab.name}">
+        <circle cx="16" cy="-15" r="13"/>
+        <text x="16" y="-8">"{leg.reach()}"</text>
+      </g>
+    }
+  </g>
+}
+
+pub view Ring(mark: Mark) {
+  <g
+    class="mark crab-{mark.top.name}"
+    id="mark-{mark.at.label()}"
+    transform={point.of(mark.at).translation()}
+    role="img"
+    aria-label="{mark.top.label}'s ring at {mark.at.label()}"
+  >
+    <circle class="rim" r="19"/>
+    <circle class="band" r="19"/>
+    // Once its own crab's leg is there, the ring leaves the crossing in plain view.
+    if not game.attempt.legs.any(leg => leg.goes_over(mark)) { <Emblem crab={mark.top}/> }
+  </g>
+}

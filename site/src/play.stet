@@ -1,0 +1,87 @@
+// What each of the player's moves does.
+import ./grid { Spot }
+import ./seabed { Crab, Leg }
+import ./tangle { Refusal, Tangle }
+
+// A leg can be started from either end.
+pub type Selection = nothing | crab(Crab) | foot(Spot)
+
+// A reply to the last move, which lasts until the next.
+pub type Notice = refused(crab: Crab, foot: Spot, reason: Refusal)
+
+pub type Play {
+  pub readonly attempt: Tangle,
+  pub readonly selection: Selection = :nothing,
+  pub readonly notice: Notice? = none,
+}
+
+pub fn Play.new(take attempt: Tangle) -> Play { Play { attempt } }
+
+pub type Move = choose_crab(Crab) | choose_foot(Spot) | let_go
+
+pub fn Play.make(edit self, move: Move) {
+  @notice = none
+  match move {
+    :choose_crab(crab) => @choose_crab(crab)
+    :choose_foot(foot) => @choose_foot(foot)
+    :let_go => @selection = :nothing
+  }
+}
+
+// Whether the chosen crab could take this foot.
+pub fn Play.is_in_reach(self, foot: Spot) -> Bool {
+  @selection is :crab(crab)
+    and @attempt.owner(foot) != crab
+    and @attempt.refusal(crab, foot) is none
+}
+
+// The legs that could join whatever is chosen.
+pub fn Play.suggestions(self) -> List<Leg> {
+  ground = @attempt.seabed
+  match @selection {
+    :nothing => []
+    :crab(crab) => {
+      body = ground.body_of(crab) else return []
+      ground.feet.filter(foot => @is_in_reach(foot)).map(foot => body.leg_to(foot))
+    }
+    :foot(foot) => {
+      ground.bodies.filter(it => @attempt.refusal(it.crab, foot) is none).map(it => it.leg_to(foot))
+    }
+  }
+}
+
+fn Play.choose_crab(edit self, crab: Crab) {
+  match @selection {
+    :foot(foot) => if @connect(crab, foot) { @selection = :nothing }
+    :crab(chosen) if chosen == crab => @selection = :nothing
+    else => @selection = :crab(crab)
+  }
+}
+
+fn Play.choose_foot(edit self, foot: Spot) {
+  if @attempt.owner(foot) is not none and not @is_in_reach(foot) {
+    @attempt.release(foot)
+    return
+  }
+
+  match @selection {
+    :crab(crab) => @stretch(crab, foot)
+    :foot(chosen) if chosen == foot => @selection = :nothing
+    else => @selection = :foot(foot)
+  }
+}
+
+// The crab stays chosen for as long as it has legs to place.
+fn Play.stretch(edit self, crab: Crab, foot: Spot) {
+  is_done = @connect(crab, foot) and @attempt.has_all_legs(crab)
+  @selection = if is_done { :nothing } else { :crab(crab) }
+}
+
+fn Play.connect(edit self, crab: Crab, foot: Spot) -> Bool {
+  @attempt.assign(crab, foot) catch reason {
+    @notice = :refused(crab, foot, reason)
+    return false
+  }
+
+  true
+}
