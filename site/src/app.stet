@@ -1,5 +1,6 @@
 import ./board { Board }
 import ./game
+import ./panel { Panel }
 import ./words
 
 view Page() {
@@ -12,6 +13,7 @@ view Page() {
           {words.status(game.current)}
         </p>
       </div>
+      <Panel/>
     </main>
   </div>
 }

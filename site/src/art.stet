@@ -56,6 +56,14 @@ view ReachRow(slots: [Slot], y: Int) {
   }
 }
 
+// A crab seen from the front, with its feet at y = 0.
+pub view Standing(crab: Crab, height: F64) {
+  for i, spread in [-92.0, 92.0, -58.0, 58.0] key i {
+    <Limb joints={point.stilt(spread, height)}/>
+  }
+  <g transform="translate(0 {-height})"><Shell crab={crab}/></g>
+}
+
 pub view Limb(joints: Joints) {
   <Segment from={joints.ankle} to={joints.foot} width={5}/>
   <Segment from={joints.knee} to={joints.ankle} width={8}/>

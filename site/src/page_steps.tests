@@ -14,3 +14,11 @@ pub fn give(tab: BrowserTab, crab: Str, feet: Str) {
 pub fn message(tab: BrowserTab) -> Text { tab.texts(css(".message")).join("") }
 
 pub fn leg_count(tab: BrowserTab) -> Int { tab.count(css(".leg")) }
+
+pub fn ranking(tab: BrowserTab) -> List<Text> { tab.texts(css(".rank strong")) }
+
+// Leaves only the ranking to do, in which Sky belongs over Coral.
+pub fn place_first_seabed(tab: BrowserTab) {
+  give(tab, "coral", "D1 A3 G3 D7")
+  give(tab, "sky", "C1 G1 F5 E7")
+}

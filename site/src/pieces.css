@@ -2,11 +2,11 @@
 .target { fill: transparent; }
 
 .halo { fill: white; fill-opacity: 0; pointer-events: none; transition: fill-opacity 0.15s; }
-.piece[aria-pressed="true"] .halo { fill-opacity: 0.6; stroke: var(--shade, var(--ink)); stroke-width: 2; }
+.piece[aria-pressed="true"] .halo { fill-opacity: 0.3; stroke: var(--shade, var(--ink)); stroke-width: 2; }
 .piece:focus-visible .halo { stroke: var(--ink); stroke-width: 3; stroke-dasharray: 7 5; }
 
 @media (hover: hover) {
-  .piece:hover .halo { fill-opacity: 0.45; }
+  .piece:hover .halo { fill-opacity: 0.3; }
 }
 
 .dimple { fill: #a8956650; stroke: #fffbe8; stroke-width: 2; }
@@ -18,3 +18,10 @@
 .mark { pointer-events: none; }
 .rim { fill: none; stroke: var(--shade); stroke-width: 10; }
 .band { fill: none; stroke: var(--shell); stroke-width: 6; }
+.right .rim { stroke-width: 6; }
+.right .band { stroke-width: 3; }
+
+.verdict circle { fill: white; stroke: var(--shade); stroke-width: 1.5; }
+.verdict path { fill: none; stroke: var(--shade); stroke-width: 2.2; stroke-linecap: round; stroke-linejoin: round; }
+.upside_down .verdict circle { fill: var(--ink); stroke: white; }
+.upside_down .verdict path { stroke: white; }

@@ -2,6 +2,7 @@
 import ./art { Emblem, Shell }
 import ./game
 import ./grid { Spot }
+import ./judge { MarkState }
 import ./point
 import ./seabed { Body, Mark }
 
@@ -70,17 +71,34 @@ pub view Foot(foot: Spot) {
   </g>
 }
 
+const tick = "M-4 0-1 3.5 4.5-3"
+const swap_arrows = "M-3 5V-5l-3 3M3-5V5l3-3"
+
+table describe(state: MarkState) -> Str {
+  :uncrossed   => "not crossed yet"
+  :upside_down => "with the wrong crab on top"
+  :right       => "crossed"
+}
+
 pub view Ring(mark: Mark) {
+  live state = judge.mark_state(game.attempt, mark)
+
   <g
-    class="mark crab-{mark.top.name}"
+    class="mark {@state.name} crab-{mark.top.name}"
     id="mark-{mark.at.label()}"
     transform={point.of(mark.at).translation()}
     role="img"
-    aria-label="{mark.top.label}'s ring at {mark.at.label()}"
+    aria-label="{mark.top.label}'s ring at {mark.at.label()}, {describe(@state)}"
   >
     <circle class="rim" r="19"/>
     <circle class="band" r="19"/>
     // Once its own crab's leg is there, the ring leaves the crossing in plain view.
     if not game.attempt.legs.any(leg => leg.goes_over(mark)) { <Emblem crab={mark.top}/> }
+    if @state != :uncrossed {
+      <g class="verdict" transform="translate(10 -22)">
+        <circle r="10"/>
+        <path d={if @state == :right { tick } else { swap_arrows }}/>
+      </g>
+    }
   </g>
 }

@@ -17,7 +17,7 @@ pub type Play {
 
 pub fn Play.new(take attempt: Tangle) -> Play { Play { attempt } }
 
-pub type Move = choose_crab(Crab) | choose_foot(Spot) | let_go
+pub type Move = choose_crab(Crab) | choose_foot(Spot) | let_go | rank(Crab, place: Int)
 
 pub fn Play.make(edit self, move: Move) {
   @notice = none
@@ -25,6 +25,7 @@ pub fn Play.make(edit self, move: Move) {
     :choose_crab(crab) => @choose_crab(crab)
     :choose_foot(foot) => @choose_foot(foot)
     :let_go => @selection = :nothing
+    :rank(crab, place) => @rank(crab, place)
   }
 }
 
@@ -84,4 +85,9 @@ fn Play.connect(edit self, crab: Crab, foot: Spot) -> Bool {
   }
 
   true
+}
+
+fn Play.rank(edit self, crab: Crab, place: Int) {
+  from = @attempt.ranking.find(crab) else return
+  if 0 <= place < @attempt.ranking.size { @attempt.move_rank(from, place) }
 }

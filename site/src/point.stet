@@ -29,3 +29,13 @@ pub data Joints { hip: Point, knee: Point, ankle: Point, foot: Point }
 pub fn straight_leg(hip: Point, foot: Point) -> Joints {
   Joints { hip, knee: hip.toward(foot, 0.45), ankle: hip.toward(foot, 0.72), foot }
 }
+
+// A leg seen from the front, whose foot is `spread` to one side of a body that's `height` above it.
+pub fn stilt(spread: F64, height: F64) -> Joints {
+  Joints {
+    hip: Point { x: 0.0, y: 20.0 - height },
+    knee: Point { x: spread * 0.8, y: 55.0 - spread.abs() * 0.7 - height },
+    ankle: Point { x: spread, y: -height * 0.35 },
+    foot: Point { x: spread * 0.95, y: 0.0 },
+  }
+}

@@ -1,14 +1,29 @@
 // The sentences that tell the player how things stand.
 import ./grid { Spot }
+import ./judge
 import ./play { Play }
 import ./seabed { Crab }
-import ./tangle { Refusal }
+import ./tangle { Refusal, Tangle }
 
 pub fn status(current: Play) -> Text {
   match current.notice {
     some(:refused(crab, foot, reason)) => refusal(crab, foot, reason)
-    none => prompt(current)
+    none => verdict(current.attempt) else prompt(current)
   }
+}
+
+// What's left to do, once every foot has an owner.
+fn verdict(attempt: Tangle) -> Text? {
+  marks = attempt.seabed.marks
+  if attempt.legs.size < attempt.seabed.feet.size { return none }
+  if judge.is_solved(attempt) { return "Every leg is accounted for." }
+  if marks.first_where(it => judge.mark_state(attempt, it) == :uncrossed) is some(mark) {
+    return "Every foot is taken, but {mark.top.label} crosses nobody at {mark.at.label()}. Some feet have to change owners."
+  }
+
+  crossings = judge.crossings(attempt.legs, marks)
+  wrong = try crossings.first_where(it => not judge.is_taller(attempt.ranking, it.over, it.under))
+  "Now for the heights. The ring at {wrong.at.label()} says that {wrong.over.label} is taller than {wrong.under.label}, so change the ranking."
 }
 
 fn prompt(current: Play) -> Text {
