@@ -36,6 +36,9 @@
     linear-gradient(#0f4d5a, #07222e);
 }
 
+dialog { border-radius: 1.25rem; background: #0c3843; }
+dialog h2 { margin: 0; color: var(--sand); font: 600 1.4rem var(--font-heading); }
+
 .masthead { display: flex; align-items: center; gap: 0.25rem; min-height: 4rem; }
 .masthead h1 { margin: 0 auto 0 0; color: var(--sand); font-size: 1.75rem; font-style: italic; }
 

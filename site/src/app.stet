@@ -1,19 +1,40 @@
+// A logic puzzle about a pile of spider crabs, and which foot is whose.
+import icons { Icon }
+import widgets/toasts
 import ./board { Board }
 import ./game
 import ./panel { Panel }
+import ./picker { Picker }
 import ./words
 
 view Page() {
+  var is_picking = false
+
   <div class="sea dark">
-    <header class="masthead"><h1>"Whose Leg Is That"</h1></header>
-    <main class="play">
-      <div>
-        <div class="pool"><Board/></div>
-        <p class="message" class.notice={game.current.notice is not none} role="status">
-          {words.status(game.current)}
-        </p>
-      </div>
-      <Panel/>
-    </main>
+    <header class="masthead">
+      <h1>"Whose Leg Is That"</h1>
+      <button class="ghost" aria-label="Seabeds" on.click={@is_picking = true}>
+        <Icon name={icons.map}/><span class="wide-only">"Seabeds"</span>
+      </button>
+    </header>
+    if game.is_loading {
+      <p class="message" role="status">"The crabs are piling in…"</p>
+    } else {
+      <Game key={game.here.id()}/>
+    }
+    if @is_picking { <Picker on.close={@is_picking = false}/> }
+    <toasts.ToastList/>
   </div>
+}
+
+view Game() {
+  <main class="play">
+    <div>
+      <div class="pool"><Board/></div>
+      <p class="message" class.notice={game.current.notice is not none} role="status">
+        {words.status(game.current)}
+      </p>
+    </div>
+    <Panel/>
+  </main>
 }

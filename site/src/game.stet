@@ -1,11 +1,55 @@
-// The game that's on the page.
+// The game that's on the page. The address says which seabed it's played on.
+import router
+import worker
+import widgets/toasts
+import ./generator
 import ./judge
+import ./place { Depth, Place }
 import ./play { Move, Play }
+import ./seabed { Seabed }
 import ./tangle { Tangle }
 import ./tour
 
+pub var here = Place.level(1)
+pub var is_loading = true
 pub var current = Play(Tangle(tour.levels[0].seabed))
+
 pub live attempt = @current.attempt
 pub live crossings = judge.crossings(@attempt.legs, @attempt.seabed.marks)
 
-pub fn make(move: Move) { @current.make(move) }
+live linked_id = router.query("seabed")
+
+task follow_address {
+  restart on @linked_id
+
+  linked = place.parse(@linked_id else "")
+  if linked is none and @linked_id is not none {
+    toasts.show("That link doesn't lead to a seabed, so here's another.")
+  }
+
+  @is_loading = true
+  @here = linked else :level(1)
+  ground = await load(@here)
+  @current = Play(Tangle(ground))
+  @is_loading = false
+}
+
+fn load(take wanted: Place) -> Seabed {
+  match wanted {
+    :level(number) => tour.levels[number - 1].seabed
+    :wild(depth, seed) => {
+      // Generating can take a second, so it's done on this thread only if no worker will start.
+      made = await worker.run(() => generator.generate(depth.recipe, seed))
+      made else generator.generate(depth.recipe, seed)
+    }
+  }
+}
+
+pub fn go_to(wanted: Place) { router.push("?seabed={wanted.id()}") }
+
+pub fn go_wild(depth: Depth) { go_to(:wild(depth, u32(Random.below(1_000_000)))) }
+
+pub fn make(move: Move) {
+  if @is_loading { return }
+  @current.make(move)
+}

@@ -1,5 +1,10 @@
 aside { display: grid; align-content: start; gap: 1.1rem; padding-bottom: 1rem; }
 
+hgroup > * { margin: 0; }
+hgroup h2 { margin-bottom: 0.2rem; color: var(--sand); font-size: 1.7rem; line-height: 1.15; }
+hgroup p { color: var(--mist); }
+.caption { font-size: 0.75rem; letter-spacing: 0.1em; text-transform: uppercase; }
+
 .tallies { display: grid; grid-template-columns: 1fr 1fr; gap: 1.25rem; }
 .tally { display: grid; grid-template-columns: 1fr auto; gap: 0.25rem; }
 .tally span { color: var(--mist); }

@@ -8,6 +8,11 @@ pub view Panel() {
   live right_marks = @ground.marks.count(mark => judge.mark_state(game.attempt, mark) == :right)
 
   <aside>
+    <hgroup>
+      <p class="caption">{game.here.caption()}</p>
+      <h2>{game.here.title()}</h2>
+      <p>{game.here.tip()}</p>
+    </hgroup>
     <div class="tallies">
       <Tally label="Feet" done={game.attempt.legs.size} total={@ground.feet.size}/>
       <Tally label="Rings" done={@right_marks} total={@ground.marks.size}/>

@@ -1,0 +1,30 @@
+.picker { width: min(54rem, 100vw - 1rem); max-width: none; }
+header { display: flex; align-items: center; justify-content: space-between; }
+
+.tiles { display: grid; grid-template-columns: repeat(6, 1fr); gap: 0.5rem; }
+.tiles.wild { grid-template-columns: repeat(4, 1fr); }
+
+.tile {
+  display: grid;
+  align-content: start;
+  justify-content: stretch;
+  gap: 0.35rem;
+  padding: 0.5rem;
+  border-radius: 0.9rem;
+  background: var(--glass);
+  line-height: 1.25;
+  text-align: center;
+}
+
+.wild .tile { padding-block: 1rem; }
+.tile:hover { background: #ffffff26; }
+.tile[aria-current] { box-shadow: inset 0 0 0 2px var(--sand); }
+.tile small { color: var(--mist); }
+
+.tile > svg { width: 100%; height: auto; border-radius: 0.5rem; background: #e6e0bb; fill: #4d4132; }
+.dot { fill: var(--shell); stroke: var(--shade); stroke-width: 0.12; }
+
+@media (max-width: 50rem) {
+  .tiles { grid-template-columns: repeat(3, 1fr); }
+  .tiles.wild { grid-template-columns: repeat(2, 1fr); }
+}

@@ -1,0 +1,69 @@
+// The dialog in which to choose a seabed.
+import locale
+import widgets/dialog
+import ./game
+import ./place { Depth, LevelNumber }
+import ./seabed { Seabed }
+import ./tour
+
+pub view Picker(on.close) {
+  fn go_to_todays() {
+    today = locale.local_date(Clock.now()) else panic("the clock is out of range")
+    game.go_to(:wild(:reef, u32(Int(today.year) * 10_000 + Int(today.month) * 100 + today.day)))
+    on.close()
+  }
+
+  <dialog.Dialog class="picker" aria-label="Choose a seabed" on.close={on.close()}>
+    <header>
+      <h2>"The tour"</h2>
+      <button class="ghost" on.click={on.close()}>"Close"</button>
+    </header>
+    <div class="tiles">
+      for number in 1..=tour.levels.size { <LevelTile number={number} on.choose={on.close()}/> }
+    </div>
+    <h2>"Wild seabeds"</h2>
+    <div class="tiles wild">
+      <button class="plain tile" on.click={go_to_todays()}>
+        <strong>"Today's Tide"</strong>
+        <small>"The same for everyone"</small>
+      </button>
+      for depth in Depth.all {
+        <button
+          class="plain tile"
+          on.click={
+            game.go_wild(depth)
+            on.close()
+          }
+        >
+          <strong>{depth.title}</strong>
+          <small>"{depth.recipe.crabs} crabs, at random"</small>
+        </button>
+      }
+    </div>
+  </dialog.Dialog>
+}
+
+view LevelTile(number: LevelNumber, on.choose) {
+  level = tour.levels[number - 1]
+
+  <button
+    class="plain tile"
+    aria-current={if game.here == :level(number) { "page" }}
+    on.click={
+      game.go_to(:level(number))
+      on.choose()
+    }
+  >
+    <Thumbnail ground={level.seabed}/>
+    <span>"{number}. {level.title}"</span>
+  </button>
+}
+
+view Thumbnail(ground: Seabed) {
+  <svg viewBox="-1 -1 {ground.size + 1} {ground.size + 1}" aria-hidden="true">
+    for foot in ground.feet key foot { <circle cx={foot.x} cy={foot.y} r="0.17"/> }
+    for body in ground.bodies {
+      <circle class="dot crab-{body.crab.name}" cx={body.at.x} cy={body.at.y} r="0.6"/>
+    }
+  </svg>
+}

@@ -1,0 +1,48 @@
+// The names by which seabeds are linked to and saved.
+import ./generator { Recipe }
+import ./tour
+
+pub table Depth | title: Str     | recipe: Recipe {
+  shallows      | "The Shallows" | Recipe { size: 9, crabs: 4, max_legs: 4, traps: 0 }
+  reef          | "The Reef"     | Recipe { size: 10, crabs: 5, max_legs: 5, traps: 1 }
+  trench        | "The Trench"   | Recipe { size: 12, crabs: 7, max_legs: 6, traps: 1 }
+}
+
+pub type LevelNumber = Int where 1 <= it <= tour.levels.size
+
+// A wild seabed is generated from its seed.
+pub type Place = level(LevelNumber) | wild(Depth, seed: u32)
+
+// Such as "3" or "reef-5150".
+pub fn Place.id(self) -> Text {
+  match self {
+    :level(number) => "{number}"
+    :wild(depth, seed) => "{depth.name}-{seed}"
+  }
+}
+
+pub fn parse(id: Str) -> Place? {
+  (name, some(seed)) = id.cut('-') else return :level(try LevelNumber.of(try id.to_int()))
+  :wild(try Depth.from_name(name), try u32.of(try seed.to_int()))
+}
+
+pub fn Place.title(self) -> Text {
+  match self {
+    :level(number) => tour.levels[number - 1].title
+    :wild(depth, _) => depth.title
+  }
+}
+
+pub fn Place.caption(self) -> Text {
+  match self {
+    :level(number) => "Seabed {number} of {tour.levels.size}"
+    :wild(_, seed) => "Wild seabed {seed}"
+  }
+}
+
+pub fn Place.tip(self) -> Text {
+  match self {
+    :level(number) => tour.levels[number - 1].tip
+    :wild(_, _) => "There's one answer, and it takes no guessing. This page's address gives a friend the same crabs."
+  }
+}
