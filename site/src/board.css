@@ -9,6 +9,7 @@
 }
 
 .shadow { stroke: #1d4a4526; stroke-width: 11; stroke-linecap: round; translate: 4px 7px; }
+.innocent > :global(*) { --shell: var(--pale); --shade: #a9b09a; }
 
 @media (prefers-reduced-motion: no-preference) {
   .leg { animation: stretch 0.25s cubic-bezier(0.3, 1.25, 0.6, 1); }

@@ -1,5 +1,6 @@
 // The seabed as the player sees it, drawn from the sand upward.
 import ./art { Limb }
+import ./circle_views { CircleArrows }
 import ./game
 import ./pieces { CrabBody, Foot, Ring }
 import ./point
@@ -24,15 +25,20 @@ pub view Board() {
     for mark in @ground.marks key mark { <Ring mark={mark}/> }
     for body in @ground.bodies { <CrabBody body={body}/> }
     for foot in @ground.feet key foot { <Foot foot={foot}/> }
+    <CircleArrows/>
   </svg>
 }
 
+// While there's a circle, the legs that have no part in it are paler.
 view Legs() {
+  live blamed = game.found_circles.flatten()
+
   for leg in game.attempt.legs key leg { <path class="shadow" d={line_of(leg)}/> }
   for leg in game.attempt.legs_from_lowest() key leg {
     hip = point.of(leg.hip)
     <g
       class="leg crab-{leg.crab.name}"
+      class.innocent={not @blamed.is_empty() and not @blamed.any(it => it.involves(leg))}
       id="leg-{leg.foot.label()}"
       style.transform-origin="{hip.x}px {hip.y}px"
     >

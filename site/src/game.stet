@@ -2,6 +2,7 @@
 import router
 import worker
 import widgets/toasts
+import ./circles
 import ./generator
 import ./judge
 import ./place { Depth, Place }
@@ -16,6 +17,7 @@ pub var current = Play(Tangle(tour.levels[0].seabed))
 
 pub live attempt = @current.attempt
 pub live crossings = judge.crossings(@attempt.legs, @attempt.seabed.marks)
+pub live found_circles = circles.find_all(@crossings)
 
 live linked_id = router.query("seabed")
 

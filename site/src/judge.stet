@@ -6,6 +6,12 @@ import ./tangle { Tangle, count_legs }
 // Two legs that meet at a mark, which says that `over` has to be taller than `under`.
 pub data Crossing { at: Spot, over: Crab, under: Crab }
 
+pub fn Crossing.describe(self) -> Text { "{@over.label} over {@under.label} at {@at.label()}" }
+
+pub fn Crossing.involves(self, leg: Leg) -> Bool {
+  leg.passes(@at) and (leg.crab == @over or leg.crab == @under)
+}
+
 pub fn crossings(legs: [Leg], marks: [Mark]) -> List<Crossing> {
   claim every it: Crossing {
     result.has(it) == (marks.has(Mark { at: it.at, top: it.over }) and is_made(it, legs))

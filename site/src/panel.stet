@@ -1,4 +1,5 @@
 // Everything that's beside the seabed.
+import ./circle_views { CircleReport }
 import ./game
 import ./heights { Heights }
 import ./judge
@@ -11,8 +12,9 @@ pub view Panel() {
     <hgroup>
       <p class="caption">{game.here.caption()}</p>
       <h2>{game.here.title()}</h2>
-      <p>{game.here.tip()}</p>
+      if game.found_circles.is_empty() { <p>{game.here.tip()}</p> }
     </hgroup>
+    if not game.found_circles.is_empty() { <CircleReport/> }
     <div class="tallies">
       <Tally label="Feet" done={game.attempt.legs.size} total={@ground.feet.size}/>
       <Tally label="Rings" done={@right_marks} total={@ground.marks.size}/>

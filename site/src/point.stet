@@ -18,6 +18,12 @@ pub fn Point.toward(self, other: Point, share: F64) -> Point {
   Point { x: @x + (other.x - @x) * share, y: @y + (other.y - @y) * share }
 }
 
+pub fn Point.angle_to(self, other: Point) -> F64 { (other.y - @y).atan2(other.x - @x) }
+
+pub fn Point.moved(self, angle: F64, distance: F64) -> Point {
+  Point { x: @x + angle.cos() * distance, y: @y + angle.sin() * distance }
+}
+
 pub fn Point.translation(self) -> Text { "translate({@x} {@y})" }
 
 // An SVG path through the points.

@@ -1,4 +1,5 @@
 // The sentences that tell the player how things stand.
+import ./circles
 import ./grid { Spot }
 import ./judge
 import ./play { Play }
@@ -12,16 +13,20 @@ pub fn status(current: Play) -> Text {
   }
 }
 
-// What's left to do, once every foot has an owner.
+// Points out a circle, or says what's left to do once every foot has an owner.
 fn verdict(attempt: Tangle) -> Text? {
   marks = attempt.seabed.marks
+  crossings = judge.crossings(attempt.legs, marks)
+  if not circles.find_all(crossings).is_empty() {
+    return "No ranking can satisfy the circled rings. One of the legs through them has the wrong foot."
+  }
+
   if attempt.legs.size < attempt.seabed.feet.size { return none }
   if judge.is_solved(attempt) { return "Every leg is accounted for." }
   if marks.first_where(it => judge.mark_state(attempt, it) == :uncrossed) is some(mark) {
     return "Every foot is taken, but {mark.top.label} crosses nobody at {mark.at.label()}. Some feet have to change owners."
   }
 
-  crossings = judge.crossings(attempt.legs, marks)
   wrong = try crossings.first_where(it => not judge.is_taller(attempt.ranking, it.over, it.under))
   "Now for the heights. The ring at {wrong.at.label()} says that {wrong.over.label} is taller than {wrong.under.label}, so change the ranking."
 }

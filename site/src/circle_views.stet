@@ -1,0 +1,61 @@
+// A circular ranking is shown twice: as arrows between its rings, and as a list of its crossings.
+import ./game
+import ./judge { Crossing }
+import ./point
+
+pub view CircleArrows() {
+  <g aria-hidden="true" class="arrows">
+    <marker
+      id="arrowhead"
+      viewBox="0 0 10 10"
+      refX="6"
+      refY="5"
+      markerWidth="4"
+      markerHeight="4"
+      orient="auto"
+    >
+      <path d="M0 0 10 5 0 10Z"/>
+    </marker>
+    for circle in game.found_circles key circle {
+      for i, crossing in circle key crossing {
+        <circle class="blame" cx={point.of(crossing.at).x} cy={point.of(crossing.at).y} r="29"/>
+        <path
+          class="arrow"
+          d={arc(crossing, circle[(i + 1) % circle.size])}
+          marker-end="url(#arrowhead)"
+        />
+      }
+    }
+  </g>
+}
+
+// An arrow bows to one side, so that it doesn't lie along a leg or along the one that comes back.
+fn arc(crossing: Crossing, next: Crossing) -> Text {
+  (from, to) = (point.of(crossing.at), point.of(next.at))
+  bend = from.toward(to, 0.5).moved(from.angle_to(to) + 90.0.to_radians(), 75.0)
+  start = from.moved(from.angle_to(bend), 30.0)
+  end = to.moved(to.angle_to(bend), 38.0)
+  "M{start.x} {start.y}Q{bend.x} {bend.y} {end.x} {end.y}"
+}
+
+pub view CircleReport() {
+  <section class="report" role="alert">
+    <h3>"The heights go round in a circle"</h3>
+    for circle in game.found_circles key circle {
+      <ol class="circle">
+        for crossing in circle key crossing {
+          <li><Glyph crossing={crossing}/>{crossing.describe()}</li>
+        }
+        <li class="moral">"So {circle[0].over.label} would be taller than itself."</li>
+      </ol>
+    }
+  </section>
+}
+
+view Glyph(crossing: Crossing) {
+  <svg viewBox="0 0 20 20" aria-hidden="true">
+    <path class="strand crab-{crossing.under.name}" d="M3 3 17 17"/>
+    <path class="gap" d="M6 14 14 6"/>
+    <path class="strand crab-{crossing.over.name}" d="M3 17 17 3"/>
+  </svg>
+}
