@@ -36,6 +36,8 @@
     linear-gradient(#0f4d5a, #07222e);
 }
 
+h2, h3 { font-family: var(--font-heading); }
+
 dialog { border-radius: 1.25rem; background: #0c3843; }
 dialog h2 { margin: 0; color: var(--sand); font: 600 1.4rem var(--font-heading); }
 

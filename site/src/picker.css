@@ -2,7 +2,7 @@
 header { display: flex; align-items: center; justify-content: space-between; }
 
 .tiles { display: grid; grid-template-columns: repeat(6, 1fr); gap: 0.5rem; }
-.tiles.wild { grid-template-columns: repeat(4, 1fr); }
+.tiles.wild { grid-template-columns: repeat(4, 1fr); margin-top: 0.75rem; }
 
 .tile {
   display: grid;

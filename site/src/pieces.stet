@@ -82,6 +82,7 @@ table describe(state: MarkState) -> Str {
 
 pub view Ring(mark: Mark) {
   live state = judge.mark_state(game.attempt, mark)
+  live is_in_circle = game.found_circles.flatten().any(crossing => crossing.at == mark.at)
 
   <g
     class="mark {@state.name} crab-{mark.top.name}"
@@ -94,7 +95,7 @@ pub view Ring(mark: Mark) {
     <circle class="band" r="19"/>
     // Once its own crab's leg is there, the ring leaves the crossing in plain view.
     if not game.attempt.legs.any(leg => leg.goes_over(mark)) { <Emblem crab={mark.top}/> }
-    if @state != :uncrossed {
+    if @state != :uncrossed and not @is_in_circle {
       <g class="verdict" transform="translate(10 -22)">
         <circle r="10"/>
         <path d={if @state == :right { tick } else { swap_arrows }}/>
