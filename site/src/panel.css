@@ -9,3 +9,13 @@ hgroup p { color: var(--mist); }
 .tally { display: grid; grid-template-columns: 1fr auto; gap: 0.25rem; }
 .tally span { color: var(--mist); }
 .tally progress { grid-column: span 2; width: 100%; background: var(--glass); }
+
+.tools { display: flex; gap: 0.4rem; }
+.tools button:not(.icon) { flex: auto; }
+.tools button:not(.primary) { border-color: #ffffff2e; background: var(--glass); }
+.tools button:not(.primary, :disabled):hover { background: #ffffff26; }
+
+/* On a phone, what's needed in play comes right under the seabed. */
+@media (max-width: 50rem) {
+  .tools { order: -1; }
+}

@@ -1,8 +1,10 @@
 // Everything that's beside the seabed.
+import icons { Icon }
 import ./circle_views { CircleReport }
 import ./game
 import ./heights { Heights }
 import ./judge
+import ./tangle { Tangle }
 
 pub view Panel() {
   live ground = game.attempt.seabed
@@ -20,7 +22,30 @@ pub view Panel() {
       <Tally label="Rings" done={@right_marks} total={@ground.marks.size}/>
     </div>
     <Heights/>
+    <Tools/>
   </aside>
+}
+
+view Tools() {
+  <div class="tools">
+    <button disabled={not game.current.history.can_undo()} on.click={game.make(:undo)}>
+      <Icon name={icons.undo_2}/>"Undo"
+    </button>
+    <button
+      class="icon"
+      aria-label="Redo"
+      disabled={not game.current.history.can_redo()}
+      on.click={game.make(:redo)}
+    >
+      <Icon name={icons.redo_2}/>
+    </button>
+    <button
+      disabled={game.attempt == Tangle(game.attempt.seabed)}
+      on.click={game.make(:start_over)}
+    >
+      "Start over"
+    </button>
+  </div>
 }
 
 view Tally(label: Str, done: Int, total: Int) {

@@ -1,5 +1,7 @@
 // What each of the player's moves does.
+import extra/undo { History }
 import ./grid { Spot }
+import ./judge
 import ./seabed { Crab, Leg }
 import ./tangle { Refusal, Tangle }
 
@@ -13,20 +15,38 @@ pub type Play {
   pub readonly attempt: Tangle,
   pub readonly selection: Selection = :nothing,
   pub readonly notice: Notice? = none,
+  pub readonly history: History<Tangle> = History<Tangle>.new(),
 }
 
 pub fn Play.new(take attempt: Tangle) -> Play { Play { attempt } }
 
-pub type Move = choose_crab(Crab) | choose_foot(Spot) | let_go | rank(Crab, place: Int)
+pub type Move =
+  | choose_crab(Crab)
+  | choose_foot(Spot)
+  | let_go
+  | rank(Crab, place: Int)
+  | start_over
+  | undo
+  | redo
 
 pub fn Play.make(edit self, move: Move) {
+  // A stray click can't spoil a finished seabed.
+  if judge.is_solved(@attempt) and move is not (:start_over | :undo) { return }
+
+  before = copy @attempt
   @notice = none
   match move {
     :choose_crab(crab) => @choose_crab(crab)
     :choose_foot(foot) => @choose_foot(foot)
-    :let_go => @selection = :nothing
+    :let_go => {}
     :rank(crab, place) => @rank(crab, place)
+    :start_over => @attempt = Tangle(before.seabed)
+    :undo => @history.undo(edit @attempt)
+    :redo => @history.redo(edit @attempt)
   }
+
+  if move is not (:choose_crab(_) | :choose_foot(_)) { @selection = :nothing }
+  if move is not (:undo | :redo) and @attempt != before { @history.record(before) }
 }
 
 // Whether the chosen crab could take this foot.
