@@ -1,5 +1,6 @@
 // The game that's on the page. The address says which seabed it's played on.
 import router
+import storage
 import worker
 import widgets/toasts
 import ./circles
@@ -7,6 +8,7 @@ import ./generator
 import ./judge
 import ./place { Depth, Place }
 import ./play { Move, Play }
+import ./progress { Progress }
 import ./seabed { Seabed }
 import ./tangle { Tangle }
 import ./tour
@@ -19,6 +21,9 @@ pub live attempt = @current.attempt
 pub live crossings = judge.crossings(@attempt.legs, @attempt.seabed.marks)
 pub live found_circles = circles.find_all(@crossings)
 
+live store = storage.slot("progress", Progress(), on.outside_change: catch_up())
+pub live saved = @store.value
+
 live linked_id = router.query("seabed")
 
 task follow_address {
@@ -30,9 +35,9 @@ task follow_address {
   }
 
   @is_loading = true
-  @here = linked else :level(1)
+  @here = linked else @saved.first_unsolved() else :level(1)
   ground = await load(@here)
-  @current = Play(Tangle(ground))
+  @current = Play(@saved.restore(@here, ground))
   @is_loading = false
 }
 
@@ -53,5 +58,15 @@ pub fn go_wild(depth: Depth) { go_to(:wild(depth, u32(Random.below(1_000_000))))
 
 pub fn make(move: Move) {
   if @is_loading { return }
+  before = copy @attempt
   @current.make(move)
+  if @attempt != before { save(@here, @attempt) }
+}
+
+fn save(take at: Place, take latest: Tangle) { @store.change(it => it.record(at, latest)) }
+
+// If another tab has played on this seabed, Undo here would erase its moves, so the history goes.
+fn catch_up() {
+  latest = @saved.restore(@here, @attempt.seabed)
+  if latest != @attempt { @current = Play(latest) }
 }

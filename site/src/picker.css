@@ -5,6 +5,7 @@ header { display: flex; align-items: center; justify-content: space-between; }
 .tiles.wild { grid-template-columns: repeat(4, 1fr); margin-top: 0.75rem; }
 
 .tile {
+  position: relative;
   display: grid;
   align-content: start;
   justify-content: stretch;
@@ -23,6 +24,16 @@ header { display: flex; align-items: center; justify-content: space-between; }
 
 .tile > svg { width: 100%; height: auto; border-radius: 0.5rem; background: #e6e0bb; fill: #4d4132; }
 .dot { fill: var(--shell); stroke: var(--shade); stroke-width: 0.12; }
+
+.solved {
+  position: absolute;
+  inset: 0.2rem 0.2rem auto auto;
+  padding: 0.15rem 0.5rem;
+  border-radius: 1rem;
+  background: #17753a;
+  color: white;
+  font-size: 0.75rem;
+}
 
 @media (max-width: 50rem) {
   .tiles { grid-template-columns: repeat(3, 1fr); }

@@ -56,6 +56,7 @@ view LevelTile(number: LevelNumber, on.choose) {
   >
     <Thumbnail ground={level.seabed}/>
     <span>"{number}. {level.title}"</span>
+    if game.saved.was_solved(:level(number)) { <b class="solved">"Solved"</b> }
   </button>
 }
 
