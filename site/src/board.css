@@ -8,6 +8,7 @@
   opacity: 0.55;
 }
 
+.hinted { stroke: #00c9b7; stroke-width: 50; stroke-linecap: round; opacity: 0.4; }
 .shadow { stroke: #1d4a4526; stroke-width: 11; stroke-linecap: round; translate: 4px 7px; }
 .innocent > :global(*) { --shell: var(--pale); --shade: #a9b09a; }
 

@@ -21,6 +21,7 @@ pub view Board() {
     for leg in game.current.suggestions() key leg {
       <path class="suggestion crab-{leg.crab.name}" d={line_of(leg)}/>
     }
+    if game.current.shown_hint()?.leg() is some(leg) { <path class="hinted" d={line_of(leg)}/> }
     <Legs/>
     for mark in @ground.marks key mark { <Ring mark={mark}/> }
     for body in @ground.bodies { <CrabBody body={body}/> }

@@ -28,6 +28,10 @@ pub view Panel() {
 
 view Tools() {
   <div class="tools">
+    <button class="primary" disabled={judge.is_solved(game.attempt)} on.click={game.make(:hint)}>
+      <Icon name={icons.lightbulb}/>
+      if game.current.shown_hint() is none { "Hint" } else { "Do it" }
+    </button>
     <button disabled={not game.current.history.can_undo()} on.click={game.make(:undo)}>
       <Icon name={icons.undo_2}/>"Undo"
     </button>

@@ -1,5 +1,5 @@
-import test_tabs { open_tab }
-import ./page_steps { foot, give, leg_count, ranking }
+import test_tabs { css, open_tab }
+import ./page_steps { foot, give, leg_count, message, ranking }
 
 with test_tabs
 
@@ -22,4 +22,33 @@ test "Start over clears the legs and the ranking, and can be undone" {
   expect leg_count(tab) == 0 and ranking(tab) == ["Coral", "Sky"]
   tab.click("Undo")
   expect leg_count(tab) == 2 and ranking(tab) == ["Sky", "Coral"]
+}
+
+test "a hint explains a leg, and places it only when asked again" {
+  tab = open_tab("/")
+  tab.click("Hint")
+  expect message(tab) == "Sky has to pass through its ring at D6, and that leads to E7."
+  expect tab.attribute(css(".hinted"), "d") == "M120 240L240 360" and leg_count(tab) == 0
+  tab.click("Do it")
+  expect tab.name_of(foot("E7")) == "Sky's foot at E7"
+}
+
+test "a move puts a hint away, and the next hint points out a wrong leg" {
+  tab = open_tab("/")
+  tab.click("Hint")
+  give(tab, "sky", "A3")
+  tab.click("Hint")
+  expect message(tab) == "The foot at A3 isn't Sky's."
+  tab.click("Do it")
+  expect leg_count(tab) == 0
+}
+
+test "a hint that rests on heights names the circle" {
+  tab = open_tab("/?seabed=4")
+  give(tab, "kelp", "H5 H1 A3")
+  give(tab, "sky", "H3 A4 D1")
+  give(tab, "coral", "C2 G1 G5 A5")
+  tab.click("Hint")
+  expect message(tab)
+    == "If Kelp took F7, that would put Kelp over Sky over Kelp (G4, F5). That leaves B7 to Kelp."
 }

@@ -1,6 +1,7 @@
 // What each of the player's moves does.
 import extra/undo { History }
 import ./grid { Spot }
+import ./hints { Hint }
 import ./judge
 import ./seabed { Crab, Leg }
 import ./tangle { Refusal, Tangle }
@@ -9,7 +10,7 @@ import ./tangle { Refusal, Tangle }
 pub type Selection = nothing | crab(Crab) | foot(Spot)
 
 // A reply to the last move, which lasts until the next.
-pub type Notice = refused(crab: Crab, foot: Spot, reason: Refusal)
+pub type Notice = refused(crab: Crab, foot: Spot, reason: Refusal) | hint(Hint)
 
 pub type Play {
   pub readonly attempt: Tangle,
@@ -25,6 +26,7 @@ pub type Move =
   | choose_foot(Spot)
   | let_go
   | rank(Crab, place: Int)
+  | hint
   | start_over
   | undo
   | redo
@@ -34,12 +36,13 @@ pub fn Play.make(edit self, move: Move) {
   if judge.is_solved(@attempt) and move is not (:start_over | :undo) { return }
 
   before = copy @attempt
-  @notice = none
+  last_notice = replace(edit @notice, none)
   match move {
     :choose_crab(crab) => @choose_crab(crab)
     :choose_foot(foot) => @choose_foot(foot)
     :let_go => {}
     :rank(crab, place) => @rank(crab, place)
+    :hint => @hint(last_notice)
     :start_over => @attempt = Tangle(before.seabed)
     :undo => @history.undo(edit @attempt)
     :redo => @history.redo(edit @attempt)
@@ -47,6 +50,10 @@ pub fn Play.make(edit self, move: Move) {
 
   if move is not (:choose_crab(_) | :choose_foot(_)) { @selection = :nothing }
   if move is not (:undo | :redo) and @attempt != before { @history.record(before) }
+}
+
+pub fn Play.shown_hint(self) -> Hint? {
+  if @notice is some(:hint(hint)) { hint } else { none }
 }
 
 // Whether the chosen crab could take this foot.
@@ -110,4 +117,13 @@ fn Play.connect(edit self, crab: Crab, foot: Spot) -> Bool {
 fn Play.rank(edit self, crab: Crab, place: Int) {
   from = @attempt.ranking.find(crab) else return
   if 0 <= place < @attempt.ranking.size { @attempt.move_rank(from, place) }
+}
+
+// Asking once shows a hint, and asking again carries it out.
+fn Play.hint(edit self, last_notice: Notice?) {
+  if last_notice is some(:hint(shown)) {
+    shown.follow(edit @attempt)
+  } else if hints.find(@attempt) is some(found) {
+    @notice = :hint(found)
+  }
 }

@@ -1,7 +1,8 @@
 // The sentences that tell the player how things stand.
 import ./circles
+import ./deduce { Rival, Step }
 import ./grid { Spot }
-import ./judge
+import ./judge { Crossing }
 import ./play { Play }
 import ./seabed { Crab }
 import ./tangle { Refusal, Tangle }
@@ -9,6 +10,9 @@ import ./tangle { Refusal, Tangle }
 pub fn status(current: Play) -> Text {
   match current.notice {
     some(:refused(crab, foot, reason)) => refusal(crab, foot, reason)
+    some(:hint(:lift(leg))) => "The foot at {leg.foot.label()} isn't {leg.crab.label}'s."
+    some(:hint(:place(step))) => explain(step, current.attempt)
+    some(:hint(:raise(crossing))) => ask_to_raise(crossing)
     none => verdict(current.attempt) else prompt(current)
   }
 }
@@ -28,7 +32,35 @@ fn verdict(attempt: Tangle) -> Text? {
   }
 
   wrong = try crossings.first_where(it => not judge.is_taller(attempt.ranking, it.over, it.under))
-  "Now for the heights. The ring at {wrong.at.label()} says that {wrong.over.label} is taller than {wrong.under.label}, so change the ranking."
+  "Now for the heights. {ask_to_raise(wrong)}"
+}
+
+fn ask_to_raise(it: Crossing) -> Text {
+  "The ring at {it.at.label()} says that {it.over.label} is taller than {it.under.label}, so change the ranking."
+}
+
+fn explain(step: Step, attempt: Tangle) -> Text {
+  (name, foot) = (step.leg.crab.label, step.leg.foot.label())
+  if not step.rivals.is_empty() {
+    return "{step.rivals.map(rule_out).join(" ")} That leaves {foot} to {name}."
+  }
+
+  match step.need {
+    :over(mark) =>
+      "{name} has to pass through its ring at {mark.at.label()}, and that leads to {foot}."
+    :under(mark) => "Someone has to pass under {mark.top.label} at {mark.at.label()}. Only {name} can, on the way to {foot}."
+    :owner(_) => "Only {name} has a leg left that reaches {foot}."
+    :reach(crab, steps) if attempt.spare(crab, steps) == 1 =>
+      "{name} needs a leg of {steps}, and {foot} is the only free foot that fits."
+    :reach(_, steps) =>
+      "{name} has only just enough free feet for its legs of {steps}, and {foot} is one of them."
+  }
+}
+
+fn rule_out(rival: Rival) -> Text {
+  crabs = rival.circle.map(it => "{it.over.label} over ").join("") + rival.circle[0].over.label
+  rings = rival.circle.map(it => it.at.label()).join(", ")
+  "If {rival.leg.crab.label} took {rival.leg.foot.label()}, that would put {crabs} ({rings})."
 }
 
 fn prompt(current: Play) -> Text {
