@@ -48,8 +48,11 @@ dialog h2 { margin: 0; color: var(--sand); font: 600 1.4rem var(--font-heading);
 .pool { position: relative; overflow: hidden; border-radius: 1.5rem; box-shadow: 0 1rem 3rem #0006; }
 
 .message {
-  display: grid;
-  place-items: center;
+  display: flex;
+  flex-wrap: wrap;
+  align-items: center;
+  justify-content: center;
+  gap: 0.4rem 1.25rem;
   min-height: 4rem;
   margin: 0.6rem 0;
   padding: 0.4rem 1rem;
@@ -60,6 +63,7 @@ dialog h2 { margin: 0; color: var(--sand); font: 600 1.4rem var(--font-heading);
   text-wrap: balance;
 }
 
+.message p { margin: 0; }
 .message.notice { background: var(--sand); color: var(--ink); }
 
 @media (max-width: 50rem) {

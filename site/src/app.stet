@@ -2,6 +2,7 @@
 import icons { Icon }
 import widgets/toasts
 import ./board { Board }
+import ./finale { Finale, WhatNext }
 import ./game
 import ./panel { Panel }
 import ./picker { Picker }
@@ -30,10 +31,13 @@ view Page() {
 view Game() {
   <main class="play">
     <div>
-      <div class="pool"><Board/></div>
-      <p class="message" class.notice={game.current.notice is not none} role="status">
-        {words.status(game.current)}
-      </p>
+      <div class="pool">
+        if game.shows_finale { <Finale attempt={game.attempt}/> } else { <Board/> }
+      </div>
+      <div class="message" class.notice={game.current.notice is not none}>
+        <p role="status">{words.status(game.current)}</p>
+        if game.is_solved { <WhatNext/> }
+      </div>
     </div>
     <Panel/>
   </main>

@@ -9,14 +9,8 @@ import ./seabed { Leg }
 
 pub view Board() {
   live ground = game.attempt.seabed
-  live width = point.picture_width(@ground.size)
 
-  <svg
-    class="board"
-    viewBox="{-point.margin} {-point.margin} {@width} {@width}"
-    role="group"
-    aria-label="The seabed"
-  >
+  <svg class="board" viewBox={point.view_box(@ground.size)} role="group" aria-label="The seabed">
     <g on.pointerup={game.make(:let_go)}><Sand size={@ground.size}/></g>
     for leg in game.current.suggestions() key leg {
       <path class="suggestion crab-{leg.crab.name}" d={line_of(leg)}/>

@@ -15,9 +15,11 @@ import ./tour
 
 pub var here = Place.level(1)
 pub var is_loading = true
+pub var shows_finale = false
 pub var current = Play(Tangle(tour.levels[0].seabed))
 
 pub live attempt = @current.attempt
+pub live is_solved = judge.is_solved(@attempt)
 pub live crossings = judge.crossings(@attempt.legs, @attempt.seabed.marks)
 pub live found_circles = circles.find_all(@crossings)
 
@@ -34,7 +36,7 @@ task follow_address {
     toasts.show("That link doesn't lead to a seabed, so here's another.")
   }
 
-  @is_loading = true
+  (@is_loading, @shows_finale) = (true, false)
   @here = linked else @saved.first_unsolved() else :level(1)
   ground = await load(@here)
   @current = Play(@saved.restore(@here, ground))
@@ -56,17 +58,29 @@ pub fn go_to(wanted: Place) { router.push("?seabed={wanted.id()}") }
 
 pub fn go_wild(depth: Depth) { go_to(:wild(depth, u32(Random.below(1_000_000)))) }
 
+pub fn go_on() {
+  match @here {
+    :level(number) if number < tour.levels.size => go_to(:level(number + 1))
+    :level(_) => go_wild(:reef)
+    :wild(depth, _) => go_wild(depth)
+  }
+}
+
 pub fn make(move: Move) {
   if @is_loading { return }
   before = copy @attempt
   @current.make(move)
-  if @attempt != before { save(@here, @attempt) }
+  if @attempt == before { return }
+  @shows_finale = @is_solved
+  save(@here, @attempt)
 }
+
+pub fn toggle_finale() { @shows_finale = @is_solved and not @shows_finale }
 
 fn save(take at: Place, take latest: Tangle) { @store.change(it => it.record(at, latest)) }
 
 // If another tab has played on this seabed, Undo here would erase its moves, so the history goes.
 fn catch_up() {
   latest = @saved.restore(@here, @attempt.seabed)
-  if latest != @attempt { @current = Play(latest) }
+  if latest != @attempt { (@current, @shows_finale) = (Play(latest), false) }
 }

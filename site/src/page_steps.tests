@@ -11,7 +11,7 @@ pub fn give(tab: BrowserTab, crab: Str, feet: Str) {
   for label in feet.words() { tab.click(foot(label)) }
 }
 
-pub fn message(tab: BrowserTab) -> Text { tab.texts(css(".message")).join("") }
+pub fn message(tab: BrowserTab) -> Text { tab.texts(css(".message p")).join("") }
 
 pub fn leg_count(tab: BrowserTab) -> Int { tab.count(css(".leg")) }
 

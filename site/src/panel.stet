@@ -28,7 +28,7 @@ pub view Panel() {
 
 view Tools() {
   <div class="tools">
-    <button class="primary" disabled={judge.is_solved(game.attempt)} on.click={game.make(:hint)}>
+    <button class="primary" disabled={game.is_solved} on.click={game.make(:hint)}>
       <Icon name={icons.lightbulb}/>
       if game.current.shown_hint() is none { "Hint" } else { "Do it" }
     </button>

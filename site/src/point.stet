@@ -14,6 +14,10 @@ pub fn of(spot: Spot) -> Point {
 
 pub fn picture_width(size: Int) -> F64 { F64(size - 1) * step_length + 2.0 * margin }
 
+pub fn view_box(size: Int) -> Text {
+  "{-margin} {-margin} {picture_width(size)} {picture_width(size)}"
+}
+
 pub fn Point.toward(self, other: Point, share: F64) -> Point {
   Point { x: @x + (other.x - @x) * share, y: @y + (other.y - @y) * share }
 }

@@ -1,0 +1,54 @@
+import test_tabs { BrowserTab, css, open_tab, wait }
+import ./page_steps { foot, leg_count, place_first_seabed, ranking }
+
+with test_tabs
+
+fn solve_first_seabed(tab: BrowserTab) {
+  place_first_seabed(tab)
+  expect tab.count(css(".finale")) == 0
+  tab.click("Make Sky taller")
+}
+
+test "the tallest crab leaves first, and then they line up by height" {
+  tab = open_tab("/")
+  tab.set_frame_rate(5)
+  solve_first_seabed(tab)
+  wait(1300ms)
+  expect tab.attribute(css(".crab-sky .carried"), "transform") != "translate(120 240)"
+  expect tab.attribute(css(".crab-coral .carried"), "transform") == "translate(180 120)"
+  expect tab.count(css(".walker.crab-coral ~ .walker.crab-sky")) == 1
+  expect not tab.is_visible("Untangled!")
+
+  wait(10s)
+  expect tab.is_visible("Untangled!") and tab.texts(css(".lineup li")) == ["Sky", "Coral"]
+  tab.click("Next seabed")
+  expect tab.texts(css("h2")) == ["Three's a Crowd"] and tab.count(css(".foot")) == 12
+}
+
+test "a finished tangle can be looked at, but not spoiled" {
+  tab = open_tab("/")
+  solve_first_seabed(tab)
+  tab.click("See the tangle")
+  tab.click(foot("A3"))
+  tab.click("Make Coral taller")
+  expect leg_count(tab) == 8 and ranking(tab) == ["Sky", "Coral"]
+  tab.click("Watch them go")
+  expect tab.count(css(".walker")) == 2
+}
+
+test "Undo in the middle of the walk brings the seabed back" {
+  tab = open_tab("/")
+  solve_first_seabed(tab)
+  tab.click("Undo")
+  wait(15s)
+  expect leg_count(tab) == 8
+    and not tab.is_visible("Untangled!")
+    and not tab.is_visible("Next seabed")
+}
+
+test "someone who asks for less motion goes straight to the lineup" {
+  tab = open_tab("/")
+  tab.set_reduced_motion(true)
+  solve_first_seabed(tab)
+  expect tab.is_visible("Untangled!")
+}
