@@ -64,7 +64,7 @@ dialog h2 { margin: 0; color: var(--sand); font: 600 1.4rem var(--font-heading);
 }
 
 .message p { margin: 0; }
-.message.notice { background: var(--sand); color: var(--ink); }
+.message.notice { position: relative; background: var(--sand); color: var(--ink); }
 
 @media (max-width: 50rem) {
   .sea { --pool: min(100vw - 1rem, 36rem); grid-template-columns: var(--pool); }

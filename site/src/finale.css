@@ -9,7 +9,7 @@
   max-width: 92%;
   padding: 1.25rem 4%;
   border-radius: 1.25rem;
-  background: #0c3843f2;
+  background: #0c3843;
   box-shadow: 0 0.75rem 2rem #0005;
   text-align: center;
   translate: -50% -50%;

@@ -9,7 +9,7 @@ const first_pause = 0.7
 const pause_between_crabs = 0.7
 const time_to_stand = 0.6
 
-const speed = 170.0
+const speed = 140.0
 const stride = 130.0
 const widest_stance = 170.0
 

@@ -8,7 +8,10 @@ import ./seabed { Crab }
 
 pub view Heights() {
   <section class="heights">
-    <h3>"Tallest first " <small>"Drag them into order"</small></h3>
+    <h3>
+      "Tallest first "
+      if not game.is_solved { <small>"Drag them into order"</small> }
+    </h3>
     <Sortable
       class="ranking"
       items={game.attempt.ranking}
@@ -34,18 +37,18 @@ view Row(crab: Crab) {
     </svg>
     <div class="about">
       <strong>{crab.label}</strong>
-      for crossing in game.crossings if crossing.over == crab key crossing {
-        is_kept = judge.is_taller(game.attempt.ranking, crab, crossing.under)
+      for lower in Crab.all if game.crossings.any(it => it.over == crab and it.under == lower) {
+        is_kept = judge.is_taller(game.attempt.ranking, crab, lower)
         <small class="fact" class.broken={not is_kept}>
           <Icon name={if is_kept { icons.check } else { icons.arrow_up_down }}/>
-          "{if is_kept { "over" } else { "belongs over" }} {crossing.under.label}"
+          "{if is_kept { "over" } else { "belongs over" }} {lower.label}"
         </small>
       }
     </div>
     <button
       class="ghost icon"
       aria-label="Make {crab.label} taller"
-      aria-disabled={@place == 0}
+      aria-disabled={@place == 0 or game.is_solved}
       on.click={game.make(:rank(crab, @place - 1))}
     >
       <Icon name={icons.chevron_up}/>

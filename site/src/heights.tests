@@ -38,3 +38,11 @@ test "with every foot placed, the page asks for the heights" {
   tab.click("Make Sky taller")
   expect message(tab) == "Every leg is accounted for."
 }
+
+test "two rings that say the same thing are listed once" {
+  tab = open_tab("/?seabed=12")
+  give(tab, "amber", "I9 B12")
+  give(tab, "rose", "K8 H12")
+  expect tab.texts(css(".fact")) == ["over Rose"]
+  expect tab.texts(css(".tally strong")) == ["4 of 34", "2 of 7"]
+}
