@@ -11,7 +11,7 @@ import ./words
 view Page() {
   var is_picking = false
 
-  <div class="sea dark">
+  <div class="sea dark" on.keydown.escape={game.make(:let_go)}>
     <header class="masthead">
       <h1>"Whose Leg Is That"</h1>
       <button class="ghost" aria-label="Seabeds" on.click={@is_picking = true}>

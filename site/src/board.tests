@@ -1,5 +1,5 @@
 // On the first seabed, Coral is at D3 with 2 3 3 4, and Sky is at C5 with 2 3 4 4.
-import test_tabs { css, open_tab }
+import test_tabs { BrowserTab, css, open_blank_tab, open_tab }
 import ./page_steps { body, foot, give, leg_count, message }
 
 with test_tabs
@@ -69,4 +69,65 @@ test "the keyboard goes from a chosen crab to the feet that it can reach" {
   tab.press("tab")
   tab.press("space")
   expect tab.name_of(foot("G1")) == "Sky's foot at G1"
+}
+
+fn start_pulling(tab: BrowserTab, crab: Str, to: Str) {
+  tab.point_at(body(crab), 75.0, 80.0)
+  tab.pointer_down()
+  tab.point_at(to, 40.0, 40.0)
+  expect tab.count(css(".pulled")) == 1
+}
+
+test "a leg that's dragged goes to where it's dropped, and not to a foot that was chosen" {
+  tab = open_tab("/")
+  tab.click(foot("A3"))
+  start_pulling(tab, "coral", foot("G3"))
+  tab.pointer_up()
+  expect tab.name_of(foot("G3")) == "Coral's foot at G3"
+
+  // Doing it twice changes nothing.
+  start_pulling(tab, "coral", foot("G3"))
+  tab.pointer_up()
+  expect leg_count(tab) == 1 and tab.count(css(".pulled")) == 0
+
+  give(tab, "sky", "C1")
+  expect leg_count(tab) == 2
+}
+
+test "a drag that ends off the seabed, or by Escape, places nothing" {
+  tab = open_tab("/")
+  start_pulling(tab, "coral", css("hgroup"))
+  tab.pointer_up()
+  expect tab.count(css(".pulled")) == 0
+  start_pulling(tab, "coral", foot("G3"))
+  tab.press("escape")
+  tab.pointer_up()
+  expect leg_count(tab) == 0 and tab.count(css(".pulled")) == 0
+}
+
+test "a finger can drag or tap, and an interrupted touch places nothing" {
+  tab = open_blank_tab()
+  tab.add_touch_screen()
+  tab.resize(390, 600)
+  tab.visit("/")
+  for label in ["D1", "G3"] {
+    tab.finger_down(body("coral"), 45.0, 45.0)
+    tab.finger_move(foot(label), 24.0, 24.0)
+    if label == "D1" { tab.finger_up() } else { tab.cancel_touch() }
+  }
+
+  expect tab.name_of(foot("D1")) == "Coral's foot at D1"
+  expect leg_count(tab) == 1 and tab.count(css(".pulled")) == 0
+  tab.tap(body("sky"))
+  tab.tap(foot("C1"))
+  expect tab.name_of(foot("C1")) == "Sky's foot at C1"
+}
+
+test "an unsteady click on a crab is still a click" {
+  tab = open_tab("/")
+  tab.point_at(body("coral"), 75.0, 80.0)
+  tab.pointer_down()
+  tab.point_at(body("coral"), 90.0, 90.0)
+  tab.pointer_up()
+  expect tab.attribute(body("coral"), "aria-pressed") == "true"
 }

@@ -6,7 +6,7 @@ import ./judge { MarkState }
 import ./point
 import ./seabed { Body, Mark }
 
-pub view CrabBody(body: Body) {
+pub view CrabBody(body: Body, on.press: PointerEvent) {
   live slots = game.attempt.slots(body)
   live spare = @slots.filter(slot => not slot.is_filled).map(slot => "{slot.reach}")
   live needs = if @spare.is_empty() { "has all its feet" } else { "needs {@spare.join(", ")}" }
@@ -21,6 +21,7 @@ pub view CrabBody(body: Body) {
     tabindex="0"
     aria-label="{body.crab.label} at {body.at.label()} {@needs}"
     aria-pressed={game.current.selection == :crab(body.crab)}
+    on.pointerdown={on.press(event)}
     on.click={choose()}
     on.keydown.enter={choose()}
     on.keydown.space.prevent={choose()}

@@ -24,6 +24,8 @@ pub fn Play.new(take attempt: Tangle) -> Play { Play { attempt } }
 pub type Move =
   | choose_crab(Crab)
   | choose_foot(Spot)
+  | grab(Crab)
+  | drop_leg(Crab, foot: Spot)
   | let_go
   | rank(Crab, place: Int)
   | hint
@@ -40,6 +42,8 @@ pub fn Play.make(edit self, move: Move) {
   match move {
     :choose_crab(crab) => @choose_crab(crab)
     :choose_foot(foot) => @choose_foot(foot)
+    :grab(crab) => @selection = :crab(crab)
+    :drop_leg(crab, foot) => if @attempt.owner(foot) != crab { _ = @connect(crab, foot) }
     :let_go => {}
     :rank(crab, place) => @rank(crab, place)
     :hint => @hint(last_notice)
@@ -48,7 +52,7 @@ pub fn Play.make(edit self, move: Move) {
     :redo => @history.redo(edit @attempt)
   }
 
-  if move is not (:choose_crab(_) | :choose_foot(_)) { @selection = :nothing }
+  if move is not (:choose_crab(_) | :choose_foot(_) | :grab(_)) { @selection = :nothing }
   if move is not (:undo | :redo) and @attempt != before { @history.record(before) }
 }
 

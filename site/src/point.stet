@@ -1,5 +1,5 @@
 // Places in the picture, whose units are the SVG's own.
-import ./grid { Spot }
+import ./grid { Coordinate, Spot }
 
 pub const step_length = 60.0
 
@@ -10,6 +10,12 @@ pub data Point { x: F64, y: F64 }
 
 pub fn of(spot: Spot) -> Point {
   Point { x: F64(spot.x) * step_length, y: F64(spot.y) * step_length }
+}
+
+pub fn Point.nearest_spot(self) -> Spot? {
+  x = try Coordinate.of((@x / step_length).round().to_int_clamped())
+  y = try Coordinate.of((@y / step_length).round().to_int_clamped())
+  Spot { x, y }
 }
 
 pub fn picture_width(size: Int) -> F64 { F64(size - 1) * step_length + 2.0 * margin }
