@@ -39,6 +39,7 @@
 h2, h3 { font-family: var(--font-heading); }
 
 dialog { border-radius: 1.25rem; background: #0c3843; }
+dialog header { display: flex; align-items: center; justify-content: space-between; }
 dialog h2 { margin: 0; color: var(--sand); font: 600 1.4rem var(--font-heading); }
 
 .masthead { display: flex; align-items: center; gap: 0.25rem; min-height: 4rem; }

@@ -1,21 +1,37 @@
 // A logic puzzle about a pile of spider crabs, and which foot is whose.
 import icons { Icon }
+import site
+import widgets/shortcuts
 import widgets/toasts
 import ./board { Board }
 import ./finale { Finale, WhatNext }
 import ./game
+import ./help { Help }
+import ./keys
 import ./panel { Panel }
 import ./picker { Picker }
 import ./words
 
-view Page() {
-  var is_picking = false
+const config = site.Config { base: "./" }
 
-  <div class="sea dark" on.keydown.escape={game.make(:let_go)}>
+type Overlay = picker | help
+
+view Page() {
+  var overlay: Overlay? = none
+  var listener = shortcuts.Listener()
+  live commands = keys.commands(game.attempt.seabed.crabs())
+
+  <div
+    class="sea dark"
+    on.keydown={if @listener.press(event, @commands) is some(move) { game.make(move) }}
+  >
     <header class="masthead">
       <h1>"Whose Leg Is That"</h1>
-      <button class="ghost" aria-label="Seabeds" on.click={@is_picking = true}>
+      <button class="ghost" aria-label="Seabeds" on.click={@overlay = :picker}>
         <Icon name={icons.map}/><span class="wide-only">"Seabeds"</span>
+      </button>
+      <button class="ghost" aria-label="How to play" on.click={@overlay = :help}>
+        <Icon name={icons.circle_question_mark}/><span class="wide-only">"How to play"</span>
       </button>
     </header>
     if game.is_loading {
@@ -23,7 +39,8 @@ view Page() {
     } else {
       <Game key={game.here.id()}/>
     }
-    if @is_picking { <Picker on.close={@is_picking = false}/> }
+    if @overlay == :picker { <Picker on.close={@overlay = none}/> }
+    if @overlay == :help { <Help on.close={@overlay = none}/> }
     <toasts.ToastList/>
   </div>
 }

@@ -1,4 +1,5 @@
 import test_tabs { css, open_tab }
+import ./page_steps { body, foot, leg_count }
 
 with test_tabs
 
@@ -10,4 +11,26 @@ test "the first seabed shows its bodies, feet and ring where the chart has them"
   expect tab.count(css(".foot")) == 8
   expect tab.attribute(css("#foot-F5"), "transform") == "translate(300 240)"
   expect tab.attribute(css(".mark.crab-sky"), "transform") == "translate(180 300)"
+}
+
+test "the shortcuts do what the help says" {
+  tab = open_tab("/")
+  tab.click(foot("C1"))
+  tab.press("s")
+  expect tab.name_of(foot("C1")) == "Sky's foot at C1"
+  tab.press("ctrl+z")
+  expect leg_count(tab) == 0
+  tab.press("ctrl+shift+z")
+  tab.press("h")
+  tab.press("h")
+  expect leg_count(tab) == 2
+}
+
+test "keys don't reach the game while the help is open" {
+  tab = open_tab("/")
+  tab.click("How to play")
+  expect tab.is_visible("Choose Coral")
+  tab.press("c")
+  tab.click("Close")
+  expect tab.attribute(body("coral"), "aria-pressed") == "false"
 }

@@ -1,5 +1,4 @@
 .picker { width: min(54rem, 100vw - 1rem); max-width: none; }
-header { display: flex; align-items: center; justify-content: space-between; }
 
 .tiles { display: grid; grid-template-columns: repeat(6, 1fr); gap: 0.5rem; }
 .tiles.wild { grid-template-columns: repeat(4, 1fr); margin-top: 0.75rem; }

@@ -1,0 +1,3 @@
+.help { width: min(36rem, 100vw - 1rem); max-width: none; font-size: 0.95rem; }
+li + li { margin-top: 0.5rem; }
+strong { color: var(--sand); }
