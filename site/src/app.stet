@@ -48,7 +48,7 @@ view Page() {
 view Game() {
   <main class="play">
     <div>
-      <div class="pool">
+      <div class="pool" id="pool">
         if game.shows_finale { <Finale attempt={game.attempt}/> } else { <Board/> }
       </div>
       <div class="message" class.notice={game.current.notice is not none}>

@@ -34,3 +34,8 @@ test "keys don't reach the game while the help is open" {
   tab.click("Close")
   expect tab.attribute(body("coral"), "aria-pressed") == "false"
 }
+
+test "random play never breaks the page" {
+  set_time_limit(120s)
+  open_tab("/?seabed=4").run_random_steps(150)
+}

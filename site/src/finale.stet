@@ -16,6 +16,8 @@ pub view Finale(attempt: Tangle) {
   live poses = @walkers.reversed().map(walker => (walker.crab, walker.pose(@seconds)))
 
   task walk {
+    // On a phone, the last move is made in the ranking, which is below the seabed.
+    Window.scroll_into_view("pool")
     if Window.matches_media("(prefers-reduced-motion: reduce)") {
       @seconds = gait.duration(@walkers)
     }

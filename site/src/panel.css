@@ -17,5 +17,5 @@ hgroup p { color: var(--mist); }
 
 /* On a phone, what's needed in play comes right under the seabed. */
 @media (max-width: 50rem) {
-  .tools { order: -1; }
+  .tools, aside > :global([role="alert"]) { order: -1; }
 }

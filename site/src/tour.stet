@@ -11,7 +11,7 @@ fn level(title: Str, tip: Str, drawing: Str) -> Level {
 pub const levels: List<Level> = [
   level(
     "After You",
-    "The numbers on a shell are the lengths of its legs. Legs run straight, along a row, a column or a diagonal.",
+    "The numbers on a shell are the lengths of its legs. Legs run straight, along a row, a column or a diagonal. The blue ring is where blue passes on top.",
     """
       . . * * . . *
       . . . . . . .
