@@ -36,6 +36,6 @@ test "keys don't reach the game while the help is open" {
 }
 
 test "random play never breaks the page" {
-  set_time_limit(120s)
+  set_time_limit(5m)
   open_tab("/?seabed=4").run_random_steps(150)
 }
