@@ -43,7 +43,7 @@ task follow_address {
   @is_loading = false
 }
 
-fn load(take wanted: Place) -> Seabed {
+fn load(wanted: Place) -> Seabed {
   match wanted {
     :level(number) => tour.levels[number - 1].seabed
     :wild(depth, seed) => {
@@ -77,7 +77,7 @@ pub fn make(move: Move) {
 
 pub fn toggle_finale() { @shows_finale = @is_solved and not @shows_finale }
 
-fn save(take at: Place, take latest: Tangle) { @store.change(it => it.record(at, latest)) }
+fn save(at: Place, take latest: Tangle) { @store.change(it => it.record(at, latest)) }
 
 // If another tab has played on this seabed, Undo here would erase its moves, so the history goes.
 fn catch_up() {

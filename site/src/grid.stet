@@ -22,7 +22,12 @@ pub fn are_in_line(from: Spot, to: Spot) -> Bool {
 
 // Whether a straight line runs from one spot to the other, and passes over `spot` on its way.
 pub fn is_between(spot: Spot, from: Spot, to: Spot) -> Bool {
-  claim if result { spot != from and spot != to }
+  spec way = heading(from, to)
+  spec is_stepped_on = any step in 1..steps_between(from, to) {
+    spot.x == from.x + way.0 * step and spot.y == from.y + way.1 * step
+  }
+
+  claim result == (are_in_line(from, to) and is_stepped_on)
   claim if result {
     steps_between(from, spot) + steps_between(spot, to) == steps_between(from, to)
   }

@@ -58,6 +58,9 @@ pub fn Tangle.has_all_legs(self, crab: Crab) -> Bool {
 
 // Returns none if the crab could put another leg on this foot, whoever has it now.
 pub fn Tangle.refusal(self, crab: Crab, foot: Spot) -> Refusal? {
+  // A leg that keeps the rules is never refused.
+  claim (result is none) == (@seabed.body_of(crab) is some(own) and @has_room_for(own.leg_to(foot)))
+
   body = @seabed.body_of(crab) else return :not_on_seabed
   leg = body.leg_to(foot)
   if not @seabed.feet.has(foot) { return :not_on_seabed }
@@ -68,6 +71,11 @@ pub fn Tangle.refusal(self, crab: Crab, foot: Spot) -> Refusal? {
   none
 }
 
+spec fn Tangle.has_room_for(self, leg: Leg) -> Bool {
+  is_sound(leg, @seabed)
+    and count_legs(@legs, leg.crab, leg.reach()) < @seabed.listed(leg.crab, leg.reach())
+}
+
 // Gives a foot to a crab, taking it from any other that had it.
 pub fn Tangle.assign(edit self, crab: Crab, foot: Spot) {
   claim fails == ((old self).refusal(crab, foot) is not none)
@@ -76,8 +84,10 @@ pub fn Tangle.assign(edit self, crab: Crab, foot: Spot) {
   claim every leg in old @legs { leg.foot == foot or @legs.has(leg) }
 
   if @refusal(crab, foot) is some(reason) { fail reason }
-  body = @seabed.body_of(crab) else fail Refusal.not_on_seabed
-  @legs = @legs.filter(leg => leg.foot != foot) + [body.leg_to(foot)]
+  leg = @seabed.body_of(crab)?.leg_to(foot) else fail Refusal.not_on_seabed
+  @release(foot)
+  prove count_legs(@legs, crab, leg.reach()) < @seabed.listed(crab, leg.reach())
+  @legs.push(leg)
 }
 
 pub fn Tangle.release(edit self, foot: Spot) {
