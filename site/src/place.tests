@@ -15,3 +15,10 @@ test "each depth gives seabeds that have one answer" {
     }
   }
 }
+
+test "a link that has been shared still leads to the same crabs" {
+  ground = generator.generate(Depth.reef.recipe, 5150)
+  expect ground.marks.map(mark => mark.at.label()).join(" ") == "G2 H4 C7 E8"
+  expect ground.feet.map(foot => foot.label()).join("")
+    == "A1C1D1F1G1H1I1A2A3H3I3I4A6B7J7B8D8C9D9E9F10G10I10J10"
+}
