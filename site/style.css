@@ -67,7 +67,7 @@ dialog h2 { margin: 0; color: var(--sand); font: 600 1.4rem var(--font-heading);
 .message p { margin: 0; }
 .message.notice { position: relative; background: var(--sand); color: var(--ink); }
 
-@media (max-width: 50rem) {
+@media (max-width: 50rem), (max-width: 64rem) and (orientation: portrait) {
   .sea { --pool: min(100vw - 1rem, 36rem); grid-template-columns: var(--pool); }
   .masthead { min-height: 3.25rem; }
   .masthead h1 { font-size: 1.35rem; }

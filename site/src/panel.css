@@ -16,6 +16,6 @@ hgroup p { color: var(--mist); }
 .tools button:not(.primary, :disabled):hover { background: #ffffff26; }
 
 /* On a phone, what's needed in play comes right under the seabed. */
-@media (max-width: 50rem) {
+@media (max-width: 50rem), (max-width: 64rem) and (orientation: portrait) {
   .tools, aside > :global([role="alert"]) { order: -1; }
 }
