@@ -28,6 +28,11 @@ test "a circle of three blames its own rings and legs, and no others" {
     expect tab.count(css(".blame[cx='{x}'][cy='{y}']")) == 1
   }
 
+  // The arrow from B2 ends at the edge of the next ring, H5.
+  path = tab.attribute(css(".blame[cx='60'] + .arrow"), "d") else panic("there's no arrow")
+  [.., x, y] = path.words().list().filter_map(it => it.to_float()) else panic("it has no end")
+  expect (x - 420.0).hypot(y - 240.0) < 40.0
+
   // Coral's leg goes through G5 too, but isn't part of the circle.
   expect tab.attribute(css(".innocent"), "id") == "leg-G8"
 }

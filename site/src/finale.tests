@@ -61,3 +61,13 @@ test "a phone has room for the page, and scrolls back up for the walk" {
   wait(500ms)
   expect tab.bounding_box(css(".finale")).y > -1.0
 }
+
+test "hints finish the last seabed, and the tour leads on into the wild" {
+  set_time_limit(120s)
+  tab = open_tab("/?seabed=12")
+  for _ in 0..2 * (34 + 7) { tab.press("h") }
+  expect ranking(tab) == ["Pearl", "Sky", "Violet", "Kelp", "Coral", "Amber", "Rose"]
+  tab.click("Next seabed")
+  wait(1s)
+  expect tab.texts(css("h2")) == ["The Reef"]
+}

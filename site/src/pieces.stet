@@ -72,9 +72,6 @@ pub view Foot(foot: Spot) {
   </g>
 }
 
-const tick = "M-4 0-1 3.5 4.5-3"
-const swap_arrows = "M-3 5V-5l-3 3M3-5V5l3-3"
-
 table describe(state: MarkState) -> Str {
   :uncrossed   => "not crossed yet"
   :upside_down => "with the wrong crab on top"
@@ -99,7 +96,11 @@ pub view Ring(mark: Mark) {
     if @state != :uncrossed and not @is_in_circle {
       <g class="verdict" transform="translate(10 -22)">
         <circle r="10"/>
-        <path d={if @state == :right { tick } else { swap_arrows }}/>
+        if @state == :right {
+          <path class="tick" d="M-4 0-1 3.5 4.5-3"/>
+        } else {
+          <path class="swap" d="M-3 5V-5l-3 3M3-5V5l3-3"/>
+        }
       </g>
     }
   </g>
