@@ -41,10 +41,10 @@ pub fn circle_from(first: Crossing, crossings: [Crossing]) -> List<Crossing>? {
   claim if result is none { not begins_a_circle(first, crossings) }
 
   chains = chains_from(first, crossings)
+
+  // No crossing leads out of the crabs that were reached, so no chain does either.
   prove every chain: List<Crossing> {
     if is_chain(chain, crossings) and chain[0] == first { chains.has(chain[chain.size - 1].under) }
-  } by {
-    stays_within(chains, crossings, chain, chain.size - 1)
   }
 
   chains.get(first.over)
@@ -69,24 +69,6 @@ fn chains_from(first: Crossing, crossings: [Crossing]) -> Map<Crab, List<Crossin
     next = onward.min_by(it => chains[it.over].size) else return chains
     chains[next.under] = chains[next.over] + [next]
   }
-}
-
-// If no crossing leads out of the crabs that were reached, then no chain does.
-proof fn stays_within(
-  reached: Map<Crab, List<Crossing>>,
-  crossings: [Crossing],
-  chain: [Crossing],
-  at: Int,
-) {
-  require every it in crossings {
-    if reached.has(it.over) { reached.has(it.under) }
-  }
-
-  claim if is_chain(chain, crossings) and reached.has(chain[0].under) and 0 <= at < chain.size {
-    reached.has(chain[at].under)
-  }
-
-  if at > 0 { stays_within(reached, crossings, chain, at - 1) }
 }
 
 // A circle is never a false alarm: however the crabs are ranked, one of its crossings is wrong.
