@@ -13,7 +13,7 @@
 .gap { stroke: var(--wine); stroke-width: 8; }
 
 @media (prefers-reduced-motion: no-preference) {
-  .arrow { animation: chase 0.8s linear infinite; }
+  .arrow { animation: chase 0.8s linear 8; }
 }
 
 @keyframes chase {
