@@ -11,11 +11,26 @@ pub fn Spot.label(self) -> Text { "{column_label(@x)}{@y + 1}" }
 pub fn column_label(x: Coordinate) -> Text { "{Char(u8(x) + 'A')}" }
 
 pub fn steps_between(from: Spot, to: Spot) -> Int {
+  // It's the fewest steps that get there, if each goes at most one column and one row.
+  claim is_within(result, from, to) and not is_within(result - 1, from, to)
+
   max((to.x - from.x).abs(), (to.y - from.y).abs())
+}
+
+spec fn is_within(steps: Int, from: Spot, to: Spot) -> Bool {
+  from.x - steps <= to.x <= from.x + steps and from.y - steps <= to.y <= from.y + steps
 }
 
 // Whether two different spots share a row, a column or a diagonal.
 pub fn are_in_line(from: Spot, to: Spot) -> Bool {
+  // One of the eight steps, taken again and again, leads from one to the other.
+  spec steps = steps_between(from, to)
+  spec is_one_way = any right in -1..=1, below in -1..=1 {
+    to.x == from.x + right * steps and to.y == from.y + below * steps
+  }
+
+  claim result == (steps > 0 and is_one_way)
+
   (across, down) = ((to.x - from.x).abs(), (to.y - from.y).abs())
   from != to and (across == 0 or down == 0 or across == down)
 }
@@ -36,6 +51,11 @@ pub fn is_between(spot: Spot, from: Spot, to: Spot) -> Bool {
 }
 
 fn heading(from: Spot, to: Spot) -> (Int, Int) {
+  spec steps = steps_between(from, to)
+  claim if are_in_line(from, to) {
+    to.x == from.x + result.0 * steps and to.y == from.y + result.1 * steps
+  }
+
   ((to.x - from.x).clamp(-1, 1), (to.y - from.y).clamp(-1, 1))
 }
 

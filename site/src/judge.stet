@@ -38,7 +38,20 @@ fn crossings_at(legs: [Leg], mark: Mark) -> List<Crossing> {
 }
 
 pub fn is_taller(ranking: [Crab], crab: Crab, other: Crab) -> Bool {
+  // Reading from the top, the crab has come by the time that the other first does.
+  claim result == any cut in 0..ranking.size {
+    ranking[..cut].has(crab) and not ranking[..cut].has(other) and ranking[cut] == other
+  }
+
   ranking.find(crab) is some(place) and ranking.find(other) is some(lower) and place < lower
+}
+
+// Of two crabs in a ranking, just one is the taller, and no crab is taller than itself.
+pub proof fn one_is_taller(ranking: [Crab], crab: Crab, other: Crab) {
+  claim not (is_taller(ranking, crab, other) and is_taller(ranking, other, crab))
+  claim if crab != other and ranking.has(crab) and ranking.has(other) {
+    is_taller(ranking, crab, other) or is_taller(ranking, other, crab)
+  }
 }
 
 // A mark is `upside_down` if its legs cross, but the ranking puts the wrong one on top.

@@ -21,9 +21,19 @@ pub data Leg { crab: Crab, hip: Spot, foot: Spot }
 
 pub fn Body.leg_to(self, foot: Spot) -> Leg { Leg { crab: @crab, hip: @at, foot } }
 
-pub fn Leg.reach(self) -> Int { grid.steps_between(@hip, @foot) }
+pub fn Leg.reach(self) -> Int {
+  claim result == grid.steps_between(@foot, @hip)
 
-pub fn Leg.passes(self, spot: Spot) -> Bool { grid.is_between(spot, @hip, @foot) }
+  grid.steps_between(@hip, @foot)
+}
+
+pub fn Leg.passes(self, spot: Spot) -> Bool {
+  // A leg passes the same spots whichever end it's drawn from, and neither end is one of them.
+  claim result == grid.is_between(spot, @foot, @hip)
+  claim if result { spot != @hip and spot != @foot }
+
+  grid.is_between(spot, @hip, @foot)
+}
 
 pub fn Leg.goes_over(self, mark: Mark) -> Bool { @crab == mark.top and @passes(mark.at) }
 

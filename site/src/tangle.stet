@@ -45,7 +45,13 @@ pub fn Tangle.new(take ground: Seabed) -> Tangle {
   Tangle { ranking: ground.crabs(), seabed: ground, legs: [] }
 }
 
-pub fn Tangle.owner(self, foot: Spot) -> Crab? { @legs.first_where(leg => leg.foot == foot)?.crab }
+pub fn Tangle.owner(self, foot: Spot) -> Crab? {
+  claim every crab: Crab {
+    (result == crab) == @legs.any(leg => leg.crab == crab and leg.foot == foot)
+  }
+
+  @legs.first_where(leg => leg.foot == foot)?.crab
+}
 
 // How many legs of this reach the crab has yet to place.
 pub fn Tangle.spare(self, crab: Crab, reach: Int) -> Int {
@@ -105,7 +111,15 @@ pub fn Tangle.move_rank(edit self, from: Size, to: Size) {
 }
 
 // 0 is the place of the tallest crab.
-pub fn Tangle.rank_of(self, crab: Crab) -> Int { @ranking.find(crab) else @ranking.size }
+pub fn Tangle.rank_of(self, crab: Crab) -> Int {
+  claim if @ranking.has(crab) {
+    @ranking[result] == crab and not @ranking[..result].has(crab)
+  } else {
+    result == @ranking.size
+  }
+
+  @ranking.find(crab) else @ranking.size
+}
 
 // The order in which to draw the legs, so that a taller crab is on top wherever two of them cross.
 pub fn Tangle.legs_from_lowest(self) -> List<Leg> {
