@@ -20,6 +20,7 @@ pub type Tangle {
   }
   claim every leg in @legs { is_sound(leg, @seabed) }
   claim is_permutation(@ranking, @seabed.crabs())
+  claim every method { @seabed == old @seabed }
 
 // A leg runs straight from its own crab's body to a foot, and over no other body or foot.
 spec fn is_sound(leg: Leg, ground: Seabed) -> Bool {
@@ -42,6 +43,8 @@ pub type Refusal =
   | used_up(reach: Int)
 
 pub fn Tangle.new(take ground: Seabed) -> Tangle {
+  claim result.seabed == ground and result.legs.is_empty() and result.ranking == ground.crabs()
+
   Tangle { ranking: ground.crabs(), seabed: ground, legs: [] }
 }
 
@@ -66,6 +69,9 @@ pub fn Tangle.has_all_legs(self, crab: Crab) -> Bool {
 pub fn Tangle.refusal(self, crab: Crab, foot: Spot) -> Refusal? {
   // A leg that keeps the rules is never refused.
   claim (result is none) == (@seabed.body_of(crab) is some(own) and @has_room_for(own.leg_to(foot)))
+  claim if result is some(reason) and @seabed.body_of(crab) is some(own) {
+    @is_true_of(reason, own.leg_to(foot))
+  }
 
   body = @seabed.body_of(crab) else return :not_on_seabed
   leg = body.leg_to(foot)
@@ -82,12 +88,32 @@ spec fn Tangle.has_room_for(self, leg: Leg) -> Bool {
     and count_legs(@legs, leg.crab, leg.reach()) < @seabed.listed(leg.crab, leg.reach())
 }
 
+spec fn Tangle.is_true_of(self, reason: Refusal, leg: Leg) -> Bool {
+  listed = @seabed.listed(leg.crab, leg.reach())
+  match reason {
+    :not_on_seabed => not @seabed.feet.has(leg.foot)
+    :not_in_line => not grid.are_in_line(leg.hip, leg.foot)
+    :blocked(by) =>
+      leg.passes(by) and (@seabed.feet.has(by) or @seabed.bodies.any(it => it.at == by))
+    :not_listed(reach) => reach == leg.reach() and listed == 0
+    :used_up(reach) =>
+      reach == leg.reach() and listed > 0 and count_legs(@legs, leg.crab, reach) == listed
+  }
+}
+
 // Gives a foot to a crab, taking it from any other that had it.
 pub fn Tangle.assign(edit self, crab: Crab, foot: Spot) {
   claim fails == ((old self).refusal(crab, foot) is not none)
   claim if fails { identical(self, old self) }
   claim if succeeds { @legs.any(leg => leg.crab == crab and leg.foot == foot) }
   claim every leg in old @legs { leg.foot == foot or @legs.has(leg) }
+  claim @ranking == old @ranking
+
+  // It adds just the one leg.
+  claim if succeeds {
+    @seabed.body_of(crab) is some(body)
+      and @legs == (old @legs).filter(leg => leg.foot != foot) + [Leg { crab, hip: body.at, foot }]
+  }
 
   if @refusal(crab, foot) is some(reason) { fail reason }
   leg = @seabed.body_of(crab)?.leg_to(foot) else fail Refusal.not_on_seabed
@@ -98,6 +124,7 @@ pub fn Tangle.assign(edit self, crab: Crab, foot: Spot) {
 
 pub fn Tangle.release(edit self, foot: Spot) {
   claim @legs == (old @legs).filter(leg => leg.foot != foot)
+  claim @ranking == old @ranking
 
   @legs.retain(leg => leg.foot != foot)
 }
@@ -105,6 +132,9 @@ pub fn Tangle.release(edit self, foot: Spot) {
 // Moves the crab at one place in the ranking to another, and leaves the rest in order.
 pub fn Tangle.move_rank(edit self, from: Size, to: Size) {
   require from < @ranking.size and to < @ranking.size
+  claim @ranking[to] == (old @ranking)[from]
+  claim @ranking.without(to) == (old @ranking).without(from)
+  claim @legs == old @legs
 
   crab = @ranking.remove(from)
   @ranking.insert(to, crab)
