@@ -54,12 +54,31 @@ pub proof fn one_is_taller(ranking: [Crab], crab: Crab, other: Crab) {
   }
 }
 
+// The judge and the picture agree: a taller crab's legs are drawn after a shorter one's.
+pub proof fn taller_is_drawn_later(attempt: Tangle) {
+  claim if attempt.legs_from_lowest() returns drawn {
+    every i, leg in drawn {
+      every j, other in drawn {
+        if is_taller(attempt.ranking, leg.crab, other.crab) { i > j }
+      }
+    }
+  }
+}
+
 // A mark is `upside_down` if its legs cross, but the ranking puts the wrong one on top.
 pub type MarkState = uncrossed | upside_down | right
 
 pub fn mark_state(attempt: Tangle, mark: Mark) -> MarkState {
   claim (result == :right) == is_kept(attempt, mark)
+  claim (result == :uncrossed) == not is_crossed(attempt.legs, mark)
+  claim if result == :upside_down {
+    any leg in attempt.legs {
+      leg.passes(mark.at) and is_taller(attempt.ranking, leg.crab, mark.top)
+    }
+  }
 
+  prove every leg in attempt.legs { attempt.seabed.crabs().has(leg.crab) }
+  prove every leg in attempt.legs { attempt.ranking.has(leg.crab) }
   under = attempt.legs.filter(leg => leg.goes_under(mark))
   if under.is_empty() or not attempt.legs.any(leg => leg.goes_over(mark)) { return :uncrossed }
   if under.all(leg => is_taller(attempt.ranking, mark.top, leg.crab)) {
@@ -67,6 +86,11 @@ pub fn mark_state(attempt: Tangle, mark: Mark) -> MarkState {
   } else {
     :upside_down
   }
+}
+
+spec fn is_crossed(legs: [Leg], mark: Mark) -> Bool {
+  legs.any(leg => leg.crab == mark.top and leg.passes(mark.at))
+    and legs.any(leg => leg.crab != mark.top and leg.passes(mark.at))
 }
 
 pub fn is_solved(attempt: Tangle) -> Bool {
