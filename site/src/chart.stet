@@ -12,7 +12,7 @@ import ./seabed { Body, Crab, Mark, Seabed }
 // Charts never come from a player, so a faulty one panics.
 pub fn parse(chart: Str) -> Seabed {
   rows = chart.lines()
-  var parsed = Seabed { size: rows.size, bodies: [], feet: [], marks: [] }
+  var bodies = List<Body>(), feet = List<Spot>(), marks = List<Mark>()
   for y, row in rows {
     var parts = row.split('|').list()
     cells = parts.remove(0)
@@ -20,16 +20,15 @@ pub fn parse(chart: Str) -> Seabed {
       at = Spot { x, y }
       match cell[0] {
         '.' => {}
-        '*' => parsed.feet.push(at)
-        'a'..='z' => parsed.marks.push(Mark { at, top: crab_named(cell) })
-        else =>
-          parsed.bodies.push(Body { crab: crab_named(cell), at, reaches: numbers(parts.remove(0)) })
+        '*' => feet.push(at)
+        'a'..='z' => marks.push(Mark { at, top: crab_named(cell) })
+        else => bodies.push(Body { crab: crab_named(cell), at, reaches: numbers(parts.remove(0)) })
       }
     }
   }
 
-  parsed.bodies.sort_by(body => Int(body.crab))
-  parsed
+  bodies.sort_by(body => Int(body.crab))
+  Seabed.of(rows.size, bodies, feet, marks) else panic("the chart isn't a seabed")
 }
 
 // The way to add a seabed to the source is to generate one and print it with this.

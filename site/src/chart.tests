@@ -5,7 +5,7 @@ test "a chart gives its bodies, feet and marks" {
     . S . K  | 2 | 2 3
     C c . *  | 3
     . * . .
-    . . . .
+    * . . *
     """)
   expect parsed.size == 4
   expect parsed.bodies == [
@@ -13,6 +13,6 @@ test "a chart gives its bodies, feet and marks" {
     Body { crab: :sky, at: spot("B1"), reaches: [2] },
     Body { crab: :kelp, at: spot("D1"), reaches: [2, 3] },
   ]
-  expect parsed.feet == [spot("D2"), spot("B3")]
+  expect parsed.feet == [spot("D2"), spot("B3"), spot("A4"), spot("D4")]
   expect parsed.marks == [Mark { at: spot("B2"), top: :coral }]
 }

@@ -1,5 +1,5 @@
 import ./chart
-import ./helpers { spot, two_crabs }
+import ./helpers { two_crabs, without_marks }
 
 test "each step names what forces it" {
   solution = solve(two_crabs()) else panic("it has an answer")
@@ -13,11 +13,18 @@ test "each step names what forces it" {
 }
 
 test "a seabed whose marks leave the ranking open has no solution" {
-  expect solve(Seabed { ..two_crabs(), marks: [] }) is none
+  expect solve(without_marks(two_crabs())) is none
 }
 
 test "a foot that nobody can reach leaves no solution" {
-  expect solve(Seabed { ..two_crabs(), feet: two_crabs().feet + [spot("E4")] }) is none
+  ground = chart.parse("""
+    . . S . .  | 2 3 4
+    . . . . .
+    C . s * *  | 2 3
+    . . . . *
+    * . * . .
+    """)
+  expect solve(ground) is none
 }
 
 test "nothing is forced where two feet could be swapped" {

@@ -20,6 +20,10 @@ pub fn two_crabs() -> Seabed {
     """)
 }
 
+pub fn without_marks(ground: Seabed) -> Seabed {
+  Seabed.of(ground.size, ground.bodies, ground.feet, []) else panic("a seabed needs no marks")
+}
+
 // A tangle with legs that are written as in "coral:D3 sky:C5".
 pub fn tangle_of(ground: Seabed, legs: Str) -> Tangle {
   var made = Tangle(ground)

@@ -94,17 +94,18 @@ fn Pile.can_mark(self, at: Spot) -> Bool {
     and not @swappable.any(leg => leg.passes(at))
 }
 
-// What's left to see. Everything is sorted, so that its order gives nothing away.
-pub fn Pile.hide_legs(self) -> Seabed {
+// What's left to see. Everything is sorted, so that its order gives nothing away. Returns none if
+// that isn't a seabed.
+pub fn Pile.hide_legs(self) -> Seabed? {
   bodies = @bodies.map(body => {
     reaches = @legs.filter(leg => leg.crab == body.crab).map(leg => leg.reach())
     Body { ..body, reaches: reaches.sorted() }
   })
 
-  Seabed {
-    size: @size,
-    bodies: bodies.sorted_by(body => Int(body.crab)),
-    feet: @legs.map(leg => leg.foot).sorted_by(foot => (foot.y, foot.x)),
-    marks: @marks.sorted_by(mark => (mark.at.y, mark.at.x)),
-  }
+  Seabed.of(
+    @size,
+    bodies.sorted_by(body => Int(body.crab)),
+    @legs.map(leg => leg.foot).sorted_by(foot => (foot.y, foot.x)),
+    @marks.sorted_by(mark => (mark.at.y, mark.at.x)),
+  )
 }

@@ -39,16 +39,76 @@ pub fn Leg.goes_over(self, mark: Mark) -> Bool { @crab == mark.top and @passes(m
 
 pub fn Leg.goes_under(self, mark: Mark) -> Bool { @crab != mark.top and @passes(mark.at) }
 
-pub data Seabed { size: Int, bodies: List<Body>, feet: List<Spot>, marks: List<Mark> }
+pub type Seabed {
+  pub readonly size: Int,
+  pub readonly bodies: List<Body>,
+  pub readonly feet: List<Spot>,
+  pub readonly marks: List<Mark>,
+}
+  claim is_well_formed(@size, @bodies, @feet, @marks)
 
-pub fn Seabed.crabs(self) -> List<Crab> { @bodies.map(body => body.crab) }
+// Everything has a spot of its own on the grid, no crab has two bodies, and there are as many feet
+// as there are legs on the lists.
+spec fn is_well_formed(size: Int, bodies: [Body], feet: [Spot], marks: [Mark]) -> Bool {
+  spots = bodies.map(body => body.at) + feet + marks.map(mark => mark.at)
+  size <= grid.max_size
+    and (every spot in spots { spot.x < size and spot.y < size })
+    and spots.all_distinct(spot => spot)
+    and bodies.all_distinct(body => body.crab)
+    and feet.size == bodies.sum(body => body.reaches.size)
+}
+
+pub fn Seabed.of(
+  size: Int,
+  take bodies: List<Body>,
+  take feet: List<Spot>,
+  take marks: List<Mark>,
+) -> Seabed? {
+  claim (result is not none) == is_well_formed(size, bodies, feet, marks)
+  claim if result is some(it) {
+    it.size == size and it.bodies == bodies and it.feet == feet and it.marks == marks
+  }
+
+  spots = bodies.map(body => body.at) + feet + marks.map(mark => mark.at)
+  if size > grid.max_size or spots.any(spot => max(spot.x, spot.y) >= size) { return none }
+  if has_repeats(spots) or has_repeats(bodies.map(body => body.crab)) { return none }
+  if feet.size != bodies.sum(body => body.reaches.size) { return none }
+  Seabed { size, bodies, feet, marks }
+}
+
+fn has_repeats<T: Equal>(items: [T]) -> Bool {
+  for i, item in items {
+    if items[..i].has(item) { return true }
+  }
+
+  false
+}
+
+pub fn Seabed.crabs(self) -> List<Crab> {
+  claim every crab: Crab { result.has(crab) == @bodies.any(body => body.crab == crab) }
+  claim result.all_distinct(crab => crab)
+
+  @bodies.map(body => body.crab)
+}
 
 pub fn Seabed.body_of(self, crab: Crab) -> read Body? {
+  claim every body in @bodies {
+    if body.crab == crab { result == body }
+  }
+
+  claim if result is some(body) { body.crab == crab and @bodies.has(body) }
+
   @bodies.first_where(body => body.crab == crab)
 }
 
 // How many legs of this reach are on the crab's list.
 pub fn Seabed.listed(self, crab: Crab, reach: Int) -> Int {
+  claim every body in @bodies {
+    if body.crab == crab { result == body.reaches.count_of(reach) }
+  }
+
+  claim result == 0 or @bodies.any(body => body.crab == crab)
+
   body = @body_of(crab) else return 0
   body.reaches.count(it => it == reach)
 }
