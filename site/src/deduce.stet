@@ -2,9 +2,11 @@
 // hints, and tells the generator which seabeds are fair.
 import ./circles
 import ./grid { Spot }
-import ./judge { Crossing }
-import ./seabed { Crab, Leg, Mark, Seabed }
-import ./tangle { Tangle }
+import ./judge { Crossing, completes }
+import ./seabed { Body, Crab, Leg, Mark, Seabed }
+import ./tangle { Tangle, count_legs }
+
+part proofs/deduce
 
 // Something that only a leg can give.
 pub type Need = over(Mark) | under(Mark) | owner(foot: Spot) | reach(crab: Crab, steps: Int)
@@ -43,29 +45,99 @@ fn only_tallest(crabs: [Crab], crossings: [Crossing]) -> Crab? {
 
 // Heights are the hardest thing to reason about, so they're used only when nothing else is left.
 pub fn next_step(attempt: Tangle) -> Step? {
+  claim if result is some(step) { step.is_sound(attempt) }
+
   open = open_legs(attempt)
+  proof open_legs_are_enough(open, attempt)
   if forced(attempt, open, []) is some(step) { return step }
   rivals = open.filter_map(leg => as_rival(attempt, leg))
   forced(attempt, open.filter(leg => not rivals.any(rival => rival.leg == leg)), rivals)
 }
 
+// The leg can be placed. However the attempt is finished, it'll have that leg and none of the
+// rivals.
+pub spec fn Step.is_sound(self, attempt: Tangle) -> Bool {
+  is_open(@leg, attempt)
+    and is_forced(@leg, attempt)
+    and every rival in @rivals { is_ruled_out(rival.leg, attempt) }
+}
+
+spec fn is_open(leg: Leg, attempt: Tangle) -> Bool {
+  attempt.seabed.bodies.any(body => body.crab == leg.crab and body.at == leg.hip)
+    and attempt.legs.all(it => it.foot != leg.foot)
+    and attempt.allows(leg.crab, leg.foot)
+}
+
+spec fn is_forced(leg: Leg, attempt: Tangle) -> Bool {
+  every answer: Tangle {
+    if completes(answer, attempt) { answer.legs.has(leg) }
+  }
+}
+
+spec fn is_ruled_out(leg: Leg, attempt: Tangle) -> Bool {
+  every answer: Tangle {
+    if completes(answer, attempt) { not answer.legs.has(leg) }
+  }
+}
+
+// No way of finishing the attempt takes any leg but these.
+spec fn are_enough(open: [Leg], attempt: Tangle) -> Bool {
+  every answer: Tangle {
+    if completes(answer, attempt) {
+      every leg in answer.legs { attempt.legs.has(leg) or open.has(leg) }
+    }
+  }
+}
+
 // Every leg that could be put on a foot that has no owner.
 fn open_legs(attempt: Tangle) -> List<Leg> {
+  claim every leg: Leg { result.has(leg) == is_open(leg, attempt) }
+
   free = attempt.seabed.feet.filter(foot => attempt.owner(foot) is none)
-  attempt.seabed.bodies.flat_map(body => {
-    free.filter(foot => attempt.refusal(body.crab, foot) is none).map(foot => body.leg_to(foot))
-  })
+  attempt.seabed.bodies.flat_map(body => legs_that_fit(attempt, body, free))
+}
+
+fn legs_that_fit(attempt: Tangle, body: Body, feet: [Spot]) -> List<Leg> {
+  claim every leg: Leg {
+    result.has(leg)
+      == (leg == body.leg_to(leg.foot)
+        and feet.has(leg.foot)
+        and attempt.allows(leg.crab, leg.foot))
+  }
+
+  feet.filter(foot => attempt.refusal(body.crab, foot) is none).map(foot => body.leg_to(foot))
 }
 
 fn as_rival(attempt: Tangle, leg: Leg) -> Rival? {
-  found = circles.find_all(judge.crossings(attempt.legs + [leg], attempt.seabed.marks))
-  Rival { leg, circle: try found.first() }
+  claim if result is some(rival) { rival.leg == leg and is_ruled_out(leg, attempt) }
+
+  legs = attempt.legs + [leg]
+  crossings = judge.crossings(legs, attempt.seabed.marks)
+  circle = try circles.find_all(crossings).first()
+  prove every answer: Tangle {
+    if completes(answer, attempt) { not answer.legs.has(leg) }
+  } by {
+    judge.answer_fits_crossings(answer, legs, crossings)
+    circles.no_ranking_fits(circle, crossings, answer.ranking)
+  }
+
+  Rival { leg, circle }
 }
 
 fn forced(attempt: Tangle, open: [Leg], rivals: [Rival]) -> Step? {
+  proved require are_enough(open, attempt), every leg in open { is_open(leg, attempt) }
+  proved require every rival in rivals { is_ruled_out(rival.leg, attempt) }
+  claim if result is some(step) { step.is_sound(attempt) }
+
   for need in needs(attempt.seabed) {
     options = open.filter(leg => need.is_met_by(leg))
     if options.first() is some(leg) and options.size == need.legs_wanted(attempt) {
+      prove every answer: Tangle {
+        if completes(answer, attempt) { answer.legs.has(leg) }
+      } by {
+        all_options_are_taken(need, options, attempt, answer)
+      }
+
       return Step { leg, need, rivals: rivals.filter(rival => need.is_met_by(rival.leg)) }
     }
   }
@@ -75,10 +147,20 @@ fn forced(attempt: Tangle, open: [Leg], rivals: [Rival]) -> Step? {
 
 // The needs that are easiest to spot come first.
 fn needs(ground: Seabed) -> List<Need> {
+  claim every need in result { need.arises_on(ground) }
+
   ground.marks.map(mark => Need.over(mark))
     + ground.bodies.flat_map(body => body.reaches.map(reach => Need.reach(body.crab, reach)))
     + ground.marks.map(mark => Need.under(mark))
     + ground.feet.map(foot => Need.owner(foot))
+}
+
+spec fn Need.arises_on(self, ground: Seabed) -> Bool {
+  match self {
+    :over(mark) | :under(mark) => ground.marks.has(mark)
+    :owner(foot) => ground.feet.has(foot)
+    :reach(_, _) => true
+  }
 }
 
 fn Need.is_met_by(self, leg: Leg) -> Bool {

@@ -1,6 +1,6 @@
 // What the marks make of a tangle, and whether it's solved.
 import ./grid { Spot }
-import ./seabed { Crab, Leg, Mark }
+import ./seabed { Crab, Leg, Mark, Seabed }
 import ./tangle { Tangle, count_legs }
 
 // Two legs that meet at a mark, which says that `over` has to be taller than `under`.
@@ -94,13 +94,34 @@ spec fn is_crossed(legs: [Leg], mark: Mark) -> Bool {
 }
 
 pub fn is_solved(attempt: Tangle) -> Bool {
-  spec marks_are_kept = every mark in attempt.seabed.marks { is_kept(attempt, mark) }
-  claim result == (feet_are_owned(attempt) and lists_match(attempt) and marks_are_kept)
+  claim result == is_answer(attempt, attempt.seabed)
 
   ground = attempt.seabed
   ground.feet.all(foot => attempt.owner(foot) is not none)
     and ground.bodies.all(body => body.reaches.all(reach => attempt.spare(body.crab, reach) == 0))
     and ground.marks.all(mark => mark_state(attempt, mark) == :right)
+}
+
+pub spec fn is_answer(attempt: Tangle, ground: Seabed) -> Bool {
+  attempt.seabed == ground
+    and feet_are_owned(attempt)
+    and lists_match(attempt)
+    and every mark in ground.marks { is_kept(attempt, mark) }
+}
+
+// The player could get to this answer without lifting a leg.
+pub spec fn completes(answer: Tangle, attempt: Tangle) -> Bool {
+  is_answer(answer, attempt.seabed) and every leg in attempt.legs { answer.legs.has(leg) }
+}
+
+// An answer ranks the right way round each crossing that some of its legs make.
+pub proof fn answer_fits_crossings(answer: Tangle, legs: [Leg], made: [Crossing]) {
+  require is_answer(answer, answer.seabed), every leg in legs { answer.legs.has(leg) }
+  require every it in made {
+    answer.seabed.marks.has(Mark { at: it.at, top: it.over }) and is_made(it, legs)
+  }
+
+  claim every it in made { is_taller(answer.ranking, it.over, it.under) }
 }
 
 spec fn feet_are_owned(attempt: Tangle) -> Bool {

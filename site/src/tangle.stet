@@ -49,6 +49,7 @@ pub fn Tangle.new(take ground: Seabed) -> Tangle {
 }
 
 pub fn Tangle.owner(self, foot: Spot) -> Crab? {
+  claim (result is none) == @legs.all(leg => leg.foot != foot)
   claim every crab: Crab {
     (result == crab) == @legs.any(leg => leg.crab == crab and leg.foot == foot)
   }
@@ -68,7 +69,7 @@ pub fn Tangle.has_all_legs(self, crab: Crab) -> Bool {
 // Returns none if the crab could put another leg on this foot, whoever has it now.
 pub fn Tangle.refusal(self, crab: Crab, foot: Spot) -> Refusal? {
   // A leg that keeps the rules is never refused.
-  claim (result is none) == (@seabed.body_of(crab) is some(own) and @has_room_for(own.leg_to(foot)))
+  claim (result is none) == @allows(crab, foot)
   claim if result is some(reason) and @seabed.body_of(crab) is some(own) {
     @is_true_of(reason, own.leg_to(foot))
   }
@@ -81,6 +82,10 @@ pub fn Tangle.refusal(self, crab: Crab, foot: Spot) -> Refusal? {
   if @seabed.listed(crab, leg.reach()) == 0 { return :not_listed(leg.reach()) }
   if @spare(crab, leg.reach()) == 0 { return :used_up(leg.reach()) }
   none
+}
+
+pub spec fn Tangle.allows(self, crab: Crab, foot: Spot) -> Bool {
+  @seabed.body_of(crab) is some(body) and @has_room_for(body.leg_to(foot))
 }
 
 spec fn Tangle.has_room_for(self, leg: Leg) -> Bool {

@@ -1,0 +1,51 @@
+// Why the solver's reasoning is sound.
+part of deduce
+
+proof fn open_legs_are_enough(open: [Leg], attempt: Tangle) {
+  require every leg: Leg { open.has(leg) == is_open(leg, attempt) }
+  claim are_enough(open, attempt)
+
+  prove every answer: Tangle, leg: Leg {
+    if completes(answer, attempt) and answer.legs.has(leg) and not attempt.legs.has(leg) {
+      open.has(leg)
+    }
+  } by {
+    missing_leg_is_open(leg, attempt, answer)
+  }
+}
+
+// The answer gives the foot to nobody else, and the crab no more legs than it lists.
+proof fn missing_leg_is_open(leg: Leg, attempt: Tangle, answer: Tangle) {
+  require completes(answer, attempt), answer.legs.has(leg), not attempt.legs.has(leg)
+  claim is_open(leg, attempt)
+
+  placed = attempt.legs.filter(it => it.crab == leg.crab and it.reach() == leg.reach())
+  all = answer.legs.filter(it => it.crab == leg.crab and it.reach() == leg.reach())
+  prove placed.all_distinct(it => it)
+  pigeonhole(placed + [leg], it => it, all)
+  prove count_legs(attempt.legs, leg.crab, leg.reach())
+    < count_legs(answer.legs, leg.crab, leg.reach())
+  prove attempt.legs.all(it => it.foot != leg.foot)
+  prove attempt.allows(leg.crab, leg.foot)
+}
+
+// If a need has no more options than it wants legs, the answer has every one of them.
+proof fn all_options_are_taken(need: Need, options: [Leg], attempt: Tangle, answer: Tangle) {
+  require completes(answer, attempt), need.arises_on(attempt.seabed)
+  require every leg in answer.legs {
+    if need.is_met_by(leg) { attempt.legs.has(leg) or options.has(leg) }
+  }
+
+  require options.size == need.legs_wanted(attempt)
+  claim every leg in options { answer.legs.has(leg) }
+
+  if need is :reach(crab, steps) {
+    placed = attempt.legs.filter(it => it.crab == crab and it.reach() == steps)
+    all = answer.legs.filter(it => it.crab == crab and it.reach() == steps)
+    prove all.size == count_legs(answer.legs, crab, steps)
+    prove placed.size == count_legs(attempt.legs, crab, steps)
+    prove all.size == placed.size + options.size
+    prove all.all_distinct(it => it)
+    pigeonhole(all, it => it, options + placed)
+  }
+}
