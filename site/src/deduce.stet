@@ -2,7 +2,7 @@
 // hints, and tells the generator which seabeds are fair.
 import ./circles
 import ./grid { Spot }
-import ./judge { Crossing, completes }
+import ./judge { Crossing, completes, is_answer }
 import ./seabed { Body, Crab, Leg, Mark, Seabed }
 import ./tangle { Tangle, count_legs }
 
@@ -21,26 +21,92 @@ pub data Solution { solved: Tangle, steps: List<Step> }
 
 // Returns none if the seabed has no answer or several, or if finding it would take a guess.
 pub fn solve(ground: Seabed) -> Solution? {
-  claim if result is some(solution) { judge.is_solved(solution.solved) }
+  claim if result is some(solution) { judge.is_only_answer(solution.solved, ground) }
 
   var solved = Tangle(ground), steps = List<Step>()
   while next_step(solved) is some(step) {
+    invariant solved.seabed == ground
+    invariant every answer: Tangle {
+      if is_answer(answer, ground) { completes(answer, solved) }
+    }
+
     solved.assign(step.leg.crab, step.leg.foot) catch _ { return none }
     steps.push(step)
   }
 
-  crossings = judge.crossings(solved.legs, ground.marks)
-  for place in 0..ground.bodies.size {
-    tallest = try only_tallest(solved.ranking[place..], crossings)
-    solved.move_rank(try solved.ranking.find(tallest), place)
+  solved = try ranked(solved)
+  if not judge.is_solved(solved) { return none }
+  prove every answer: Tangle {
+    if is_answer(answer, ground) { judge.are_alike(answer, solved) }
+  } by {
+    nothing_is_left(solved, answer)
   }
 
-  if judge.is_solved(solved) { Solution { solved, steps } } else { none }
+  Solution { solved, steps }
+}
+
+// Returns none unless the crossings allow just one ranking.
+fn ranked(take attempt: Tangle) -> Tangle? {
+  claim if result is some(it) {
+    it.seabed == attempt.seabed
+      and it.legs == attempt.legs
+      and is_ranked_down_to(it.ranking.size, it)
+  }
+
+  crossings = judge.crossings(attempt.legs, attempt.seabed.marks)
+  spec start = attempt
+  prove every answer: Tangle {
+    if completes(answer, start) { judge.fits(answer.ranking, crossings) }
+  } by {
+    judge.answer_fits_crossings(answer, attempt.legs, crossings)
+  }
+
+  for place in 0..attempt.ranking.size {
+    invariant attempt.seabed == start.seabed and attempt.legs == start.legs
+    invariant is_ranked_down_to(place, attempt)
+
+    tallest = try only_tallest(attempt.ranking[place..], crossings)
+    prove every answer: Tangle {
+      if completes(answer, start) { answer.ranking[place] == tallest }
+    } by {
+      prove completes(answer, attempt)
+      comes_next(tallest, place, attempt.ranking, answer.ranking, crossings)
+    }
+
+    spec before = attempt
+    from = try attempt.ranking.find(tallest)
+    prove from >= place
+    attempt.move_rank(from, place)
+    prove attempt.ranking[..place] == before.ranking[..place]
+    prove every answer: Tangle {
+      if completes(answer, attempt) { completes(answer, start) and completes(answer, before) }
+    }
+  }
+
+  attempt
+}
+
+// However the attempt is finished, the crabs above this place will be where they are now.
+spec fn is_ranked_down_to(place: Int, attempt: Tangle) -> Bool {
+  every answer: Tangle {
+    if completes(answer, attempt) {
+      every i in 0..place { answer.ranking.get(i) == attempt.ranking.get(i) }
+    }
+  }
 }
 
 fn only_tallest(crabs: [Crab], crossings: [Crossing]) -> Crab? {
+  claim if result is some(tallest) {
+    crabs.has(tallest)
+      and every crab in crabs { crab == tallest or is_covered(crab, crabs, crossings) }
+  }
+
   uncovered = crabs.filter(crab => not crossings.any(it => it.under == crab and crabs.has(it.over)))
   if uncovered is [only] { only } else { none }
+}
+
+spec fn is_covered(crab: Crab, crabs: [Crab], crossings: [Crossing]) -> Bool {
+  any it in crossings { it.under == crab and crabs.has(it.over) }
 }
 
 // Heights are the hardest thing to reason about, so they're used only when nothing else is left.

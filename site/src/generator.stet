@@ -2,6 +2,7 @@
 import random { Rng }
 import ./deduce
 import ./grid
+import ./judge
 import ./pile { Pile }
 import ./seabed { Body, Crab, Leg, Seabed }
 
@@ -16,6 +17,8 @@ const longest_trade = 4
 
 // A recipe and a seed always give the same seabed. This never ends if the recipe is too crowded.
 pub fn generate(recipe: Recipe, seed: Int) -> Seabed {
+  claim judge.has_one_answer(result)
+
   var rng = random.new(seed)
   loop {
     ground = propose(recipe, edit rng) else continue

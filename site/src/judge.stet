@@ -109,6 +109,21 @@ pub spec fn is_answer(attempt: Tangle, ground: Seabed) -> Bool {
     and every mark in ground.marks { is_kept(attempt, mark) }
 }
 
+// Any other answer differs only in the order in which its legs were placed.
+pub spec fn is_only_answer(answer: Tangle, ground: Seabed) -> Bool {
+  is_answer(answer, ground) and every other: Tangle {
+    if is_answer(other, ground) { are_alike(other, answer) }
+  }
+}
+
+pub spec fn are_alike(one: Tangle, other: Tangle) -> Bool {
+  one.ranking == other.ranking and every leg: Leg { one.legs.has(leg) == other.legs.has(leg) }
+}
+
+pub spec fn has_one_answer(ground: Seabed) -> Bool {
+  any answer: Tangle { is_only_answer(answer, ground) }
+}
+
 // The player could get to this answer without lifting a leg.
 pub spec fn completes(answer: Tangle, attempt: Tangle) -> Bool {
   is_answer(answer, attempt.seabed) and every leg in attempt.legs { answer.legs.has(leg) }
@@ -121,7 +136,11 @@ pub proof fn answer_fits_crossings(answer: Tangle, legs: [Leg], made: [Crossing]
     answer.seabed.marks.has(Mark { at: it.at, top: it.over }) and is_made(it, legs)
   }
 
-  claim every it in made { is_taller(answer.ranking, it.over, it.under) }
+  claim fits(answer.ranking, made)
+}
+
+pub spec fn fits(ranking: [Crab], made: [Crossing]) -> Bool {
+  every it in made { is_taller(ranking, it.over, it.under) }
 }
 
 spec fn feet_are_owned(attempt: Tangle) -> Bool {

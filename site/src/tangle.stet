@@ -20,6 +20,7 @@ pub type Tangle {
   }
   claim every leg in @legs { is_sound(leg, @seabed) }
   claim is_permutation(@ranking, @seabed.crabs())
+  claim @ranking.all_distinct(crab => crab)
   claim every method { @seabed == old @seabed }
 
 // A leg runs straight from its own crab's body to a foot, and over no other body or foot.

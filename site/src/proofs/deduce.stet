@@ -49,3 +49,37 @@ proof fn all_options_are_taken(need: Need, options: [Leg], attempt: Tangle, answ
     pigeonhole(all, it => it, options + placed)
   }
 }
+
+// Nobody who's left can be over the answer's next crab, so it's the one that nobody covers.
+proof fn comes_next(
+  tallest: Crab,
+  place: Int,
+  ours: [Crab],
+  answer: [Crab],
+  crossings: [Crossing],
+) {
+  require is_permutation(ours, answer), ours.all_distinct(it => it), answer.all_distinct(it => it)
+  require 0 <= place < ours.size,
+    ours.size == answer.size,
+    every i in 0..place { ours[i] == answer[i] }
+  require judge.fits(answer, crossings)
+  require every crab in ours[place..] {
+    crab == tallest or is_covered(crab, ours[place..], crossings)
+  }
+
+  claim answer[place] == tallest
+
+  prove ours.has(answer[place])
+  prove ours[place..].has(answer[place])
+  prove not is_covered(answer[place], ours[place..], crossings)
+}
+
+// Once every foot is owned, an answer has no room for another leg.
+proof fn nothing_is_left(solved: Tangle, answer: Tangle) {
+  require is_answer(solved, solved.seabed), completes(answer, solved)
+  require is_ranked_down_to(solved.ranking.size, solved)
+  claim judge.are_alike(answer, solved)
+
+  prove answer.ranking == solved.ranking
+  prove every leg in answer.legs { solved.legs.has(leg) }
+}
