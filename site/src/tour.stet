@@ -1,11 +1,18 @@
 // The twelve seabeds of the tour, from easy to hard. They were picked from the generator's.
 import ./chart
+import ./deduce
+import ./judge
 import ./seabed { Seabed }
 
 pub data Level { title: Text, tip: Text, seabed: Seabed }
 
+// The tour is a constant, so an unfair seabed stops the build, and costs the page nothing to check.
 fn level(title: Str, tip: Str, drawing: Str) -> Level {
-  Level { title, tip, seabed: chart.parse(drawing) }
+  claim judge.has_one_answer(result.seabed)
+
+  ground = chart.parse(drawing)
+  if deduce.solve(ground) is none { panic("a seabed has to have one answer, and take no guess") }
+  Level { title, tip, seabed: ground }
 }
 
 pub const levels: List<Level> = [
