@@ -6,15 +6,49 @@ import ./tangle { Tangle }
 
 pub type Hint = lift(Leg) | place(Step) | raise(Crossing)
 
+// What the hint says is so in every answer to the seabed, and isn't yet so in the attempt.
+pub spec fn Hint.is_true_of(self, attempt: Tangle) -> Bool {
+  not @is_heeded_by(attempt) and @can_be_followed(attempt) and every answer: Tangle {
+    if judge.is_answer(answer, attempt.seabed) { @is_heeded_by(answer) }
+  }
+}
+
+pub spec fn Hint.is_heeded_by(self, attempt: Tangle) -> Bool {
+  match self {
+    :lift(leg) => not attempt.legs.any(it => it.crab == leg.crab and it.foot == leg.foot)
+    :place(step) => attempt.legs.has(step.leg)
+    :raise(it) => judge.is_taller(attempt.ranking, it.over, it.under)
+  }
+}
+
+spec fn Hint.can_be_followed(self, attempt: Tangle) -> Bool {
+  match self {
+    :lift(leg) => attempt.legs.has(leg)
+    :place(step) => step.is_sound(attempt)
+    :raise(it) => judge.is_taller(attempt.ranking, it.under, it.over)
+  }
+}
+
 // A wrong leg comes first, since any reasoning from it would be wrong too.
 pub fn find(attempt: Tangle) -> Hint? {
+  claim if result is some(hint) { hint.is_true_of(attempt) }
+
   answer = (try deduce.solve(attempt.seabed)).solved
   if attempt.legs.first_where(leg => not answer.legs.has(leg)) is some(leg) { return :lift(leg) }
+  prove every it: Tangle {
+    if judge.is_answer(it, attempt.seabed) { judge.completes(it, attempt) }
+  }
+
   if deduce.next_step(attempt) is some(step) { return :place(step) }
 
+  crossings = judge.crossings(attempt.legs, attempt.seabed.marks)
+  proof judge.answer_fits_crossings(answer, attempt.legs, crossings)
+  prove every it in crossings {
+    it.over != it.under and attempt.ranking.has(it.over) and attempt.ranking.has(it.under)
+  }
+
   // Working from the bottom up, no crab that has been raised needs raising again.
-  broken = judge.crossings(attempt.legs, attempt.seabed.marks)
-    .filter(it => not judge.is_taller(attempt.ranking, it.over, it.under))
+  broken = crossings.filter(it => not judge.is_taller(attempt.ranking, it.over, it.under))
   :raise(try broken.max_by(it => (answer.rank_of(it.over), -answer.rank_of(it.under))))
 }
 
@@ -27,6 +61,9 @@ pub fn Hint.leg(self) -> Leg? {
 }
 
 pub fn Hint.follow(self, edit attempt: Tangle) {
+  claim attempt.seabed == old attempt.seabed
+  claim if @is_true_of(old attempt) { @is_heeded_by(attempt) }
+
   match self {
     :lift(leg) => attempt.release(leg.foot)
     :place(step) => attempt.assign(step.leg.crab, step.leg.foot) catch _ {
