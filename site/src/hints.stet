@@ -61,8 +61,8 @@ pub fn Hint.leg(self) -> Leg? {
 }
 
 pub fn Hint.follow(self, edit attempt: Tangle) {
-  claim attempt.seabed == old attempt.seabed
-  claim if @is_true_of(old attempt) { @is_heeded_by(attempt) }
+  proved require @is_true_of(attempt)
+  claim @is_heeded_by(attempt) and attempt.seabed == old attempt.seabed
 
   match self {
     :lift(leg) => attempt.release(leg.foot)

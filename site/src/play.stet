@@ -18,8 +18,22 @@ pub type Play {
   pub readonly notice: Notice? = none,
   pub readonly history: History<Tangle> = History<Tangle>.new(),
 }
+  // A notice is never left over from another tangle.
+  claim match @notice {
+    some(:hint(hint)) => hint.is_true_of(@attempt)
+    some(:refused(crab, foot, reason)) => @attempt.refusal(crab, foot) == reason
+    none => true
+  }
+  claim @history.max_steps > 0
+  claim every method { @attempt.seabed == old @attempt.seabed }
 
-pub fn Play.new(take attempt: Tangle) -> Play { Play { attempt } }
+pub fn Play.new(take attempt: Tangle) -> Play {
+  claim result.attempt == attempt
+    and not result.history.can_undo()
+    and not result.history.can_redo()
+
+  Play { attempt }
+}
 
 pub type Move =
   | choose_crab(Crab)
@@ -34,7 +48,56 @@ pub type Move =
   | redo
 
 pub fn Play.make(edit self, move: Move) {
+  spec start = old @attempt
+  spec is_unsolved = not judge.is_answer(start, start.seabed)
+
   // A stray click can't spoil a finished seabed.
+  claim if judge.is_answer(start, start.seabed) and move is not (:start_over | :undo) {
+    identical(self, old self)
+  }
+
+  claim if move == :start_over {
+    @attempt.legs.is_empty() and @attempt.ranking == start.seabed.crabs()
+  }
+
+  claim if move is :grab(_) | :let_go { @attempt == start }
+
+  // A click or a drag changes no foot but the one that was chosen.
+  claim if move is :choose_foot(foot) | :drop_leg(_, foot) { differ_only_at(foot, @attempt, start) }
+  claim if move is :choose_crab(_) {
+    if old @selection is :foot(foot) {
+      differ_only_at(foot, @attempt, start)
+    } else {
+      @attempt == start
+    }
+  }
+
+  // Whichever way the player asks for a leg that keeps the rules, it's placed.
+  claim if is_unsolved and asks_for(move, old @selection) is some((crab, foot)) {
+    if start.allows(crab, foot) and start.owner(foot) != crab { @attempt.owner(foot) == crab }
+  }
+
+  // Choosing a foot that has an owner never leaves it with that owner.
+  claim if is_unsolved and move is :choose_foot(foot) and start.owner(foot) is some(crab) {
+    @attempt.owner(foot) != crab
+  }
+
+  claim if is_unsolved and move is :rank(crab, place) { is_reranked(crab, place, @attempt, start) }
+  claim if is_unsolved and move == :hint {
+    if old @notice is some(:hint(shown)) { shown.is_heeded_by(@attempt) } else { @attempt == start }
+  }
+
+  // Each change is one step for Undo, and nothing else is.
+  claim if move is not (:undo | :redo) {
+    if @attempt == start {
+      identical(@history, old @history)
+    } else {
+      undone(@history, @attempt) == start
+    }
+  }
+
+  claim if move == :undo { @attempt == undone(old @history, start) }
+
   if judge.is_solved(@attempt) and move is not (:start_over | :undo) { return }
 
   before = copy @attempt
@@ -52,8 +115,42 @@ pub fn Play.make(edit self, move: Move) {
     :redo => @history.redo(edit @attempt)
   }
 
+  // No claim can name what a History holds, so this is checked for Undo and Redo.
+  if move is :undo | :redo and @attempt.seabed != before.seabed {
+    panic("the history has another seabed")
+  }
+
   if move is not (:choose_crab(_) | :choose_foot(_) | :grab(_)) { @selection = :nothing }
   if move is not (:undo | :redo) and @attempt != before { @history.record(before) }
+}
+
+spec fn differ_only_at(foot: Spot, one: Tangle, other: Tangle) -> Bool {
+  one.ranking == other.ranking
+    and every leg: Leg { leg.foot == foot or one.legs.has(leg) == other.legs.has(leg) }
+}
+
+spec fn asks_for(move: Move, selection: Selection) -> (Crab, Spot)? {
+  match (move, selection) {
+    (:drop_leg(crab, foot), _)
+      | (:choose_foot(foot), :crab(crab))
+      | (:choose_crab(crab), :foot(foot)) => (crab, foot)
+    else => none
+  }
+}
+
+spec fn is_reranked(crab: Crab, place: Int, after: Tangle, before: Tangle) -> Bool {
+  if before.ranking.find(crab) is some(from) and 0 <= place < before.ranking.size {
+    rest = before.ranking.without(from)
+    after.legs == before.legs and after.ranking == rest[..place] + [crab] + rest[place..]
+  } else {
+    after == before
+  }
+}
+
+spec fn undone(history: History<Tangle>, attempt: Tangle) -> Tangle {
+  var steps = copy history, earlier = copy attempt
+  steps.undo(edit earlier)
+  earlier
 }
 
 pub fn Play.shown_hint(self) -> Hint? {
@@ -83,6 +180,8 @@ pub fn Play.suggestions(self) -> List<Leg> {
 }
 
 fn Play.choose_crab(edit self, crab: Crab) {
+  proved require @notice is none
+
   match @selection {
     :foot(foot) => if @connect(crab, foot) { @selection = :nothing }
     :crab(chosen) if chosen == crab => @selection = :nothing
@@ -91,6 +190,8 @@ fn Play.choose_crab(edit self, crab: Crab) {
 }
 
 fn Play.choose_foot(edit self, foot: Spot) {
+  proved require @notice is none
+
   if @attempt.owner(foot) is not none and not @is_in_reach(foot) {
     @attempt.release(foot)
     return
@@ -105,11 +206,15 @@ fn Play.choose_foot(edit self, foot: Spot) {
 
 // The crab stays chosen for as long as it has legs to place.
 fn Play.stretch(edit self, crab: Crab, foot: Spot) {
+  proved require @notice is none
+
   is_done = @connect(crab, foot) and @attempt.has_all_legs(crab)
   @selection = if is_done { :nothing } else { :crab(crab) }
 }
 
 fn Play.connect(edit self, crab: Crab, foot: Spot) -> Bool {
+  proved require @notice is none
+
   @attempt.assign(crab, foot) catch reason {
     @notice = :refused(crab, foot, reason)
     return false
@@ -119,12 +224,17 @@ fn Play.connect(edit self, crab: Crab, foot: Spot) -> Bool {
 }
 
 fn Play.rank(edit self, crab: Crab, place: Int) {
+  proved require @notice is none
+
   from = @attempt.ranking.find(crab) else return
   if 0 <= place < @attempt.ranking.size { @attempt.move_rank(from, place) }
 }
 
 // Asking once shows a hint, and asking again carries it out.
 fn Play.hint(edit self, last_notice: Notice?) {
+  proved require @notice is none
+  proved require if last_notice is some(:hint(it)) { it.is_true_of(@attempt) }
+
   if last_notice is some(:hint(shown)) {
     shown.follow(edit @attempt)
   } else if hints.find(@attempt) is some(found) {
