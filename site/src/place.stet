@@ -26,6 +26,17 @@ pub fn parse(id: Str) -> Place? {
   :wild(try Depth.from_name(name), try u32.of(try seed.to_int()))
 }
 
+// A link leads to the place that it was made for.
+pub proof fn id_reads_back(at: Place) { claim parse(at.id()) == at }
+
+// So no two places share a saved game.
+pub proof fn ids_differ(one: Place, other: Place) {
+  claim (one.id() == other.id()) == (one == other)
+
+  id_reads_back(one)
+  id_reads_back(other)
+}
+
 pub fn Place.title(self) -> Text {
   match self {
     :level(number) => tour.levels[number - 1].title
