@@ -38,7 +38,7 @@ view Tools() {
     <button
       class="icon"
       aria-label="Redo"
-      disabled={not game.current.history.can_redo()}
+      disabled={game.is_solved or not game.current.history.can_redo()}
       on.click={game.make(:redo)}
     >
       <Icon name={icons.redo_2}/>

@@ -1,5 +1,5 @@
 import test_tabs { css, open_tab }
-import ./page_steps { foot, give, leg_count, message, ranking }
+import ./page_steps { foot, give, leg_count, message, place_first_seabed, ranking }
 
 with test_tabs
 
@@ -22,6 +22,15 @@ test "Start over clears the legs and the ranking, and can be undone" {
   expect leg_count(tab) == 0 and ranking(tab) == ["Coral", "Sky"]
   tab.click("Undo")
   expect leg_count(tab) == 2 and ranking(tab) == ["Sky", "Coral"]
+}
+
+test "Redo isn't offered on a finished seabed, which would ignore it" {
+  tab = open_tab("/")
+  place_first_seabed(tab)
+  tab.click("Make Sky taller")
+  tab.click("Start over")
+  tab.click("Undo")
+  expect message(tab) == "Every leg is accounted for." and tab.is_disabled("Redo")
 }
 
 test "a hint explains a leg, and places it only when asked again" {
