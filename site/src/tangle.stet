@@ -32,6 +32,8 @@ spec fn is_sound(leg: Leg, ground: Seabed) -> Bool {
 }
 
 pub fn count_legs(legs: [Leg], crab: Crab, reach: Int) -> Int {
+  claim result == legs.filter(leg => leg.crab == crab).map(leg => leg.reach()).count_of(reach)
+
   legs.count(leg => leg.crab == crab and leg.reach() == reach)
 }
 
@@ -171,6 +173,14 @@ pub fn Tangle.legs_from_lowest(self) -> List<Leg> {
 pub data Slot { reach: Int, is_filled: Bool }
 
 pub fn Tangle.slots(self, body: Body) -> List<Slot> {
+  claim result.map(slot => slot.reach) == body.reaches
+
+  // The second 3 on a shell is filled once the crab has two legs of 3, and so on.
+  claim every i, slot in result {
+    slot.is_filled
+      == (count_legs(@legs, body.crab, slot.reach) >= body.reaches[..i + 1].count_of(slot.reach))
+  }
+
   List.filled_by(body.reaches.size, i => {
     reach = body.reaches[i]
     earlier = body.reaches[..i].count(it => it == reach)
