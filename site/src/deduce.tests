@@ -1,5 +1,7 @@
 import ./chart
+import ./exhaustive { count_answers }
 import ./helpers { two_crabs, without_marks }
+import ./tour
 
 test "each step names what forces it" {
   solution = solve(two_crabs()) else panic("it has an answer")
@@ -34,4 +36,24 @@ test "nothing is forced where two feet could be swapped" {
     C . *  | 2
     """)
   expect next_step(Tangle(ground)) is none
+}
+
+// The claims take the judge's word for what an answer is. The slow solver has its own rules.
+test "with a mark dropped or recolored, a seabed is solved only if it still has one answer" {
+  set_time_limit(120s)
+  var seen = Set<Int>()
+  for level in tour.levels[..8] {
+    ground = level.seabed
+    for mark in ground.marks {
+      others = ground.marks.filter(it => it != mark)
+      for marks in ground.crabs().map(top => others + [Mark { ..mark, top }]) + [others] {
+        changed = try Seabed.of(ground.size, ground.bodies, ground.feet, marks)
+        answers = count_answers(changed)
+        expect answers == 1 or solve(changed) is none
+        seen.add(min(answers, 2))
+      }
+    }
+  }
+
+  expect seen == Set.of([0, 1, 2])
 }

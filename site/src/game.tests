@@ -1,5 +1,5 @@
-import test_tabs { css, open_tab }
-import ./page_steps { foot, give, leg_count, place_first_seabed, ranking }
+import test_tabs { css, open_tab, wait }
+import ./page_steps { body, foot, give, leg_count, place_first_seabed, ranking }
 
 with test_tabs
 
@@ -50,4 +50,40 @@ test "the game goes on when the browser can't save" {
   tab.set_storage_full(true)
   give(tab, "coral", "D1 G3")
   expect leg_count(tab) == 2
+}
+
+// No proof follows a seabed from the worker to the page.
+test "the page shows the very seabed that was generated for its address" {
+  set_time_limit(120s)
+  depth = each(Depth.all)
+  ground = generator.generate(depth.recipe, 2)
+  tab = open_tab("/?seabed={depth.name}-2")
+  wait(1s)
+  expect tab.count(css(".body")) == ground.bodies.size
+  expect tab.count(css(".foot")) == ground.feet.size
+  expect tab.count(css(".mark")) == ground.marks.size
+  for it in ground.bodies {
+    needs = it.reaches.map(reach => "{reach}")
+    expect tab.name_of(body(it.crab.name))
+      == "{it.crab.label} at {it.at.label()} needs {needs.join(", ")}"
+    expect tab.texts(css("#body-{it.crab.name} .reach")) == needs
+  }
+
+  for it in ground.feet { expect tab.count(foot(it.label())) == 1 }
+  for it in ground.marks {
+    expect tab.count(css("#mark-{it.at.label()}.crab-{it.top.name}")) == 1
+  }
+}
+
+test "a wild seabed's game comes back, and isn't given to another seed" {
+  ground = generator.generate(Depth.shallows.recipe, 2)
+  tab = open_tab("/?seabed=shallows-2")
+  wait(1s)
+  for _ in 0..2 * ground.feet.size { tab.press("h") }
+  for (seed, legs) in [(3, 0), (2, ground.feet.size)] {
+    tab.visit("/?seabed=shallows-{seed}")
+    tab.reload()
+    wait(1s)
+    expect tab.count(css(".body")) == 4 and leg_count(tab) == legs
+  }
 }
