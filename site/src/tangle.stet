@@ -133,6 +133,9 @@ pub fn Tangle.assign(edit self, crab: Crab, foot: Spot) {
 pub fn Tangle.release(edit self, foot: Spot) {
   claim @legs == (old @legs).filter(leg => leg.foot != foot)
   claim @ranking == old @ranking
+  claim every crab: Crab, reach: Int {
+    count_legs(@legs, crab, reach) <= count_legs(old @legs, crab, reach)
+  }
 
   @legs.retain(leg => leg.foot != foot)
 }
