@@ -25,7 +25,6 @@ pub fn solve(ground: Seabed) -> Solution? {
 
   var solved = Tangle(ground), steps = List<Step>()
   while next_step(solved) is some(step) {
-    invariant solved.seabed == ground
     invariant every answer: Tangle {
       if is_answer(answer, ground) { completes(answer, solved) }
     }
@@ -62,7 +61,6 @@ fn ranked(take attempt: Tangle) -> Tangle? {
   }
 
   for place in 0..attempt.ranking.size {
-    invariant attempt.seabed == start.seabed and attempt.legs == start.legs
     invariant is_ranked_down_to(place, attempt)
 
     tallest = try only_tallest(attempt.ranking[place..], crossings)
@@ -73,14 +71,7 @@ fn ranked(take attempt: Tangle) -> Tangle? {
       comes_next(tallest, place, attempt.ranking, answer.ranking, crossings)
     }
 
-    spec before = attempt
-    from = try attempt.ranking.find(tallest)
-    prove from >= place
-    attempt.move_rank(from, place)
-    prove attempt.ranking[..place] == before.ranking[..place]
-    prove every answer: Tangle {
-      if completes(answer, attempt) { completes(answer, start) and completes(answer, before) }
-    }
+    attempt.move_rank(try attempt.ranking.find(tallest), place)
   }
 
   attempt

@@ -35,6 +35,8 @@ pub fn find(attempt: Tangle) -> Hint? {
 
   answer = (try deduce.solve(attempt.seabed)).solved
   if attempt.legs.first_where(leg => not answer.legs.has(leg)) is some(leg) { return :lift(leg) }
+
+  // No leg is wrong, so a step that's forced from here is in every answer.
   prove every it: Tangle {
     if judge.is_answer(it, attempt.seabed) { judge.completes(it, attempt) }
   }

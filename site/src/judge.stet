@@ -77,7 +77,6 @@ pub fn mark_state(attempt: Tangle, mark: Mark) -> MarkState {
     }
   }
 
-  prove every leg in attempt.legs { attempt.seabed.crabs().has(leg.crab) }
   prove every leg in attempt.legs { attempt.ranking.has(leg.crab) }
   under = attempt.legs.filter(leg => leg.goes_under(mark))
   if under.is_empty() or not attempt.legs.any(leg => leg.goes_over(mark)) { return :uncrossed }

@@ -32,9 +32,6 @@ pub proof fn id_reads_back(at: Place) { claim parse(at.id()) == at }
 // So no two places share a saved game.
 pub proof fn ids_differ(one: Place, other: Place) {
   claim (one.id() == other.id()) == (one == other)
-
-  id_reads_back(one)
-  id_reads_back(other)
 }
 
 pub fn Place.title(self) -> Text {

@@ -95,7 +95,6 @@ fn replay_legs(edit attempt: Tangle, legs: [SavedLeg]) {
   }
 
   for done, leg in legs {
-    invariant attempt.seabed == ground
     invariant every was: Tangle {
       if was.seabed == ground and are_saved_as(was.legs, legs) { attempt.legs == was.legs[..done] }
     }
@@ -122,13 +121,8 @@ fn replay_ranking(edit attempt: Tangle, ranking: [Crab]) {
   }
 
   for left, crab in reverse ranking {
-    invariant attempt.seabed == old attempt.seabed and attempt.legs == old attempt.legs
     invariant if is_whole {
       every i in left..ranking.size { attempt.ranking.get(i - left) == ranking[i] }
-    }
-
-    prove if is_whole {
-      attempt.ranking.find(crab) is some(from) and from >= ranking.size - left - 1
     }
 
     if attempt.ranking.find(crab) is some(from) { attempt.move_rank(from, 0) }

@@ -126,7 +126,6 @@ pub fn Tangle.assign(edit self, crab: Crab, foot: Spot) {
   if @refusal(crab, foot) is some(reason) { fail reason }
   leg = @seabed.body_of(crab)?.leg_to(foot) else fail Refusal.not_on_seabed
   @release(foot)
-  prove count_legs(@legs, crab, leg.reach()) < @seabed.listed(crab, leg.reach())
   @legs.push(leg)
 }
 

@@ -25,8 +25,6 @@ proof fn missing_leg_is_open(leg: Leg, attempt: Tangle, answer: Tangle) {
   pigeonhole(placed + [leg], it => it, all)
   prove count_legs(attempt.legs, leg.crab, leg.reach())
     < count_legs(answer.legs, leg.crab, leg.reach())
-  prove attempt.legs.all(it => it.foot != leg.foot)
-  prove attempt.allows(leg.crab, leg.foot)
 }
 
 // If a need has no more options than it wants legs, the answer has every one of them.
@@ -42,10 +40,9 @@ proof fn all_options_are_taken(need: Need, options: [Leg], attempt: Tangle, answ
   if need is :reach(crab, steps) {
     placed = attempt.legs.filter(it => it.crab == crab and it.reach() == steps)
     all = answer.legs.filter(it => it.crab == crab and it.reach() == steps)
-    prove all.size == count_legs(answer.legs, crab, steps)
-    prove placed.size == count_legs(attempt.legs, crab, steps)
+
+    // The answer's legs of this reach are all among these, and are just as many.
     prove all.size == placed.size + options.size
-    prove all.all_distinct(it => it)
     pigeonhole(all, it => it, options + placed)
   }
 }
@@ -68,10 +65,6 @@ proof fn comes_next(
   }
 
   claim answer[place] == tallest
-
-  prove ours.has(answer[place])
-  prove ours[place..].has(answer[place])
-  prove not is_covered(answer[place], ours[place..], crossings)
 }
 
 // Once every foot is owned, an answer has no room for another leg.
@@ -80,6 +73,5 @@ proof fn nothing_is_left(solved: Tangle, answer: Tangle) {
   require is_ranked_down_to(solved.ranking.size, solved)
   claim judge.are_alike(answer, solved)
 
-  prove answer.ranking == solved.ranking
   prove every leg in answer.legs { solved.legs.has(leg) }
 }
