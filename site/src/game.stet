@@ -26,6 +26,9 @@ pub live found_circles = circles.find_all(@crossings)
 live store = storage.slot("progress", Progress(), on.outside_change: catch_up())
 pub live saved = @store.value
 
+// After any event, a reload would bring back the tangle that's on the page.
+tested claim @is_loading or @saved.restore(@here, @attempt.seabed) == @attempt
+
 live linked_id = router.query("seabed")
 
 task follow_address {
