@@ -22,23 +22,54 @@ Where the brief is silent, the page decides as follows.
 
 - A leg runs along a row, a column or a diagonal, and a diagonal step counts as one.
 - A leg never passes over a body or another foot.
+- No two bodies, feet or rings share a spot, each crab has one body, and there are as many feet as listed legs.
 - Not every crossing has a ring. Where there's none, the ranking decides who's on top.
 - Each seabed has one answer, including the ranking, and takes no guess. From the tour's fourth on, and in the Reef and the Trench, the hints need heights to settle some of the feet.
+- A hint is always true, and no move changes the seabed. A finished seabed takes no move but Undo and Start over.
+- Each seabed's saved game comes back as it was, without its Undo history.
 
 ## What's proved
 
-- No foot ever has two owners, no crab has more legs of a length than it lists, and the ranking is always an ordering of the seabed's crabs.
-- Every leg runs straight from its crab to a foot, over no other body or foot. Such a leg is never refused while the crab has that length to spare, and a refusal changes nothing.
-- A seabed counts as solved exactly when every foot is owned, every list is matched, and each ring's crab crosses another there and is ranked above all that it crosses there.
-- The list of legs that the board draws has each leg once, with no shorter crab's after a taller one's.
+A proof covers the calls that return. None says that a call ends or never panics, and none says what a view draws.
+
+**Legs and rings**
+
+- No foot ever has two owners, no crab has more legs of a length than it lists, and the ranking always has each of the seabed's crabs once.
+- Every leg runs straight from its crab to a foot, over no other body or foot, and its length is the fewest steps between its ends. Such a leg is never refused while the crab has that length to spare. A refusal changes no leg and no rank, and its reason is true.
+- A ring is uncrossed exactly when its crab crosses no other there. Once crossed, it's right exactly when that crab is ranked above all that it crosses there, and otherwise it's upside down.
+- A seabed counts as solved exactly when every foot is owned, every list is matched and every ring is right.
+- The list of legs that the board draws has each leg once, with no shorter crab's after a taller one's. The list of numbers for a shell has one filled for each leg.
 - The crossings that are searched for circles are exactly those that the player's legs make at the rings. Each circle that's found is made of them, and no ranking could satisfy it. Every crossing from which a circle can be followed is in one that's found.
+
+**One answer, and hints**
+
+- Each of the solver's steps is forced, and an answer that it finds is the only one, in its legs and in its ranking.
+- So every seabed that the generator returns has exactly one answer, whatever the seed. The proof stops there: its trip from the worker to the page is only tested.
+- A hint is true of the answer, whether it says that a foot isn't a crab's, that it is, or that one crab is taller. It's never out of date, and following it does what it says. That there always is a hint, and the reason that it gives, are only tested.
+
+**Moves and saving**
+
+- No move changes the seabed. For Undo and Redo, that's only because it's checked on every call.
+- Choosing a crab or a foot, or dropping a leg, changes no foot but the chosen one, and leaves the ranking alone. On an unfinished seabed, a leg that keeps the rules is placed whichever way it's asked for.
+- Moving a crab in the ranking puts it at that place, keeps the rest in order, and changes no leg.
+- A finished seabed ignores every move but Undo and Start over. Start over clears the legs and the ranking. One Undo takes back a change that's just been made. Redo, and going further back, are only tested.
+- A game that's recorded and restored has the same legs and ranking. Recording it changes no other seabed's game, and a seabed that was solved stays ticked. The trip through JSON and the browser's storage is only tested.
+- A seabed's id, which is what its address holds, reads back as that seabed's.
+
+## What's checked as it runs
+
+- `Seabed.of` is the only way to make a seabed. It refuses two things on one spot, anything off the grid, a crab with two bodies, and feet that don't add up. It's proved to refuse just those, and a grid wider than 26.
+- The solver has the judge confirm each answer before it returns it.
+- The build solves each seabed of the tour, and stops if it can't. So each has exactly one answer.
+- Undo and Redo panic if they'd change the seabed. What extra/undo holds is private, so a claim can't name it.
 
 ## What's only tested
 
-- That a seabed has just one answer. A separate solver that tries everything checks the whole tour, and a sample of generated seabeds.
-- That the generator finishes, and that hints lead from a muddle to the answer.
-- All that the page draws and says, including the order of legs in the SVG, the circles and the walk.
-- Clicks, drags, touch, keys, Undo, addresses and saving, with one tab and with two.
+- That the judge's idea of an answer is the right one. A separate solver, with its own rules, tries everything on the whole tour, on a sample of generated seabeds, and on seabeds with a ring dropped or recolored.
+- That the generator finishes, and that a seabed takes no guess, so that hints lead from a muddle to the answer. That heights settle some feet is tested for the tour, and the generator checks it on each seabed.
+- All that the page draws and says, including the order of legs in the SVG and the walk. Circles are tested alone and in pairs that are separate, share a ring or share a crossing.
+- Which move each click, drag, touch and key makes. Undo and Redo are compared with a plain list over long random games.
+- Addresses and saving, with one tab and with two. The page tests check after each event that the saved game is the one on the page.
 
 ## The code
 
@@ -50,6 +81,7 @@ It's all in site/src. What the page calls a ring, the code calls a mark, as the 
 | deduce, hints | A solver that reasons as a person would |
 | pile, generator, chart, tour, place | Where seabeds come from |
 | play, progress, words, keys | What each move does, what's saved, and what the player is told |
+| proofs/ | The lemmas for deduce and progress |
 | point, gait | The picture's geometry, and the walk |
 | game | The page's state |
 | app and the rest | The views, with their style sheets |
