@@ -1,5 +1,5 @@
 import test_tabs { css, open_tab, wait }
-import ./page_steps { give, leg_count }
+import ./page_steps { give, leg_count, place_first_seabed }
 
 with test_tabs
 
@@ -51,4 +51,33 @@ test "a broken link says so, and opens a seabed anyway" {
   tab = open_tab("/?seabed=99")
   expect tab.is_visible("That link doesn't lead to a seabed, so here's another.")
   expect tab.texts(css("h2")) == ["After You"]
+}
+
+test "Back returns to the seabed that a visit began on, even once it's solved" {
+  tab = open_tab(each("/", "/?seabed=99"))
+  place_first_seabed(tab)
+  tab.click("Make Sky taller")
+  tab.click("Next seabed")
+  tab.back()
+  expect tab.texts(css("h2")) == ["After You"] and leg_count(tab) == 8
+}
+
+test "a reload stays on the seabed that a visit began on, even once it's solved" {
+  tab = open_tab("/")
+  place_first_seabed(tab)
+  tab.click("Make Sky taller")
+  tab.click("Start over")
+  give(tab, "coral", "D1")
+  tab.reload()
+  expect tab.texts(css("h2")) == ["After You"] and leg_count(tab) == 1
+}
+
+test "choosing the seabed that's already open keeps its Undo history" {
+  tab = open_tab("/")
+  give(tab, "coral", "D1 G3")
+  tab.click("Start over")
+  tab.click("Seabeds")
+  tab.click("1. After You")
+  tab.click("Undo")
+  expect leg_count(tab) == 2
 }
