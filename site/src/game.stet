@@ -26,10 +26,11 @@ pub live found_circles = circles.find_all(@crossings)
 live store = storage.slot("progress", Progress(), on.outside_change: catch_up())
 pub live saved = @store.value
 
-// After any event, a reload would bring back the tangle that's on the page.
-tested claim @is_loading or @saved.restore(@here, @attempt.seabed) == @attempt
-
 live linked_id = router.query("seabed")
+
+// After any event, a reload or Back would lead to the seabed and the tangle that are on the page.
+tested claim @is_loading or place.parse(@linked_id else "") == @here
+tested claim @is_loading or @saved.restore(@here, @attempt.seabed) == @attempt
 
 task follow_address {
   restart on @linked_id
