@@ -35,13 +35,17 @@ tested claim @is_loading or @saved.restore(@here, @attempt.seabed) == @attempt
 task follow_address {
   restart on @linked_id
 
-  linked = place.parse(@linked_id else "")
-  if linked is none and @linked_id is not none {
-    toasts.show("That link doesn't lead to a seabed, so here's another.")
+  (@is_loading, @shows_finale) = (true, false)
+  @here = place.parse(@linked_id else "") else {
+    if @linked_id is not none {
+      toasts.show("That link doesn't lead to a seabed, so here's another.")
+    }
+
+    // The first unsolved seabed changes with play, so the address has to say which this one is.
+    router.replace(address_of(@saved.first_unsolved() else :level(1)))
+    return
   }
 
-  (@is_loading, @shows_finale) = (true, false)
-  @here = linked else @saved.first_unsolved() else :level(1)
   ground = await load(@here)
   @current = Play(@saved.restore(@here, ground))
   @is_loading = false
@@ -58,7 +62,9 @@ fn load(wanted: Place) -> Seabed {
   }
 }
 
-pub fn go_to(wanted: Place) { router.push("?seabed={wanted.id()}") }
+fn address_of(wanted: Place) -> Href { "?seabed={wanted.id()}" }
+
+pub fn go_to(wanted: Place) { router.push(address_of(wanted)) }
 
 pub fn go_wild(depth: Depth) { go_to(:wild(depth, u32(Random.below(1_000_000)))) }
 
