@@ -1,5 +1,5 @@
 import test_tabs { BrowserTab, css, open_tab, wait }
-import ./page_steps { foot, leg_count, place_first_seabed, ranking }
+import ./page_steps { foot, give, leg_count, place_first_seabed, ranking }
 
 with test_tabs
 
@@ -44,6 +44,20 @@ test "Undo in the middle of the walk brings the seabed back" {
   expect leg_count(tab) == 8
     and not tab.is_visible("Untangled!")
     and not tab.is_visible("Next seabed")
+}
+
+// Leaves only E7, which is Sky's.
+fn place_all_but_one(tab: BrowserTab) {
+  tab.click("Make Sky taller")
+  give(tab, "coral", "D1 A3 G3 D7")
+  give(tab, "sky", "C1 G1 F5")
+}
+
+test "Enter on the last foot starts the walk" {
+  tab = open_tab("/")
+  place_all_but_one(tab)
+  tab.press_in(foot("E7"), "enter")
+  expect tab.address() == "/?seabed=1" and tab.count(css(".walker")) == 2
 }
 
 test "someone who asks for less motion goes straight to the lineup" {
