@@ -1,5 +1,5 @@
 import test_tabs { BrowserTab, css, open_tab, wait }
-import ./page_steps { foot, give, leg_count, place_first_seabed, ranking }
+import ./page_steps { body, foot, give, leg_count, place_first_seabed, ranking }
 
 with test_tabs
 
@@ -57,6 +57,38 @@ test "Enter on the last foot starts the walk" {
   tab = open_tab("/")
   place_all_but_one(tab)
   tab.press_in(foot("E7"), "enter")
+  expect tab.address() == "/?seabed=1" and tab.count(css(".walker")) == 2
+}
+
+type LastControl = foot | crab | hint | arrow | handle
+
+// Plays up to the last move, and puts the focus on a control that `key` will make it with.
+fn focus_last_move(tab: BrowserTab, control: LastControl, key: Str) {
+  if control is :arrow | :handle { place_first_seabed(tab) } else { place_all_but_one(tab) }
+  match control {
+    :foot => tab.focus(foot("E7"))
+    :crab => {
+      tab.press("escape")
+      tab.click(foot("E7"))
+      tab.focus(body("sky"))
+    }
+    :hint => tab.press_in("Hint", key)
+    :arrow => tab.focus("Make Sky taller")
+    :handle => {
+      tab.press_in("Move Sky", key)
+      tab.press("up")
+    }
+  }
+}
+
+test "whichever key finishes a seabed, and however long it's held, the crabs walk" {
+  set_time_limit(120s)
+  (control, key) = (each(LastControl.all), each("enter", "space"))
+  tab = open_tab("/")
+  focus_last_move(tab, control, key)
+  tab.key_down(key)
+  for _ in 0..each(0, 2) { tab.key_repeat(key) }
+  tab.key_up(key)
   expect tab.address() == "/?seabed=1" and tab.count(css(".walker")) == 2
 }
 
