@@ -78,9 +78,10 @@ view Lineup(ranking: [Crab]) {
   </div>
 }
 
+// The focus goes to the row and not to a button, which the key that made the last move would press.
 pub view WhatNext() {
-  <div class="row">
-    <button class="primary" autofocus on.click={game.go_on()}>"Next seabed"</button>
+  <div class="row" role="group" aria-label="Solved" tabindex="-1" autofocus>
+    <button class="primary" on.click={game.go_on()}>"Next seabed"</button>
     <button class="ghost" on.click={game.toggle_finale()}>
       if game.shows_finale { "See the tangle" } else { "Watch them go" }
     </button>

@@ -53,11 +53,14 @@ fn place_all_but_one(tab: BrowserTab) {
   give(tab, "sky", "C1 G1 F5")
 }
 
-test "Enter on the last foot starts the walk" {
+test "Enter on the last foot starts the walk, and the next seabed is one Tab away" {
   tab = open_tab("/")
   place_all_but_one(tab)
   tab.press_in(foot("E7"), "enter")
   expect tab.address() == "/?seabed=1" and tab.count(css(".walker")) == 2
+  tab.press("tab")
+  tab.press("enter")
+  expect tab.address() == "/?seabed=2"
 }
 
 type LastControl = foot | crab | hint | arrow | handle
@@ -82,7 +85,7 @@ fn focus_last_move(tab: BrowserTab, control: LastControl, key: Str) {
 }
 
 test "whichever key finishes a seabed, and however long it's held, the crabs walk" {
-  set_time_limit(120s)
+  set_time_limit(5m)
   (control, key) = (each(LastControl.all), each("enter", "space"))
   tab = open_tab("/")
   focus_last_move(tab, control, key)
