@@ -1,4 +1,6 @@
-import test_tabs { css, open_tab, wait }
+import json
+import test_tabs { BrowserTab, css, open_tab, wait }
+import ./helpers { tangle_of }
 import ./page_steps { body, foot, give, leg_count, place_first_seabed, ranking }
 
 with test_tabs
@@ -33,6 +35,34 @@ test "two tabs on one seabed don't erase each other's moves" {
   expect one.is_disabled("Undo")
   give(one, "coral", "G3")
   expect leg_count(one) == 3 and leg_count(other) == 3
+}
+
+fn stored_progress(tab: BrowserTab) -> Progress {
+  text = tab.stored(:local, "progress") else return Progress()
+  json.try_decode<Progress>(text) else panic("the page saved something that can't be read")
+}
+
+// Saves a seabed's game as another tab would, without this one hearing of it.
+fn save_unheard(tab: BrowserTab, at: Place, played: Tangle) {
+  var kept = stored_progress(tab)
+  kept.record(at, played)
+  tab.store(:local, "progress", json.encode(kept), is_heard: false)
+}
+
+test "a tab that missed another's moves catches up, and doesn't erase them" {
+  tab = open_tab("/")
+  give(tab, "coral", "D1")
+  save_unheard(tab, :level(1), tangle_of(tour.levels[0].seabed, "coral:D1 sky:C1 sky:G1"))
+  tab.click(foot("G3"))
+  expect leg_count(tab) == 3 and tab.name_of(foot("G1")) == "Sky's foot at G1"
+}
+
+test "a missed save of another seabed costs this one no move and no history" {
+  tab = open_tab("/")
+  give(tab, "coral", "D1")
+  save_unheard(tab, :level(4), tangle_of(tour.levels[3].seabed, "kelp:H5"))
+  tab.click(foot("G3"))
+  expect leg_count(tab) == 2 and tab.is_enabled("Undo")
 }
 
 test "saved legs that break the rules are left out" {
