@@ -1,4 +1,5 @@
 import json
+import random
 import test_tabs { BrowserTab, css, open_tab, wait }
 import ./helpers { tangle_of }
 import ./page_steps { body, foot, give, leg_count, place_first_seabed, ranking }
@@ -63,6 +64,52 @@ test "a missed save of another seabed costs this one no move and no history" {
   save_unheard(tab, :level(4), tangle_of(tour.levels[3].seabed, "kelp:H5"))
   tab.click(foot("G3"))
   expect leg_count(tab) == 2 and tab.is_enabled("Undo")
+}
+
+type Turn = hint | undo | redo | other_tab_here | other_tab_elsewhere
+
+// The game that's saved for a seabed of the tour, once it has taken one more hint.
+fn played_on(tab: BrowserTab, number: Int) -> Tangle {
+  var other = Play(stored_progress(tab).restore(:level(number), tour.levels[number - 1].seabed))
+  for _ in 0..2 { other.make(:hint) }
+  other.attempt
+}
+
+test "whatever a tab fails to hear, no tab's move is lost" {
+  set_time_limit(120s)
+  (ground, far_ground) = (tour.levels[1].seabed, tour.levels[3].seabed)
+  var rng = random.new(each(0..8)), expected = Play(Tangle(ground)), far = Tangle(far_ground)
+  var missed: Tangle? = none
+  tab = open_tab("/?seabed=2")
+  for _ in 0..30 {
+    (key, move) = match Turn.all[rng.below(Turn.all.size)] {
+      :hint => ("h", Move.hint)
+      :undo => ("ctrl+z", Move.undo)
+      :redo => ("ctrl+shift+z", Move.redo)
+      :other_tab_here => {
+        latest = played_on(tab, 2)
+        save_unheard(tab, :level(2), latest)
+        if latest != expected.attempt { missed = latest }
+        continue
+      }
+      :other_tab_elsewhere => {
+        far = played_on(tab, 4)
+        save_unheard(tab, :level(4), far)
+        continue
+      }
+    }
+
+    // A hint takes two presses. A move that was aimed at an old tangle only brings up the new one.
+    for _ in 0..if move == :hint { 2 } else { 1 } {
+      tab.press(key)
+      if missed.take() is some(latest) { expected = Play(latest) } else { expected.make(move) }
+    }
+
+    expect stored_progress(tab).restore(:level(2), ground) == expected.attempt
+    expect stored_progress(tab).restore(:level(4), far_ground) == far
+    expect leg_count(tab) == expected.attempt.legs.size
+    expect tab.is_enabled("Undo") == expected.history.can_undo()
+  }
 }
 
 test "saved legs that break the rules are left out" {
