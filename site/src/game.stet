@@ -79,6 +79,12 @@ pub fn go_on() {
 pub fn make(move: Move) {
   if @is_loading { return }
   before = copy @attempt
+
+  // This tab may not have heard of another's moves. If it catches up now, the move is dropped,
+  // since it was meant for the tangle that the player saw.
+  @store.read_again()
+  if @attempt != before { return }
+
   @current.make(move)
   if @attempt == before { return }
   @shows_finale = @is_solved

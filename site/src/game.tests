@@ -107,7 +107,7 @@ test "whatever a tab fails to hear, no tab's move is lost" {
 
     expect stored_progress(tab).restore(:level(2), ground) == expected.attempt
     expect stored_progress(tab).restore(:level(4), far_ground) == far
-    expect leg_count(tab) == expected.attempt.legs.size
+    expect tab.texts(css(".tally strong"))[0] == "{expected.attempt.legs.size} of 12"
     expect tab.is_enabled("Undo") == expected.history.can_undo()
   }
 }
@@ -127,6 +127,19 @@ test "the game goes on when the browser can't save" {
   tab.set_storage_full(true)
   give(tab, "coral", "D1 G3")
   expect leg_count(tab) == 2
+}
+
+test "moves that couldn't be saved are kept, and are saved once there's room" {
+  tab = open_tab("/")
+  give(tab, "coral", "D1")
+  tab.set_storage_full(true)
+  tab.click(foot("G3"))
+  tab.click("Seabeds")
+  tab.click("4. Over and Under")
+  give(tab, "kelp", "H5")
+  tab.set_storage_full(false)
+  tab.click(foot("B7"))
+  for number in [1, 4] { expect leg_count(open_tab("/?seabed={number}")) == 2 }
 }
 
 // No proof follows a seabed from the worker to the page.
