@@ -35,6 +35,13 @@ test "keys don't reach the game while the help is open" {
   expect tab.attribute(body("coral"), "aria-pressed") == "false"
 }
 
+const index_html: [u8] = embed "../index.html"
+
+// The site may be served from any folder, and the build leaves these addresses as they are.
+test "index.html has no address that begins at the top of the site" {
+  expect index_html.contains("icon.svg") and not index_html.contains(`="/`)
+}
+
 test "random play never breaks the page" {
   set_time_limit(5m)
   open_tab("/?seabed=4").run_random_steps(150)
