@@ -77,6 +77,32 @@ pub fn Play.make(edit self, move: Move) {
     if start.allows(crab, foot) and start.owner(foot) != crab { @attempt.owner(foot) == crab }
   }
 
+  // A leg that breaks the rules is refused with a reason, and nothing changes. The exception is a
+  // click on a foot that has an owner, which lifts that leg.
+  claim if is_unsolved and asks_for(move, old @selection) is some((crab, foot)) {
+    if move is :choose_foot(_) and start.owner(foot) is not none {
+      start.allows(crab, foot) or @attempt.owner(foot) is none
+    } else if not start.allows(crab, foot) and start.owner(foot) != crab {
+      @attempt == start and @notice is some(:refused(_, _, _))
+    }
+  }
+
+  // No crab gets a leg that the player didn't ask for.
+  claim if move is :choose_crab(_) | :choose_foot(_) | :drop_leg(_, _) {
+    every leg in @attempt.legs {
+      start.legs.has(leg) or asks_for(move, old @selection) == some((leg.crab, leg.foot))
+    }
+  }
+
+  // A leg can be started from either end.
+  claim if is_unsolved and old @selection == :nothing {
+    match move {
+      :choose_crab(crab) => @selection == :crab(crab)
+      :choose_foot(foot) => start.owner(foot) is not none or @selection == :foot(foot)
+      else => true
+    }
+  }
+
   // Choosing a foot that has an owner never leaves it with that owner.
   claim if is_unsolved and move is :choose_foot(foot) and start.owner(foot) is some(crab) {
     @attempt.owner(foot) != crab
