@@ -21,6 +21,18 @@ pub spec fn Hint.is_heeded_by(self, attempt: Tangle) -> Bool {
   }
 }
 
+// Only the leg that the hint names has changed, or only the place of the crab that it raises.
+pub spec fn Hint.is_only_change(self, after: Tangle, before: Tangle) -> Bool {
+  match self {
+    :lift(leg) => after.ranking == before.ranking
+      and after.legs == before.legs.filter(it => it.foot != leg.foot)
+    :place(step) => after.ranking == before.ranking and after.legs == before.legs + [step.leg]
+    :raise(it) => after.legs == before.legs
+      and after.ranking.without(after.rank_of(it.over))
+        == before.ranking.without(before.rank_of(it.over))
+  }
+}
+
 spec fn Hint.can_be_followed(self, attempt: Tangle) -> Bool {
   match self {
     :lift(leg) => attempt.legs.has(leg)
@@ -65,6 +77,7 @@ pub fn Hint.leg(self) -> Leg? {
 pub fn Hint.follow(self, edit attempt: Tangle) {
   proved require @is_true_of(attempt)
   claim @is_heeded_by(attempt) and attempt.seabed == old attempt.seabed
+  claim @is_only_change(attempt, old attempt)
 
   match self {
     :lift(leg) => attempt.release(leg.foot)

@@ -110,7 +110,11 @@ pub fn Play.make(edit self, move: Move) {
 
   claim if is_unsolved and move is :rank(crab, place) { is_reranked(crab, place, @attempt, start) }
   claim if is_unsolved and move == :hint {
-    if old @notice is some(:hint(shown)) { shown.is_heeded_by(@attempt) } else { @attempt == start }
+    if old @notice is some(:hint(shown)) {
+      shown.is_heeded_by(@attempt) and shown.is_only_change(@attempt, start)
+    } else {
+      @attempt == start
+    }
   }
 
   // Each change is one step for Undo, and nothing else is.
