@@ -86,6 +86,6 @@ It's all in site/src. What the page calls a ring, the code calls a mark, as the 
 | game | The page's state |
 | app and the rest | The views, with their style sheets |
 
-A random seabed's address and its saved game hold only its seed, so a change to the generator changes what they lead to. A test pins one seabed for that reason.
+A random seabed's address and its saved game hold only its seed, so a change to the generator changes what they lead to. A test pins one seabed at each depth for that reason.
 
 The page uses Stet's look, sortable and its dragging, undo, dialog, toasts, shortcuts and icons. It leaves out extra/zoomable, whose drags and double clicks would compete with placing legs. The browser's own pinch zoom is left on. It also leaves out tooltips, since the line under the seabed explains things to touch users too.
