@@ -11,6 +11,16 @@ Choose a crab and then a foot, or drag from the crab to the foot. Choose the foo
 
 It's written in Stet, whose pages are experimental. It has been tried only in Chromium.
 
+## Open questions for the owner
+
+The brief doesn't settle these. Each says what the page does today.
+
+1. **Should a click ever lift another crab's leg while a crab is chosen?** If the chosen crab can't take an owned foot, a click on it lifts the owner's leg and gives no reason. Dragging to the same foot is refused with a reason, and changes nothing. The click could be refused too, but then the player would have to let go of the crab before lifting another's leg.
+2. **Should Start over ask first?** Undo takes it back, but only until the player reloads or opens another seabed. Then the game that it cleared is gone.
+3. **Should Redo work on a finished seabed?** Someone who replays a solved seabed, and undoes back past Start over, can't redo the replay.
+4. **Should unfinished random seabeds be listed?** Their games are saved, but only their addresses lead back to them.
+5. **Should holding H count as asking again?** It repeats, and so can play out the whole answer.
+
 ## The rules
 
 1. Each foot belongs to one crab, and each crab's legs match the list on its shell exactly.
@@ -27,6 +37,9 @@ Where the brief is silent, the page decides as follows.
 - Each seabed has one answer, including the ranking, and takes no guess. From the tour's fourth on, and in the Reef and the Trench, the hints need heights to settle some of the feet.
 - A hint is always true, and no move changes the seabed. A finished seabed takes no move but Undo and Start over.
 - Each seabed's saved game comes back as it was, without its Undo history.
+- The address always names the seabed on the page. A visit that names none, or a broken link, begins at the tour's first unsolved seabed.
+- Tabs on one seabed share its game. A tab that's behind catches up, and loses its Undo history. If it only finds out when a move is made, it drops that move.
+- Finishing a seabed starts the walk, whichever key made the last move. Next seabed is then one Tab away.
 
 ## What's proved
 
@@ -35,7 +48,7 @@ A proof covers the calls that return. None says that a call ends or never panics
 **Legs and rings**
 
 - No foot ever has two owners, no crab has more legs of a length than it lists, and the ranking always has each of the seabed's crabs once.
-- Every leg runs straight from its crab to a foot, over no other body or foot, and its length is the fewest steps between its ends. Such a leg is never refused while the crab has that length to spare. A refusal changes no leg and no rank, and its reason is true.
+- Every leg runs straight from its crab to a foot, over no other body or foot, and its length is the fewest steps between its ends. Such a leg is never refused while the crab has that length to spare. A leg that breaks the rules is refused with a true reason, and nothing changes, apart from the click in open question 1.
 - A ring is uncrossed exactly when its crab crosses no other there. Once crossed, it's right exactly when that crab is ranked above all that it crosses there, and otherwise it's upside down.
 - A seabed counts as solved exactly when every foot is owned, every list is matched and every ring is right.
 - The list of legs that the board draws has each leg once, with no shorter crab's after a taller one's. The list of numbers for a shell has one filled for each leg.
@@ -45,12 +58,12 @@ A proof covers the calls that return. None says that a call ends or never panics
 
 - Each of the solver's steps is forced, and an answer that it finds is the only one, in its legs and in its ranking.
 - So every seabed that the generator returns has exactly one answer, whatever the seed. The proof stops there: its trip from the worker to the page is only tested.
-- A hint is true of the answer, whether it says that a foot isn't a crab's, that it is, or that one crab is taller. It's never out of date, and following it does what it says. That there always is a hint, and the reason that it gives, are only tested.
+- A hint is true of the answer, whether it says that a foot isn't a crab's, that it is, or that one crab is taller. It's never out of date, and following it does what it says and nothing else. That there always is a hint, and the reason that it gives, are only tested.
 
 **Moves and saving**
 
 - No move changes the seabed. For Undo and Redo, that's only because it's checked on every call.
-- Choosing a crab or a foot, or dropping a leg, changes no foot but the chosen one, and leaves the ranking alone. On an unfinished seabed, a leg that keeps the rules is placed whichever way it's asked for.
+- Choosing a crab or a foot, or dropping a leg, changes no foot but the chosen one, gives it to no crab but the chosen one, and leaves the ranking alone. On an unfinished seabed, a leg that keeps the rules is placed whichever way it's asked for.
 - Moving a crab in the ranking puts it at that place, keeps the rest in order, and changes no leg.
 - A finished seabed ignores every move but Undo and Start over. Start over clears the legs and the ranking. One Undo takes back a change that's just been made. Redo, and going further back, are only tested.
 - A game that's recorded and restored has the same legs and ranking. Recording it changes no other seabed's game, and a seabed that was solved stays ticked. The trip through JSON and the browser's storage is only tested.
@@ -69,7 +82,7 @@ A proof covers the calls that return. None says that a call ends or never panics
 - That the generator finishes, and that a seabed takes no guess, so that hints lead from a muddle to the answer. That heights settle some feet is tested for the tour, and the generator checks it on each seabed.
 - All that the page draws and says, including the order of legs in the SVG and the walk. Circles are tested alone and in pairs that are separate, share a ring or share a crossing.
 - Which move each click, drag, touch and key makes. Undo and Redo are compared with a plain list over long random games.
-- Addresses and saving, with one tab and with two. The page tests check after each event that the saved game is the one on the page.
+- Addresses and saving, with one tab, with two, with a tab that misses another's saves, and with full storage. The page tests check after each event that the address and the saved game are those of the seabed on the page.
 
 ## The code
 
