@@ -39,7 +39,7 @@ Where the brief is silent, the page decides as follows.
 - Each seabed's saved game comes back as it was, without its Undo history.
 - The address always names the seabed on the page. A visit that names none, or a broken link, begins at the tour's first unsolved seabed.
 - Tabs on one seabed share its game. A tab that's behind catches up, and loses its Undo history. If it only finds out when a move is made, it drops that move.
-- Finishing a seabed starts the walk, whichever key made the last move. Next seabed is then one Tab away.
+- Finishing a seabed starts the walk. Next seabed never takes the focus by itself, so the key that made the last move can't skip the walk.
 
 ## What's proved
 
