@@ -1,6 +1,6 @@
 // On the first seabed, Coral is at D3 with 2 3 3 4, and Sky is at C5 with 2 3 4 4.
 import test_tabs { BrowserTab, css, open_blank_tab, open_tab }
-import ./page_steps { body, foot, give, leg_count, message }
+import ./page_steps { body, feet_tally, foot, give, leg_count, message }
 
 with test_tabs
 
@@ -45,6 +45,46 @@ test "a foot that's taken by a second crab leaves the first" {
   give(tab, "sky", "A3")
   expect leg_count(tab) == 1 and tab.name_of(foot("A3")) == "Sky's foot at A3"
   expect tab.count(css("#body-coral .filled")) == 0
+}
+
+type Way = click | touch | enter | space
+
+fn choose(tab: BrowserTab, way: Way, target: Str) {
+  match way {
+    :click => tab.click(target)
+    :touch => tab.tap(target)
+    :enter | :space => tab.press_in(target, way.name)
+  }
+}
+
+test "another's foot that the chosen crab can't take is refused, however it's chosen" {
+  set_time_limit(120s)
+  tab = open_blank_tab()
+  tab.add_touch_screen()
+  tab.visit("/?seabed=1")
+  give(tab, "coral", "D1")
+  tab.click(body("sky"))
+  choose(tab, each(Way.all), foot("D1"))
+  expect tab.name_of(foot("D1")) == "Coral's foot at D1"
+  expect tab.attribute(body("sky"), "aria-pressed") == "true"
+  expect message(tab) == "Legs are straight, and D1 isn't on a row, column or diagonal of Sky's."
+  tab.click("Undo")
+  expect feet_tally(tab) == "0 of 8" and tab.is_disabled("Undo")
+}
+
+test "a crab that's refused another's foot can lift a leg of its own, and then take it" {
+  tab = open_tab("/?seabed=1")
+  give(tab, "coral", "A3")
+  give(tab, "sky", "E7 A3")
+  expect tab.name_of(foot("A3")) == "Coral's foot at A3"
+  expect message(tab) == "A3 is 2 steps away, and Sky has no 2 left. Lift one first."
+  tab.click(foot("E7"))
+  expect tab.name_of(foot("E7")) == "Nobody's foot at E7"
+  tab.click(foot("A3"))
+  expect tab.name_of(foot("A3")) == "Sky's foot at A3" and feet_tally(tab) == "1 of 8"
+  tab.press("escape")
+  tab.click(foot("A3"))
+  expect feet_tally(tab) == "0 of 8"
 }
 
 test "a number on the list can't be used twice" {

@@ -15,6 +15,9 @@ pub fn message(tab: BrowserTab) -> Text { tab.texts(css(".message p")).join("") 
 
 pub fn leg_count(tab: BrowserTab) -> Int { tab.count(css(".leg")) }
 
+// Such as "3 of 8". Unlike the legs, it's still there during the walk.
+pub fn feet_tally(tab: BrowserTab) -> Text { tab.texts(css(".tally strong"))[0] }
+
 pub fn ranking(tab: BrowserTab) -> List<Text> { tab.texts(css(".rank strong")) }
 
 // Leaves only the ranking to do, in which Sky belongs over Coral.
