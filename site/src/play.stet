@@ -77,13 +77,20 @@ pub fn Play.make(edit self, move: Move) {
     if start.allows(crab, foot) and start.owner(foot) != crab { @attempt.owner(foot) == crab }
   }
 
-  // A leg that breaks the rules is refused with a reason, and nothing changes. The exception is a
-  // click on a foot that has an owner, which lifts that leg.
+  // Whichever way the player asks for a leg that breaks the rules, it's refused with the same
+  // reason, and no leg or rank changes. Unless it was dragged, what was chosen stays chosen.
   claim if is_unsolved and asks_for(move, old @selection) is some((crab, foot)) {
-    if move is :choose_foot(_) and start.owner(foot) is not none {
-      start.allows(crab, foot) or @attempt.owner(foot) is none
-    } else if not start.allows(crab, foot) and start.owner(foot) != crab {
-      @attempt == start and @notice is some(:refused(_, _, _))
+    if start.refusal(crab, foot) is some(reason) and start.owner(foot) != crab {
+      @attempt == start
+        and @notice == some(:refused(crab, foot, reason))
+        and (move is :drop_leg(_, _) or @selection == old @selection)
+    }
+  }
+
+  // No crab loses a leg to another's reach for a foot, unless that one gets the foot.
+  claim if asks_for(move, old @selection) is some((crab, _)) {
+    every leg in start.legs {
+      leg.crab == crab or @attempt.legs.has(leg) or @attempt.owner(leg.foot) == crab
     }
   }
 
@@ -103,9 +110,9 @@ pub fn Play.make(edit self, move: Move) {
     }
   }
 
-  // Choosing a foot that has an owner never leaves it with that owner.
-  claim if is_unsolved and move is :choose_foot(foot) and start.owner(foot) is some(crab) {
-    @attempt.owner(foot) != crab
+  // Choosing a foot that has an owner lifts that leg, unless another crab is chosen.
+  claim if is_unsolved and move is :choose_foot(foot) and start.owner(foot) is some(owner) {
+    (old @selection is :crab(chosen) and chosen != owner) or @attempt.owner(foot) is none
   }
 
   claim if is_unsolved and move is :rank(crab, place) { is_reranked(crab, place, @attempt, start) }
