@@ -15,11 +15,10 @@ It's written in Stet, whose pages are experimental. It has been tried only in Ch
 
 The brief doesn't settle these. Each says what the page does today.
 
-1. **Should a click ever lift another crab's leg while a crab is chosen?** If the chosen crab can't take an owned foot, a click on it lifts the owner's leg and gives no reason. Dragging to the same foot is refused with a reason, and changes nothing. The click could be refused too, but then the player would have to let go of the crab before lifting another's leg.
-2. **Should Start over ask first?** Undo takes it back, but only until the player reloads or opens another seabed. Then the game that it cleared is gone.
-3. **Should Redo work on a finished seabed?** Someone who replays a solved seabed, and undoes back past Start over, can't redo the replay.
-4. **Should unfinished random seabeds be listed?** Their games are saved, but only their addresses lead back to them.
-5. **Should holding H count as asking again?** It repeats, and so can play out the whole answer.
+1. **Should Start over ask first?** Undo takes it back, but only until the player reloads or opens another seabed. Then the game that it cleared is gone.
+2. **Should Redo work on a finished seabed?** Someone who replays a solved seabed, and undoes back past Start over, can't redo the replay.
+3. **Should unfinished random seabeds be listed?** Their games are saved, but only their addresses lead back to them.
+4. **Should holding H count as asking again?** It repeats, and so can play out the whole answer.
 
 ## The rules
 
@@ -35,6 +34,9 @@ Where the brief is silent, the page decides as follows.
 - No two bodies, feet or rings share a spot, each crab has one body, and there are as many feet as listed legs.
 - Not every crossing has a ring. Where there's none, the ranking decides who's on top.
 - Each seabed has one answer, including the ranking, and takes no guess. From the tour's fourth on, and in the Reef and the Trench, the hints need heights to settle some of the feet.
+- A chosen crab takes another's foot if it can. If it can't, a click, a touch or a key is refused with the same reason as a drag. The crab stays chosen, and there's nothing new to undo.
+- While a crab is chosen, choosing a foot never costs another crab a leg unless the chosen crab gets that foot. A refused leg changes no leg and no rank.
+- Choosing one of the chosen crab's own feet lifts that leg. With no crab chosen, choosing any owned foot lifts its leg.
 - A hint is always true, and no move changes the seabed. A finished seabed takes no move but Undo and Start over.
 - Each seabed's saved game comes back as it was, without its Undo history.
 - The address always names the seabed on the page. A visit that names none, or a broken link, begins at the tour's first unsolved seabed.
@@ -48,7 +50,7 @@ A proof covers the calls that return. None says that a call ends or never panics
 **Legs and rings**
 
 - No foot ever has two owners, no crab has more legs of a length than it lists, and the ranking always has each of the seabed's crabs once.
-- Every leg runs straight from its crab to a foot, over no other body or foot, and its length is the fewest steps between its ends. Such a leg is never refused while the crab has that length to spare. A leg that breaks the rules is refused with a true reason, and nothing changes, apart from the click in open question 1.
+- Every leg runs straight from its crab to a foot, over no other body or foot, and its length is the fewest steps between its ends. Such a leg is never refused while the crab has that length to spare. A leg that breaks the rules is refused with a true reason, and no leg or rank changes.
 - A ring is uncrossed exactly when its crab crosses no other there. Once crossed, it's right exactly when that crab is ranked above all that it crosses there, and otherwise it's upside down.
 - A seabed counts as solved exactly when every foot is owned, every list is matched and every ring is right.
 - The list of legs that the board draws has each leg once, with no shorter crab's after a taller one's. The list of numbers for a shell has one filled for each leg.
@@ -63,7 +65,8 @@ A proof covers the calls that return. None says that a call ends or never panics
 **Moves and saving**
 
 - No move changes the seabed. For Undo and Redo, that's only because it's checked on every call.
-- Choosing a crab or a foot, or dropping a leg, changes no foot but the chosen one, gives it to no crab but the chosen one, and leaves the ranking alone. On an unfinished seabed, a leg that keeps the rules is placed whichever way it's asked for.
+- Choosing a crab or a foot, or dropping a leg, changes no foot but the chosen one, gives it to no crab but the chosen one, and leaves the ranking alone. On an unfinished seabed, a leg that keeps the rules is placed whichever way it's asked for. One that breaks them gets the same reason each way, and unless it was dragged, what was chosen stays chosen.
+- Asking for a leg costs no other crab a leg, unless the crab that asked gets that foot. On an unfinished seabed, choosing an owned foot lifts its leg if its own crab is chosen, or none is.
 - Moving a crab in the ranking puts it at that place, keeps the rest in order, and changes no leg.
 - A finished seabed ignores every move but Undo and Start over. Start over clears the legs and the ranking. One Undo takes back a change that's just been made. Redo, and going further back, are only tested.
 - A game that's recorded and restored has the same legs and ranking. Recording it changes no other seabed's game, and a seabed that was solved stays ticked. The trip through JSON and the browser's storage is only tested.

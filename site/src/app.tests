@@ -26,6 +26,14 @@ test "the shortcuts do what the help says" {
   expect leg_count(tab) == 2
 }
 
+test "the help says when a foot is taken, refused or lifted" {
+  tab = open_tab("/")
+  tab.click("How to play")
+  help = tab.texts(css("dialog p")).join(" ")
+  expect help.contains("A chosen crab takes another's foot if it can. If it can't, you're told why")
+  expect help.contains("choose its foot while its own crab is chosen, or while no crab is.")
+}
+
 test "keys don't reach the game while the help is open" {
   tab = open_tab("/")
   tab.click("How to play")

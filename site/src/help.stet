@@ -29,8 +29,12 @@ pub view Help(on.close) {
       </li>
     </ol>
     <p>
-      "Choose a crab and then a foot, or drag from the crab to the foot. Choose the foot again to "
-      "lift the leg. Each seabed has one answer, and none takes a guess."
+      "Choose a crab and then a foot, or drag from the crab to the foot. A chosen crab takes "
+      "another's foot if it can. If it can't, you're told why, and the foot stays with its owner."
+    </p>
+    <p>
+      "To lift a leg, choose its foot while its own crab is chosen, or while no crab is. Each "
+      "seabed has one answer, and none takes a guess."
     </p>
     <shortcuts.Sheet class="wide-only" commands={keys.commands(game.attempt.seabed.crabs())}/>
   </dialog.Dialog>

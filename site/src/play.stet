@@ -229,13 +229,10 @@ fn Play.choose_crab(edit self, crab: Crab) {
 fn Play.choose_foot(edit self, foot: Spot) {
   proved require @notice is none
 
-  if @attempt.owner(foot) is not none and not @is_in_reach(foot) {
-    @attempt.release(foot)
-    return
-  }
-
+  owner = @attempt.owner(foot)
   match @selection {
-    :crab(crab) => @stretch(crab, foot)
+    :crab(crab) if owner != crab => @stretch(crab, foot)
+    _ if owner is not none => @attempt.release(foot)
     :foot(chosen) if chosen == foot => @selection = :nothing
     else => @selection = :foot(foot)
   }
