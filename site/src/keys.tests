@@ -1,5 +1,5 @@
 import test_tabs { BrowserTab, css, open_tab }
-import ./page_steps { body, feet_tally, foot }
+import ./page_steps { body, feet_tally, foot, give, leg_count }
 
 with test_tabs
 
@@ -25,4 +25,50 @@ test "holding a crab's letter chooses it" {
   tab = open_tab("/?seabed=1")
   hold(tab, "s", each(1, 2))
   expect tab.attribute(body("sky"), "aria-pressed") == "true"
+}
+
+// Coral has A3, which Sky could take, and Sky is chosen.
+fn open_begun_game(browser: Str) -> BrowserTab {
+  tab = open_tab("/?seabed=1", browser: browser)
+  tab.press_in(foot("A3"), "enter")
+  tab.press("c")
+  tab.press("s")
+  tab
+}
+
+// Holds the last key of a chord such as "shift+enter", with the others down too.
+fn hold_chord(tab: BrowserTab, chord: Str, repeats: Int) {
+  (first, some(rest)) = chord.cut('+') else return hold(tab, chord, repeats)
+  tab.key_down(first)
+  hold_chord(tab, rest, repeats)
+  tab.key_up(first)
+}
+
+fn expect_held_as_tapped(chord: Str, focused: Str, repeats: Int) {
+  (tapped, held) = (open_begun_game("tapped"), open_begun_game("held"))
+  for tab in [tapped, held] { tab.focus(focused) }
+  tapped.press(chord)
+  hold_chord(held, chord, repeats)
+  expect held.screen() == tapped.screen()
+  expect held.stored(:local, "progress") == tapped.stored(:local, "progress")
+}
+
+test "every shortcut but Undo and Redo does the same held as tapped" {
+  command = each(commands([:coral, :sky]).filter(it => it.id is not (:undo | :redo)))
+  expect_held_as_tapped(command.keys.replace("mod", "ctrl"), body("sky"), each(1, 2))
+}
+
+test "a key on a crab, a foot or Hint does the same held as tapped" {
+  set_time_limit(120s)
+  focused = each(body("coral"), body("sky"), foot("A3"), foot("C1"), foot("D1"), "Hint")
+  expect_held_as_tapped(each("enter", "shift+enter", "space"), focused, each(1, 2))
+}
+
+test "the keys for Undo and Redo repeat" {
+  tab = open_tab("/?seabed=1")
+  give(tab, "coral", "D1 A3 G3 D7")
+  hold_chord(tab, "ctrl+z", 2)
+  expect leg_count(tab) == 1
+  hold_chord(tab, "ctrl+shift+z", 1)
+  expect leg_count(tab) == 3
 }
