@@ -18,7 +18,6 @@ The brief doesn't settle these. Each says what the page does today.
 1. **Should Start over ask first?** Undo takes it back, but only until the player reloads or opens another seabed. Then the game that it cleared is gone.
 2. **Should Redo work on a finished seabed?** Someone who replays a solved seabed, and undoes back past Start over, can't redo the replay.
 3. **Should unfinished random seabeds be listed?** Their games are saved, but only their addresses lead back to them.
-4. **Should holding H count as asking again?** It repeats, and so can play out the whole answer.
 
 ## The rules
 
@@ -38,6 +37,7 @@ Where the brief is silent, the page decides as follows.
 - While a crab is chosen, choosing a foot never costs another crab a leg unless the chosen crab gets that foot. A refused leg changes no leg and no rank.
 - Choosing one of the chosen crab's own feet lifts that leg. With no crab chosen, choosing any owned foot lifts its leg.
 - A hint is always true, and no move changes the seabed. A finished seabed takes no move but Undo and Start over.
+- A key that's held counts as one press: H, a crab's letter, and Enter or Space on Hint, a crab or a foot. Two separate presses of H show a hint and then make its move, however quickly they come. The keys for Undo and Redo repeat.
 - Each seabed's saved game comes back as it was, without its Undo history.
 - The address always names the seabed on the page. A visit that names none, or a broken link, begins at the tour's first unsolved seabed.
 - Tabs on one seabed share its game. A tab that's behind catches up, and loses its Undo history. If it only finds out when a move is made, it drops that move.
@@ -84,7 +84,7 @@ A proof covers the calls that return. None says that a call ends or never panics
 - That the judge's idea of an answer is the right one. A separate solver, with its own rules, tries everything on the whole tour, on a sample of generated seabeds, and on seabeds with a ring dropped or recolored.
 - That the generator finishes, and that a seabed takes no guess, so that hints lead from a muddle to the answer. That heights settle some feet is tested for the tour, and the generator checks it on each seabed.
 - All that the page draws and says, including the order of legs in the SVG and the walk. Circles are tested alone and in pairs that are separate, share a ring or share a crossing.
-- Which move each click, drag, touch and key makes. Undo and Redo are compared with a plain list over long random games.
+- Which move each click, drag, touch and key makes, and that a key does the same held as tapped. Undo and Redo are compared with a plain list over long random games.
 - Addresses and saving, with one tab, with two, with a tab that misses another's saves, and with full storage. The page tests check after each event that the address and the saved game are those of the seabed on the page.
 
 ## The code

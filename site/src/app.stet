@@ -23,7 +23,9 @@ view Page() {
 
   <div
     class="sea dark"
-    on.keydown={if @listener.press(event, @commands) is some(move) { game.make(move) }}
+    on.keydown={
+      if @listener.press(event, @commands) is some(move) { game.make_by_key(move, event) }
+    }
   >
     <header class="masthead">
       <h1>"Whose Leg Is That"</h1>

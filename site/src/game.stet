@@ -91,6 +91,12 @@ pub fn make(move: Move) {
   save(@here, @attempt)
 }
 
+// A key that's held counts as one press, unless it's for Undo or Redo. Stet sees to that for a
+// <button>, and every other key's move comes through here.
+pub fn make_by_key(move: Move, key: KeyEvent) {
+  if not key.repeat or move is :undo | :redo { make(move) }
+}
+
 pub fn toggle_finale() { @shows_finale = @is_solved and not @shows_finale }
 
 fn save(at: Place, take latest: Tangle) { @store.change(it => it.record(at, latest)) }

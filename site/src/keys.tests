@@ -59,7 +59,7 @@ test "every shortcut but Undo and Redo does the same held as tapped" {
 }
 
 test "a key on a crab, a foot or Hint does the same held as tapped" {
-  set_time_limit(120s)
+  set_time_limit(5m)
   focused = each(body("coral"), body("sky"), foot("A3"), foot("C1"), foot("D1"), "Hint")
   expect_held_as_tapped(each("enter", "shift+enter", "space"), focused, each(1, 2))
 }

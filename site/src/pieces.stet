@@ -3,6 +3,7 @@ import ./art { Emblem, Shell }
 import ./game
 import ./grid { Spot }
 import ./judge { MarkState }
+import ./play { Move }
 import ./point
 import ./seabed { Body, Mark }
 
@@ -11,7 +12,7 @@ pub view CrabBody(body: Body, on.press: PointerEvent) {
   live spare = @slots.filter(slot => not slot.is_filled).map(slot => "{slot.reach}")
   live needs = if @spare.is_empty() { "has all its feet" } else { "needs {@spare.join(", ")}" }
 
-  fn choose() { game.make(:choose_crab(body.crab)) }
+  choice = Move.choose_crab(body.crab)
 
   <g
     class="piece body crab-{body.crab.name}"
@@ -22,9 +23,9 @@ pub view CrabBody(body: Body, on.press: PointerEvent) {
     aria-label="{body.crab.label} at {body.at.label()} {@needs}"
     aria-pressed={game.current.selection == :crab(body.crab)}
     on.pointerdown={on.press(event)}
-    on.click={choose()}
-    on.keydown.enter={choose()}
-    on.keydown.space.prevent={choose()}
+    on.click={game.make(choice)}
+    on.keydown.enter={game.make_by_key(choice, event)}
+    on.keydown.space.prevent={game.make_by_key(choice, event)}
   >
     <circle class="halo" cy="-5" r="56"/>
     <Shell crab={body.crab} slots={@slots}/>
@@ -38,7 +39,7 @@ pub view Foot(foot: Spot) {
   // While a crab is chosen, Tab stops only at the feet that concern it.
   live is_skipped = game.current.selection is :crab(crab) and @owner != crab and not @is_in_reach
 
-  fn choose() { game.make(:choose_foot(foot)) }
+  choice = Move.choose_foot(foot)
 
   <g
     class="piece foot"
@@ -48,9 +49,9 @@ pub view Foot(foot: Spot) {
     tabindex={if @is_skipped { -1 } else { 0 }}
     aria-label="{@owner?.label else "Nobody"}'s foot at {foot.label()}"
     aria-pressed={game.current.selection == :foot(foot)}
-    on.click={choose()}
-    on.keydown.enter={choose()}
-    on.keydown.space.prevent={choose()}
+    on.click={game.make(choice)}
+    on.keydown.enter={game.make_by_key(choice, event)}
+    on.keydown.space.prevent={game.make_by_key(choice, event)}
   >
     <rect class="target" x="-30" y="-30" width="60" height="60"/>
     <circle class="halo" r="25"/>
