@@ -11,14 +11,6 @@ Choose a crab and then a foot, or drag from the crab to the foot. Choose the foo
 
 It's written in Stet, whose pages are experimental. It has been tried only in Chromium.
 
-## Open questions for the owner
-
-The brief doesn't settle these. Each says what the page does today.
-
-1. **Should Start over ask first?** Undo takes it back, but only until the player reloads or opens another seabed. Then the game that it cleared is gone.
-2. **Should Redo work on a finished seabed?** Someone who replays a solved seabed, and undoes back past Start over, can't redo the replay.
-3. **Should unfinished random seabeds be listed?** Their games are saved, but only their addresses lead back to them.
-
 ## The rules
 
 1. Each foot belongs to one crab, and each crab's legs match the list on its shell exactly.
@@ -36,12 +28,23 @@ Where the brief is silent, the page decides as follows.
 - A chosen crab takes another's foot if it can. If it can't, a click, a touch or a key is refused with the same reason as a drag. The crab stays chosen, and there's nothing new to undo.
 - While a crab is chosen, choosing a foot never costs another crab a leg unless the chosen crab gets that foot. A refused leg changes no leg and no rank.
 - Choosing one of the chosen crab's own feet lifts that leg. With no crab chosen, choosing any owned foot lifts its leg.
-- A hint is always true, and no move changes the seabed. A finished seabed takes no move but Undo and Start over.
+- A hint is always true, and no move changes the seabed. A finished seabed takes no move but Undo, Redo and Start over.
+- Redo works whenever there's something to redo, by button and by key.
+- Start over doesn't ask first. Undo takes it back until the player reloads or leaves the seabed.
 - A key that's held counts as one press: H, a crab's letter, and Enter or Space on Hint, a crab or a foot. Two separate presses of H show a hint and then make its move, however quickly they come. The keys for Undo and Redo repeat.
-- Each seabed's saved game comes back as it was, without its Undo history.
+- Each seabed's saved game comes back as it was, without its Undo history. So does every game and tick that an earlier version saved, and every address leads to the same crabs as it did.
 - The address always names the seabed on the page. A visit that names none, or a broken link, begins at the tour's first unsolved seabed.
 - Tabs on one seabed share its game. A tab that's behind catches up, and loses its Undo history. If it only finds out when a move is made, it drops that move.
 - Finishing a seabed starts the walk. Next seabed never takes the focus by itself, so the key that made the last move can't skip the walk.
+
+The Seabeds dialog has a section headed Unfinished, unless there's nothing to list.
+
+- It lists the wild seabeds, daily ones included, whose saved game has at least one leg and which have never been solved. The tour isn't in it.
+- The one whose game changed most recently comes first, and the order survives a reload. A change to the ranking counts, and so do Undo and Redo. Opening a seabed doesn't.
+- Games that were saved before the page kept that order come after the rest, in a steady order.
+- It shows six at most. The others keep their saved games, and come into the list as room is made.
+- Each entry gives the depth, the seabed's number and how many legs are placed. Choosing it opens that seabed with its game.
+- The dialog opens without a wait, however many games are saved, and all of it can be reached on a phone 390 wide.
 
 ## What's proved
 
