@@ -71,7 +71,7 @@ A proof covers the calls that return. None says that a call ends or never panics
 - Choosing a crab or a foot, or dropping a leg, changes no foot but the chosen one, gives it to no crab but the chosen one, and leaves the ranking alone. On an unfinished seabed, a leg that keeps the rules is placed whichever way it's asked for. One that breaks them gets the same reason each way, and unless it was dragged, what was chosen stays chosen.
 - Asking for a leg costs no other crab a leg, unless the crab that asked gets that foot. On an unfinished seabed, choosing an owned foot lifts its leg if its own crab is chosen, or none is.
 - Moving a crab in the ranking puts it at that place, keeps the rest in order, and changes no leg.
-- A finished seabed ignores every move but Undo and Start over. Start over clears the legs and the ranking. One Undo takes back a change that's just been made. Redo, and going further back, are only tested.
+- A finished seabed ignores every move but Undo, Redo and Start over. Start over clears the legs and the ranking. One Undo takes back a change that's just been made. Redo always takes the history's next step, on a finished seabed too. That this is the step that was undone, and going further back, are only tested.
 - A game that's recorded and restored has the same legs and ranking. Recording it changes no other seabed's game, and a seabed that was solved stays ticked. The trip through JSON and the browser's storage is only tested.
 - A seabed's id, which is what its address holds, reads back as that seabed's.
 

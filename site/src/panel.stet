@@ -38,7 +38,7 @@ view Tools() {
     <button
       class="icon"
       aria-label="Redo"
-      disabled={game.is_solved or not game.current.history.can_redo()}
+      disabled={not game.current.history.can_redo()}
       on.click={game.make(:redo)}
     >
       <Icon name={icons.redo_2}/>

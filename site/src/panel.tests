@@ -1,5 +1,5 @@
 import test_tabs { css, open_tab }
-import ./page_steps { foot, give, leg_count, message, place_first_seabed, ranking }
+import ./page_steps { feet_tally, foot, give, leg_count, message, place_first_seabed, ranking }
 
 with test_tabs
 
@@ -24,13 +24,22 @@ test "Start over clears the legs and the ranking, and can be undone" {
   expect leg_count(tab) == 2 and ranking(tab) == ["Sky", "Coral"]
 }
 
-test "Redo isn't offered on a finished seabed, which would ignore it" {
-  tab = open_tab("/")
+test "Redo brings back a replay that was undone onto the finished seabed" {
+  is_by_key = each(false, true)
+  tab = open_tab("/?seabed=1")
   place_first_seabed(tab)
   tab.click("Make Sky taller")
+  expect tab.is_disabled("Redo")
   tab.click("Start over")
-  tab.click("Undo")
-  expect message(tab) == "Every leg is accounted for." and tab.is_disabled("Redo")
+  give(tab, "coral", "D1")
+  for _ in 0..2 { tab.click("Undo") }
+  expect message(tab) == "Every leg is accounted for." and tab.is_enabled("Redo")
+  for tally in ["0 of 8", "1 of 8"] {
+    if is_by_key { tab.press("ctrl+shift+z") } else { tab.click("Redo") }
+    expect feet_tally(tab) == tally and tab.count(css(".finale")) == 0
+  }
+
+  expect tab.name_of(foot("D1")) == "Coral's foot at D1" and tab.is_disabled("Redo")
 }
 
 test "a hint explains a leg, and places it only when asked again" {

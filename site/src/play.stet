@@ -52,7 +52,7 @@ pub fn Play.make(edit self, move: Move) {
   spec is_unsolved = not judge.is_answer(start, start.seabed)
 
   // A stray click can't spoil a finished seabed.
-  claim if judge.is_answer(start, start.seabed) and move is not (:start_over | :undo) {
+  claim if judge.is_answer(start, start.seabed) and move is not (:start_over | :undo | :redo) {
     identical(self, old self)
   }
 
@@ -134,8 +134,9 @@ pub fn Play.make(edit self, move: Move) {
   }
 
   claim if move == :undo { @attempt == undone(old @history, start) }
+  claim if move == :redo { @attempt == redone(old @history, start) }
 
-  if judge.is_solved(@attempt) and move is not (:start_over | :undo) { return }
+  if judge.is_solved(@attempt) and move is not (:start_over | :undo | :redo) { return }
 
   before = copy @attempt
   last_notice = replace(edit @notice, none)
@@ -188,6 +189,12 @@ spec fn undone(history: History<Tangle>, attempt: Tangle) -> Tangle {
   var steps = copy history, earlier = copy attempt
   steps.undo(edit earlier)
   earlier
+}
+
+spec fn redone(history: History<Tangle>, attempt: Tangle) -> Tangle {
+  var steps = copy history, later = copy attempt
+  steps.redo(edit later)
+  later
 }
 
 pub fn Play.shown_hint(self) -> Hint? {

@@ -30,7 +30,7 @@ test "Undo and Redo walk along a plain list of the tangles so far" {
     current.make(move)
     match move {
       :undo => at = max(at - 1, 0)
-      :redo => if not was_solved { at = min(at + 1, versions.size - 1) }
+      :redo => at = min(at + 1, versions.size - 1)
       else => if current.attempt != versions[at] {
         at += 1
         versions = versions[..at] + [current.attempt]
