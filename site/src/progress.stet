@@ -9,10 +9,13 @@ import ./tour
 
 part proofs/progress
 
+const max_listed = 6
+
 data SavedLeg { crab: Crab, foot: Spot }
 
-// `was_solved` stays true if the player starts the seabed over.
-data SavedTangle { legs: List<SavedLeg>, ranking: List<Crab>, was_solved: Bool }
+// `was_solved` stays true if the player starts the seabed over. `recency` is highest for the game
+// that changed last. It's a count and not a time, so that no clock can tie or reorder two games.
+data SavedTangle { legs: List<SavedLeg>, ranking: List<Crab>, was_solved: Bool, recency: Int = 0 }
 
 // The keys are the ids of places.
 pub type Progress { seabeds: Map<Text, SavedTangle> = Map() }
@@ -54,6 +57,52 @@ pub fn Progress.first_unsolved(self) -> Place? {
   none
 }
 
+pub data Unfinished { key at: Place, leg_count: Int, recency: Int }
+
+spec fn Progress.is_unfinished(self, at: Place) -> Bool {
+  at is :wild(_, _)
+    and @saved_at(at) is some(saved)
+    and saved.legs.size >= 1
+    and not saved.was_solved
+}
+
+spec fn Progress.recency_of(self, at: Place) -> Int { @saved_at(at)?.recency else 0 }
+
+// The wild seabeds to offer again. This generates none of them, since one can take a second.
+pub fn Progress.unfinished(self) -> List<Unfinished> {
+  claim result.size <= 6 and result.all_distinct(it => it.at)
+  claim every it in result {
+    @is_unfinished(it.at) and @saved_at(it.at)?.legs.size == it.leg_count
+  }
+
+  claim every later in 0..result.size {
+    every earlier in 0..later {
+      @recency_of(result[earlier].at) >= @recency_of(result[later].at)
+    }
+  }
+
+  // A game is left out only for six that are at least as recent.
+  claim every at: Place {
+    if @is_unfinished(at) and not result.any(it => it.at == at) {
+      result.size == 6 and every it in result { @recency_of(it.at) >= @recency_of(at) }
+    }
+  }
+
+  var found = @seabeds.filter_map((id, saved) => as_unfinished(id, saved))
+  found.sort_by(it => -it.recency)
+  found.truncate(max_listed)
+  found
+}
+
+fn as_unfinished(id: Str, saved: SavedTangle) -> Unfinished? {
+  if saved.was_solved or saved.legs.is_empty() { return none }
+  at = try place.parse(id)
+
+  // "reef-05" reads as a place too, but isn't where that place's game is kept.
+  if at is :level(_) or at.id() != id { return none }
+  Unfinished { at, leg_count: saved.legs.size, recency: saved.recency }
+}
+
 pub fn Progress.record(edit self, at: Place, attempt: Tangle) {
   claim @holds(at, attempt)
   claim @was_solved(at) == ((old self).was_solved(at) or judge.is_answer(attempt, attempt.seabed))
@@ -63,10 +112,18 @@ pub fn Progress.record(edit self, at: Place, attempt: Tangle) {
     place.ids_differ(other, at)
   }
 
+  claim every other: Place { other == at or @recency_of(other) < @recency_of(at) } by {
+    place.ids_differ(other, at)
+  }
+
+  var latest = 0
+  for _, saved in @seabeds { latest = max(latest, saved.recency) }
+
   @seabeds[at.id()] = SavedTangle {
     legs: attempt.legs.map(leg => SavedLeg { crab: leg.crab, foot: leg.foot }),
     ranking: attempt.ranking,
     was_solved: @was_solved(at) or judge.is_solved(attempt),
+    recency: latest + 1,
   }
 }
 
