@@ -2,6 +2,7 @@
 
 .tiles { display: grid; grid-template-columns: repeat(6, 1fr); gap: 0.5rem; }
 .tiles.wild { grid-template-columns: repeat(4, 1fr); margin-top: 0.75rem; }
+.tiles.unfinished { grid-template-columns: repeat(3, 1fr); margin-top: 0.75rem; }
 
 .tile {
   position: relative;
@@ -36,5 +37,5 @@
 
 @media (max-width: 50rem) {
   .tiles { grid-template-columns: repeat(3, 1fr); }
-  .tiles.wild { grid-template-columns: repeat(2, 1fr); }
+  .tiles.wild, .tiles.unfinished { grid-template-columns: repeat(2, 1fr); }
 }

@@ -3,10 +3,13 @@ import locale
 import widgets/dialog
 import ./game
 import ./place { Depth, LevelNumber }
+import ./progress { Unfinished }
 import ./seabed { Seabed }
 import ./tour
 
 pub view Picker(on.close) {
+  live unfinished = game.saved.unfinished()
+
   fn go_to_todays() {
     today = locale.local_date(Clock.now()) else panic("the clock is out of range")
     game.go_to(:wild(:reef, u32(Int(today.year) * 10_000 + Int(today.month) * 100 + today.day)))
@@ -40,7 +43,28 @@ pub view Picker(on.close) {
         </button>
       }
     </div>
+    if not @unfinished.is_empty() {
+      <h2>"Unfinished"</h2>
+      <div class="tiles unfinished">
+        for entry in @unfinished { <UnfinishedTile entry={entry} on.choose={on.close()}/> }
+      </div>
+    }
   </dialog.Dialog>
+}
+
+view UnfinishedTile(entry: Unfinished, on.choose) {
+  <button
+    class="plain tile"
+    aria-current={if game.here == entry.at { "page" }}
+    on.click={
+      game.go_to(entry.at)
+      on.choose()
+    }
+  >
+    <strong>{entry.at.title()}</strong>
+    <small>{entry.at.caption()}</small>
+    <small>"{entry.leg_count.with_noun("leg")} placed"</small>
+  </button>
 }
 
 view LevelTile(number: LevelNumber, on.choose) {

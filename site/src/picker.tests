@@ -1,5 +1,5 @@
-import test_tabs { css, open_tab, wait }
-import ./page_steps { give, leg_count, place_first_seabed }
+import test_tabs { BrowserTab, becomes_true, css, open_tab, wait }
+import ./page_steps { feet_tally, foot, give, leg_count, place_first_seabed }
 
 with test_tabs
 
@@ -80,4 +80,163 @@ test "choosing the seabed that's already open keeps its Undo history" {
   tab.click("1. After You")
   tab.click("Undo")
   expect leg_count(tab) == 2
+}
+
+fn visit_seabed(tab: BrowserTab, id: Str) {
+  tab.visit("/?seabed={id}")
+  wait_for_crabs(tab)
+}
+
+fn wait_for_crabs(tab: BrowserTab) {
+  expect becomes_true(10s, () => tab.count(css(".board")) == 1)
+}
+
+fn take_hint(tab: BrowserTab) {
+  for _ in 0..2 { tab.press("h") }
+}
+
+fn place_a_leg_on(tab: BrowserTab, id: Str) {
+  visit_seabed(tab, id)
+  take_hint(tab)
+}
+
+// The lines of each entry in the open dialog.
+fn entries(tab: BrowserTab) -> List<Text> {
+  tab.texts(css(".unfinished .tile > *")).chunks(3).map(lines => lines.join(", "))
+}
+
+fn listed(tab: BrowserTab) -> List<Text> {
+  tab.click("Seabeds")
+  found = entries(tab)
+  expect tab.is_visible("Unfinished") == not found.is_empty()
+  tab.click("Close")
+  found
+}
+
+fn one_leg_on(title: Str, seed: Int) -> Text { "{title}, Wild seabed {seed}, 1 leg placed" }
+
+fn choose_entry(tab: BrowserTab, seed: Int) {
+  tab.click(css(".unfinished small", text: "Wild seabed {seed}"))
+  wait_for_crabs(tab)
+}
+
+test "begun wild seabeds are listed by their latest change, and lead back to their games" {
+  set_time_limit(120s)
+  tab = open_tab("/")
+  expect listed(tab) == []
+  visit_seabed(tab, "trench-7")
+  give(tab, "amber", "A4")
+  for id in ["reef-5", "2"] { place_a_leg_on(tab, id) }
+  visit_seabed(tab, "shallows-3")
+  tab.visit("/")
+  expect listed(tab) == [one_leg_on("The Reef", 5), one_leg_on("The Trench", 7)]
+
+  tab.click("Seabeds")
+  choose_entry(tab, 7)
+  expect tab.address() == "/?seabed=trench-7" and tab.name_of(foot("A4")) == "Amber's foot at A4"
+  expect listed(tab) == [one_leg_on("The Reef", 5), one_leg_on("The Trench", 7)]
+
+  give(tab, "violet", "H6")
+  expect listed(tab) == ["The Trench, Wild seabed 7, 2 legs placed", one_leg_on("The Reef", 5)]
+  tab.reload()
+  expect listed(tab) == ["The Trench, Wild seabed 7, 2 legs placed", one_leg_on("The Reef", 5)]
+}
+
+fn shallows(seeds: [Int]) -> List<Text> { seeds.map(seed => one_leg_on("The Shallows", seed)) }
+
+test "six are listed, and a seventh comes in when one is cleared or solved" {
+  set_time_limit(120s)
+  tab = open_tab("/")
+  for seed in 1..=7 { place_a_leg_on(tab, "shallows-{seed}") }
+  expect listed(tab) == shallows([7, 6, 5, 4, 3, 2])
+  tab.click("Start over")
+  expect listed(tab) == shallows([6, 5, 4, 3, 2, 1])
+  tab.click("Undo")
+  expect listed(tab) == shallows([7, 6, 5, 4, 3, 2])
+
+  for _ in 0..16 + 4 { take_hint(tab) }
+  expect tab.is_visible("Next seabed")
+  tab.click("Start over")
+  take_hint(tab)
+  expect leg_count(tab) == 1 and listed(tab) == shallows([6, 5, 4, 3, 2, 1])
+}
+
+test "a change of rank moves a game up the list, but a hint or a choice doesn't" {
+  tab = open_tab("/")
+  for seed in [1, 2] { place_a_leg_on(tab, "shallows-{seed}") }
+  visit_seabed(tab, "shallows-1")
+  for key in ["h", "s"] { tab.press(key) }
+  expect listed(tab) == shallows([2, 1])
+  tab.click("Make Sky taller")
+  expect listed(tab) == shallows([1, 2])
+}
+
+test "a day's tide can be found again the next day" {
+  set_time_limit(120s)
+  tab = open_tab("/")
+  tab.click("Seabeds")
+  tab.click(css(".tile strong", text: "Today's Tide"))
+  wait_for_crabs(tab)
+  take_hint(tab)
+  seed = tab.address().strip_prefix("/?seabed=reef-")?.to_int() else panic("a tide is on the Reef")
+  wait(24h)
+  expect listed(open_tab("/")) == [one_leg_on("The Reef", seed)]
+}
+
+test "games in two tabs share one order, which an open dialog follows" {
+  (one, other) = (open_tab("/"), open_tab("/"))
+  place_a_leg_on(one, "shallows-1")
+  one.click("Seabeds")
+  place_a_leg_on(other, "shallows-2")
+  expect entries(one) == shallows([2, 1])
+  one.click("Close")
+  one.click("Make Sky taller")
+  expect listed(other) == shallows([1, 2])
+}
+
+// The page wrote this before it kept the games' order. Seabed 1 is solved, and reef-5 has one leg.
+const old_save = `{"seabeds":{"1":{"legs":[`
+  + `{"crab":"coral","foot":{"x":3,"y":0}},{"crab":"coral","foot":{"x":0,"y":2}},`
+  + `{"crab":"coral","foot":{"x":6,"y":2}},{"crab":"coral","foot":{"x":3,"y":6}},`
+  + `{"crab":"sky","foot":{"x":2,"y":0}},{"crab":"sky","foot":{"x":6,"y":0}},`
+  + `{"crab":"sky","foot":{"x":5,"y":4}},{"crab":"sky","foot":{"x":4,"y":6}}],`
+  + `"ranking":["sky","coral"],"was_solved":true},`
+  + `"reef-5":{"legs":[{"crab":"kelp","foot":{"x":4,"y":0}}],`
+  + `"ranking":["coral","sky","kelp","amber","violet"],"was_solved":false}}}`
+
+test "an older save keeps its ticks and games, which are listed after newer ones" {
+  set_time_limit(120s)
+  tab = open_tab("/")
+  tab.store(:local, "progress", old_save)
+  tab.reload()
+  expect listed(tab) == [one_leg_on("The Reef", 5)]
+  place_a_leg_on(tab, "shallows-3")
+  expect listed(tab) == [one_leg_on("The Shallows", 3), one_leg_on("The Reef", 5)]
+
+  tab.click("Seabeds")
+  expect tab.texts(css(".tile:has(.solved) span")) == ["1. After You"]
+  choose_entry(tab, 5)
+  expect tab.name_of(foot("E1")) == "Kelp's foot at E1" and feet_tally(tab) == "1 of 22"
+  visit_seabed(tab, "1")
+  expect tab.is_visible("Every leg is accounted for.")
+}
+
+// The seeds are as long as any can be.
+test "with thousands of games saved, a phone can reach the last of the six entries" {
+  set_time_limit(120s)
+  game = `{"legs":[{"crab":"sky","foot":{"x":0,"y":0}}],"ranking":[],"was_solved":false,"recency":`
+  games = List.filled_by(3000, i => "\"shallows-{4_000_000_000 + i}\":{game}{i}" + `}`)
+  tab = open_tab("/")
+  tab.resize(390, 660)
+  tab.store(:local, "progress", `{"seabeds":{` + games.join(",") + `}}`)
+  tab.click("Seabeds")
+  expect entries(tab) == shallows(List.filled_by(6, i => 4_000_002_999 - i))
+  expect not tab.overflows_horizontally(css("dialog"))
+
+  tab.scroll_by(css("dialog"), 0.0, 2000.0)
+  last = tab.bounding_box(css(".unfinished .tile:last-child"))
+  expect last.x >= 0.0 and last.x + last.width <= 390.0
+  expect last.y >= 0.0 and last.y + last.height <= 660.0
+  choose_entry(tab, 4_000_002_994)
+  expect tab.address() == "/?seabed=shallows-4000002994"
 }
