@@ -112,13 +112,12 @@ pub fn Progress.record(edit self, at: Place, attempt: Tangle) {
     place.ids_differ(other, at)
   }
 
+  // This game is now the most recent.
   claim every other: Place { other == at or @recency_of(other) < @recency_of(at) } by {
     place.ids_differ(other, at)
   }
 
-  var latest = 0
-  for _, saved in @seabeds { latest = max(latest, saved.recency) }
-
+  latest = max(0, @seabeds.map((_, saved) => saved.recency).max() else 0)
   @seabeds[at.id()] = SavedTangle {
     legs: attempt.legs.map(leg => SavedLeg { crab: leg.crab, foot: leg.foot }),
     ranking: attempt.ranking,
