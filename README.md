@@ -2,7 +2,7 @@
 
 A logic puzzle in a web page. Spider crabs have piled into one patch of seabed, and only their bodies and feet are shown. Give every foot back to its owner, rank the crabs by height, and watch them stilt apart.
 
-Choose a crab and then a foot, or drag from the crab to the foot. Choose the foot again to lift the leg. Drag the list of crabs into order, tallest first. A hint explains the next move, and makes it if you ask again. There's a tour of twelve seabeds, a new one each day, and random ones at three depths, whose addresses can be shared. Progress is saved in the browser.
+Choose a crab and then a foot, or drag from the crab to the foot. Choose the foot again to lift the leg. Drag the list of crabs into order, tallest first. A hint explains the next move, and makes it if you ask again. There's a tour of twelve seabeds, a new one each day, and random ones at three depths, whose addresses can be shared. Progress is saved in the browser, and the Seabeds dialog leads back to unfinished games.
 
     stet run --watch    # serves the page, and prints its address
     stet prove
@@ -73,6 +73,7 @@ A proof covers the calls that return. None says that a call ends or never panics
 - Moving a crab in the ranking puts it at that place, keeps the rest in order, and changes no leg.
 - A finished seabed ignores every move but Undo, Redo and Start over. Start over clears the legs and the ranking. One Undo takes back a change that's just been made. Redo always takes the history's next step, on a finished seabed too. That this is the step that was undone, and going further back, are only tested.
 - A game that's recorded and restored has the same legs and ranking. Recording it changes no other seabed's game, and a seabed that was solved stays ticked. The trip through JSON and the browser's storage is only tested.
+- Recording a game makes it more recent than every other. The list of unfinished games has only wild seabeds that have a saved leg and were never solved, each once, with its number of saved legs. It has six at most, the most recent first, and leaves one out only for six that are at least as recent.
 - A seabed's id, which is what its address holds, reads back as that seabed's.
 
 ## What's checked as it runs
@@ -88,6 +89,7 @@ A proof covers the calls that return. None says that a call ends or never panics
 - That the generator finishes, and that a seabed takes no guess, so that hints lead from a muddle to the answer. That heights settle some feet is tested for the tour, and the generator checks it on each seabed.
 - All that the page draws and says, including the order of legs in the SVG and the walk. Circles are tested alone and in pairs that are separate, share a ring or share a crossing.
 - Which move each click, drag, touch and key makes, and that a key does the same held as tapped. Undo and Redo are compared with a plain list over long random games.
+- That a game is recorded only when it changes, so that opening it doesn't move it in Unfinished. That a save from before that list still opens, and that its games keep a steady order. The list is also compared with a plain one over long random runs.
 - Addresses and saving, with one tab, with two, with a tab that misses another's saves, and with full storage. The page tests check after each event that the address and the saved game are those of the seabed on the page.
 
 ## The code
@@ -106,5 +108,7 @@ It's all in site/src. What the page calls a ring, the code calls a mark, as the 
 | app and the rest | The views, with their style sheets |
 
 A random seabed's address and its saved game hold only its seed, so a change to the generator changes what they lead to. A test pins one seabed at each depth for that reason.
+
+Unfinished is worked out from the saved games alone, and generates no seabed. Timed by hand, the dialog opened in under a tenth of a second with 30,000 games saved, which nearly fills a browser's storage.
 
 The page uses Stet's look, sortable and its dragging, undo, dialog, toasts, shortcuts and icons. It leaves out extra/zoomable, whose drags and double clicks would compete with placing legs. The browser's own pinch zoom is left on. It also leaves out tooltips, since the line under the seabed explains things to touch users too.
