@@ -83,6 +83,7 @@ test "two separate circles are both shown, and mending one leaves the other" {
   expect arrows(tab) == "F2>E6 E6>F2 I5>K7 K7>I5"
   expect tab.count(css(".innocent, .verdict")) == 0
 
+  tab.press("escape")
   tab.click(foot("F1"))
   expect reported(tab) == [second] and arrows(tab) == "I5>K7 K7>I5"
   expect tab.count(css(".innocent")) == 3
