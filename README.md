@@ -2,7 +2,7 @@
 
 A logic puzzle in a web page. Spider crabs have piled into one patch of seabed, and only their bodies and feet are shown. Give every foot back to its owner, rank the crabs by height, and watch them stilt apart.
 
-Choose a crab and then a foot, or drag from the crab to the foot. Choose the foot again to lift the leg. Drag the list of crabs into order, tallest first. A hint explains the next move, and makes it if you ask again. There's a tour of twelve seabeds, a new one each day, and random ones at three depths, whose addresses can be shared. Progress is saved in the browser, and the Seabeds dialog leads back to unfinished games.
+Choose a crab and then a foot, or drag from the crab to the foot. Choose the foot again to lift the leg. Drag the list of crabs into order, tallest first. A hint explains the next move, and makes it if you ask again. There's a tour of twelve seabeds, a new one each day, and random ones at three depths, whose addresses can be shared. Progress is saved in the browser, and the Seabeds dialog leads back to unfinished games. It also opens a workshop, in which to make a seabed and share it as a link.
 
     stet run --watch    # serves the page, and prints its address
     stet prove
@@ -33,18 +33,49 @@ Where the brief is silent, the page decides as follows.
 - Start over doesn't ask first. Undo takes it back until the player reloads or leaves the seabed.
 - A key that's held counts as one press: H, a crab's letter, and Enter or Space on Hint, a crab or a foot. Two separate presses of H show a hint and then make its move, however quickly they come. The keys for Undo and Redo repeat.
 - Each seabed's saved game comes back as it was, without its Undo history. So does every game and tick that an earlier version saved, and every address leads to the same crabs as it did.
-- The address always names the seabed on the page. A visit that names none, or a broken link, begins at the tour's first unsolved seabed.
+- The address always names the seabed on the page, or the workshop. A visit that names neither, or a broken link, begins at the tour's first unsolved seabed.
 - Tabs on one seabed share its game. A tab that's behind catches up, and loses its Undo history. If it only finds out when a move is made, it drops that move.
 - Finishing a seabed starts the walk. Next seabed never takes the focus by itself, so the key that made the last move can't skip the walk.
+- A leg can be followed past another crab's body, and never covers its numbers. It passes over a shorter crab's claws and eyes, and shows through a taller one's.
+- A circle's arrows have room to be read, and go round the other rings where there's a way.
+- On a phone 390 wide, the names of the rows and columns are at least 10 pixels.
 
 The Seabeds dialog has a section headed Unfinished, unless there's nothing to list.
 
-- It lists the wild seabeds, daily ones included, whose saved game has at least one leg and which have never been solved. The tour isn't in it.
+- It lists the wild and homemade seabeds, daily ones included, whose saved game has at least one leg and which have never been solved. The tour isn't in it.
 - The one whose game changed most recently comes first, and the order survives a reload. A change to the ranking counts, and so do Undo and Redo. Opening a seabed doesn't.
 - Games that were saved before the page kept that order come after the rest, in a steady order.
 - It shows six at most. The others keep their saved games, and come into the list as room is made.
-- Each entry gives the depth, the seabed's number and how many legs are placed. Choosing it opens that seabed with its game.
+- Each entry gives the depth, the seabed's number and how many legs are placed. A homemade one gives "Homemade" and its number of crabs. Choosing it opens that seabed with its game.
 - The dialog opens without a wait, however many games are saved, and all of it can be reached on a phone 390 wide.
+
+### The workshop
+
+"Make a seabed", in the Seabeds dialog, opens it at `?workshop`. The maker draws the answer, by mouse, touch or keyboard.
+
+- The grid is 7 to 12 wide, and 9 at first. It grows and shrinks at the right and bottom.
+- Any of the seven crabs may have up to six legs, 2 to 7 steps long, and its list follows its legs. A new crab is ranked shortest, and a removed one takes its legs along.
+- No body or foot stands in the eight spots around a body, and no ring in the four of those that share its row or column.
+- A ring goes only where legs cross. It always has the color of the tallest crab there, and goes when the crossing does.
+- An edit that would break these or the game's rules, or cut something off the grid, is refused with its reason and changes nothing. Unlike in play, a crab can't take another's foot, which has to be lifted first.
+- There's one draft, which is saved and shared between tabs as a game is. Editing it changes no saved game and no link's seabed, and playing never changes it.
+- Undo, Redo and Start over work as in play, with one step for each edit. So Undo's history lasts until the maker reloads or leaves the workshop, and Start over goes back to an empty grid 9 wide.
+- Every finished seabed, and no other, offers "Change this seabed", which opens the workshop with that answer as the draft. One Undo brings back the earlier draft. A seabed that was solved and then started over isn't finished.
+
+After each edit, without a wait, the workshop says the first of these that applies.
+
+1. It needs two crabs, and a leg on every crab.
+2. Hints couldn't settle some feet. All of those are marked.
+3. The rings leave the ranking open. It names two crabs that could go either way.
+4. It's fair. It says how many hints, followed from the start, need heights. Those are the hints that rule out a leg by a circle, and not those that only put the ranking in order.
+
+Only a fair draft offers Play and Copy link.
+
+- The link holds the whole seabed, in under 300 characters after the site's address, and needs nothing saved.
+- It holds only what a player sees. Drafts with the same grid, bodies, lists, feet and rings have the same link, however they were drawn.
+- It opens as "Homemade", with no leg placed at first, and plays like any seabed. Next seabed leads to the Reef.
+- Whatever a link holds, a seabed that opens has exactly one answer. For a link from the workshop, it's the one that the maker drew.
+- A link that's cut short, breaks the limits or holds an unfair seabed is a broken link. So is one that spells a seabed in any way but the workshop's, so that no seabed has two saved games.
 
 ## What's proved
 
