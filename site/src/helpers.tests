@@ -1,6 +1,7 @@
 import ./chart
 import ./grid { Spot }
 import ./seabed { Crab, Seabed }
+import ./sketch { Sketch, Stand }
 import ./tangle { Tangle }
 
 // The spot that has a name such as "C4".
@@ -35,3 +36,21 @@ pub fn tangle_of(ground: Seabed, legs: Str) -> Tangle {
 
   made
 }
+
+// A sketch whose crabs are written tallest first, each with its spot and then its feet, as in
+// "sky C5 E7 F5, coral D3 D7".
+pub fn sketch_of(size: Int, crabs: Str, rings: Str = "") -> Sketch {
+  var drawn = Sketch { size, rings: rings.words().list().map(spot) }
+  for part in crabs.split(',') {
+    words = part.words().list()
+    crab = Crab.from_name(words[0]) else panic("no crab has this name")
+    stand = Stand { crab, at: spot(words[1]) }
+    drawn.stands.push(stand)
+    drawn.legs.extend(words[2..].map(foot => stand.leg_to(spot(foot))))
+  }
+
+  drawn
+}
+
+// The answer to the tour's first seabed.
+pub fn the_pair() -> Sketch { sketch_of(7, "sky C5 E7 F5 C1 G1, coral D3 D1 A3 G3 D7", rings: "D6") }

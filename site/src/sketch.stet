@@ -1,0 +1,154 @@
+// An answer as its maker draws it, and the rules that the drawing has to keep.
+import json { Json }
+import ./grid { Spot }
+import ./seabed { Crab, Leg }
+
+const min_size = 7
+const max_size = 12
+const max_legs = 6
+const min_reach = 2
+const max_reach = 7
+
+pub data Stand { crab: Crab, at: Spot }
+
+pub fn Stand.leg_to(self, foot: Spot) -> Leg { Leg { crab: @crab, hip: @at, foot } }
+
+// `stands` begins with the tallest crab. The lists and the rings' colors aren't kept, since they
+// follow from the rest. A sketch may break the rules, and a Draft is one that doesn't.
+pub data Sketch {
+  size: Int = 9,
+  stands: List<Stand> = [],
+  legs: List<Leg> = [],
+  rings: List<Spot> = [],
+}
+
+pub Sketch is Json
+
+pub spec fn Sketch.is_lawful(self) -> Bool {
+  solid = @stands.map(it => it.at) + @legs.map(leg => leg.foot)
+  7 <= @size <= 12
+    and (every spot in solid + @rings { spot.x < @size and spot.y < @size })
+    and (solid + @rings).all_distinct(spot => spot)
+    and @stands.all_distinct(it => it.crab)
+    and (every crab: Crab { @legs.count(leg => leg.crab == crab) <= 6 })
+    and (every leg in @legs { @has_room_for(leg, solid) })
+    and (every stand in @stands { solid.all(spot => grid.steps_between(stand.at, spot) != 1) })
+    and every ring in @rings {
+      are_crossed(@legs, ring) and @stands.all(stand => not is_at_side(ring, stand.at))
+    }
+}
+
+spec fn Sketch.has_room_for(self, leg: Leg, solid: [Spot]) -> Bool {
+  @stands.has(Stand { crab: leg.crab, at: leg.hip })
+    and grid.are_in_line(leg.hip, leg.foot)
+    and 2 <= leg.reach() <= 7
+    and solid.all(spot => not leg.passes(spot))
+}
+
+pub spec fn are_crossed(legs: [Leg], at: Spot) -> Bool {
+  any one in legs, other in legs {
+    one.crab != other.crab and one.passes(at) and other.passes(at)
+  }
+}
+
+spec fn is_at_side(spot: Spot, body: Spot) -> Bool {
+  grid.steps_between(body, spot) == 1 and (spot.x == body.x or spot.y == body.y)
+}
+
+// A rule that a sketch breaks.
+pub type Fault =
+  | wrong_size
+  | off_grid(Spot)
+  | shared_spot(Spot)
+  | two_bodies(Crab)
+  | no_body(Leg)
+  | not_in_line(Leg)
+  | wrong_reach(Leg)
+  | too_many_legs(Crab)
+  | blocked(Leg, by: Spot)
+  | crowded(Stand, by: Spot)
+  | ring_at_side(Stand, ring: Spot)
+  | no_crossing(ring: Spot)
+
+spec fn Fault.is_true_of(self, drawn: Sketch) -> Bool {
+  solid = drawn.stands.map(it => it.at) + drawn.legs.map(leg => leg.foot)
+  match self {
+    :wrong_size => drawn.size < 7 or drawn.size > 12
+    :off_grid(at) => (solid + drawn.rings).has(at) and (at.x >= drawn.size or at.y >= drawn.size)
+    :shared_spot(at) => is_repeated(at, solid + drawn.rings)
+    :two_bodies(crab) => is_repeated(crab, drawn.stands.map(it => it.crab))
+    :no_body(leg) =>
+      drawn.legs.has(leg) and not drawn.stands.has(Stand { crab: leg.crab, at: leg.hip })
+    :not_in_line(leg) => drawn.legs.has(leg) and not grid.are_in_line(leg.hip, leg.foot)
+    :wrong_reach(leg) => drawn.legs.has(leg) and (leg.reach() < 2 or leg.reach() > 7)
+    :too_many_legs(crab) => drawn.legs.count(leg => leg.crab == crab) > 6
+    :blocked(leg, by) => drawn.legs.has(leg) and solid.has(by) and leg.passes(by)
+    :crowded(stand, by) =>
+      drawn.stands.has(stand) and solid.has(by) and grid.steps_between(stand.at, by) == 1
+    :ring_at_side(stand, ring) =>
+      drawn.stands.has(stand) and drawn.rings.has(ring) and is_at_side(ring, stand.at)
+    :no_crossing(ring) => drawn.rings.has(ring) and not are_crossed(drawn.legs, ring)
+  }
+}
+
+spec fn is_repeated<T: Equal>(item: T, items: [T]) -> Bool {
+  any i in 0..items.size { items[i] == item and items[..i].has(item) }
+}
+
+// If several rules are broken, this gives the one that's plainest to see.
+pub fn Sketch.fault(self) -> Fault? {
+  claim (result is none) == @is_lawful()
+  claim if result is some(fault) { fault.is_true_of(self) }
+
+  solid = @stands.map(it => it.at) + @legs.map(leg => leg.foot)
+  spots = solid + @rings
+  if @size < min_size or @size > max_size { return :wrong_size }
+  if spots.first_where(it => max(it.x, it.y) >= @size) is some(at) { return :off_grid(at) }
+  if first_repeat(spots) is some(at) { return :shared_spot(at) }
+  if first_repeat(@stands.map(it => it.crab)) is some(crab) { return :two_bodies(crab) }
+  if @leg_fault(solid) is some(fault) { return fault }
+  @spacing_fault(solid)
+}
+
+fn Sketch.leg_fault(self, solid: [Spot]) -> Fault? {
+  for leg in @legs {
+    if not @stands.has(Stand { crab: leg.crab, at: leg.hip }) { return :no_body(leg) }
+    if @leg_count(leg.crab) > max_legs { return :too_many_legs(leg.crab) }
+    if not grid.are_in_line(leg.hip, leg.foot) { return :not_in_line(leg) }
+    if leg.reach() < min_reach or leg.reach() > max_reach { return :wrong_reach(leg) }
+    if solid.first_where(spot => leg.passes(spot)) is some(spot) { return :blocked(leg, spot) }
+  }
+
+  none
+}
+
+// A body is drawn wider than one step. A ring fits at its corner, but would be hidden at its side.
+fn Sketch.spacing_fault(self, solid: [Spot]) -> Fault? {
+  for stand in @stands {
+    if solid.first_where(it => grid.steps_between(stand.at, it) == 1) is some(spot) {
+      return :crowded(stand, spot)
+    }
+
+    at_side = @rings.first_where(it => (it.x - stand.at.x).abs() + (it.y - stand.at.y).abs() == 1)
+    if at_side is some(ring) { return :ring_at_side(stand, ring) }
+  }
+
+  :no_crossing(try @rings.first_where(ring => not @has_crossing(ring)))
+}
+
+fn first_repeat<T: Equal + Copy>(items: [T]) -> T? {
+  for i, item in items {
+    if items[..i].has(item) { return item }
+  }
+
+  none
+}
+
+pub fn Sketch.leg_count(self, crab: Crab) -> Int { @legs.count(leg => leg.crab == crab) }
+
+pub fn Sketch.has_crossing(self, at: Spot) -> Bool {
+  claim result == are_crossed(@legs, at)
+
+  first = @legs.first_where(leg => leg.passes(at)) else return false
+  @legs.any(leg => leg.crab != first.crab and leg.passes(at))
+}
