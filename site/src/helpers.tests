@@ -1,4 +1,5 @@
 import ./chart
+import ./draft { Draft }
 import ./grid { Spot }
 import ./seabed { Crab, Seabed }
 import ./sketch { Sketch, Stand }
@@ -54,3 +55,5 @@ pub fn sketch_of(size: Int, crabs: Str, rings: Str = "") -> Sketch {
 
 // The answer to the tour's first seabed.
 pub fn the_pair() -> Sketch { sketch_of(7, "sky C5 E7 F5 C1 G1, coral D3 D1 A3 G3 D7", rings: "D6") }
+
+pub fn draft_of(drawn: Sketch) -> Draft { Draft.of(drawn) else panic("the sketch breaks a rule") }

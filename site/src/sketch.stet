@@ -25,24 +25,37 @@ pub data Sketch {
 pub Sketch is Json
 
 pub spec fn Sketch.is_lawful(self) -> Bool {
-  solid = @stands.map(it => it.at) + @legs.map(leg => leg.foot)
+  spots = @solid_spots() + @rings
   7 <= @size <= 12
-    and (every spot in solid + @rings { spot.x < @size and spot.y < @size })
-    and (solid + @rings).all_distinct(spot => spot)
+    and (every spot in spots { spot.x < @size and spot.y < @size })
+    and spots.all_distinct(spot => spot)
     and @stands.all_distinct(it => it.crab)
-    and (every crab: Crab { @legs.count(leg => leg.crab == crab) <= 6 })
-    and (every leg in @legs { @has_room_for(leg, solid) })
-    and (every stand in @stands { solid.all(spot => grid.steps_between(stand.at, spot) != 1) })
-    and every ring in @rings {
-      are_crossed(@legs, ring) and @stands.all(stand => not is_at_side(ring, stand.at))
-    }
+    and @has_sound_legs()
+    and @has_clear_paths()
+    and @has_room_round_bodies()
+    and every ring in @rings { are_crossed(@legs, ring) }
 }
 
-spec fn Sketch.has_room_for(self, leg: Leg, solid: [Spot]) -> Bool {
-  @stands.has(Stand { crab: leg.crab, at: leg.hip })
-    and grid.are_in_line(leg.hip, leg.foot)
-    and 2 <= leg.reach() <= 7
-    and solid.all(spot => not leg.passes(spot))
+// Where the bodies and the feet are.
+spec fn Sketch.solid_spots(self) -> [Spot] { @stands.map(it => it.at) + @legs.map(leg => leg.foot) }
+
+spec fn Sketch.has_sound_legs(self) -> Bool {
+  (every crab: Crab { @legs.count(leg => leg.crab == crab) <= 6 }) and every leg in @legs {
+    @stands.has(Stand { crab: leg.crab, at: leg.hip })
+      and grid.are_in_line(leg.hip, leg.foot)
+      and 2 <= leg.reach() <= 7
+  }
+}
+
+spec fn Sketch.has_clear_paths(self) -> Bool {
+  every leg in @legs, spot in @solid_spots() { not leg.passes(spot) }
+}
+
+spec fn Sketch.has_room_round_bodies(self) -> Bool {
+  every stand in @stands {
+    (every spot in @solid_spots() { grid.steps_between(stand.at, spot) != 1 })
+      and every ring in @rings { not is_at_side(ring, stand.at) }
+  }
 }
 
 pub spec fn are_crossed(legs: [Leg], at: Spot) -> Bool {
@@ -71,7 +84,7 @@ pub type Fault =
   | no_crossing(ring: Spot)
 
 spec fn Fault.is_true_of(self, drawn: Sketch) -> Bool {
-  solid = drawn.stands.map(it => it.at) + drawn.legs.map(leg => leg.foot)
+  solid = drawn.solid_spots()
   match self {
     :wrong_size => drawn.size < 7 or drawn.size > 12
     :off_grid(at) => (solid + drawn.rings).has(at) and (at.x >= drawn.size or at.y >= drawn.size)
@@ -106,16 +119,31 @@ pub fn Sketch.fault(self) -> Fault? {
   if spots.first_where(it => max(it.x, it.y) >= @size) is some(at) { return :off_grid(at) }
   if first_repeat(spots) is some(at) { return :shared_spot(at) }
   if first_repeat(@stands.map(it => it.crab)) is some(crab) { return :two_bodies(crab) }
-  if @leg_fault(solid) is some(fault) { return fault }
-  @spacing_fault(solid)
+  if @shape_fault() is some(fault) { return fault }
+  if @path_fault(solid) is some(fault) { return fault }
+  if @spacing_fault(solid) is some(fault) { return fault }
+  :no_crossing(try @rings.first_where(ring => not @has_crossing(ring)))
 }
 
-fn Sketch.leg_fault(self, solid: [Spot]) -> Fault? {
+fn Sketch.shape_fault(self) -> Fault? {
+  claim (result is none) == @has_sound_legs()
+  claim if result is some(fault) { fault.is_true_of(self) }
+
   for leg in @legs {
     if not @stands.has(Stand { crab: leg.crab, at: leg.hip }) { return :no_body(leg) }
-    if @leg_count(leg.crab) > max_legs { return :too_many_legs(leg.crab) }
     if not grid.are_in_line(leg.hip, leg.foot) { return :not_in_line(leg) }
     if leg.reach() < min_reach or leg.reach() > max_reach { return :wrong_reach(leg) }
+  }
+
+  :too_many_legs(try Crab.all.first_where(crab => @leg_count(crab) > max_legs))
+}
+
+fn Sketch.path_fault(self, solid: [Spot]) -> Fault? {
+  proved require solid == @solid_spots()
+  claim (result is none) == @has_clear_paths()
+  claim if result is some(fault) { fault.is_true_of(self) }
+
+  for leg in @legs {
     if solid.first_where(spot => leg.passes(spot)) is some(spot) { return :blocked(leg, spot) }
   }
 
@@ -124,6 +152,10 @@ fn Sketch.leg_fault(self, solid: [Spot]) -> Fault? {
 
 // A body is drawn wider than one step. A ring fits at its corner, but would be hidden at its side.
 fn Sketch.spacing_fault(self, solid: [Spot]) -> Fault? {
+  proved require solid == @solid_spots()
+  claim (result is none) == @has_room_round_bodies()
+  claim if result is some(fault) { fault.is_true_of(self) }
+
   for stand in @stands {
     if solid.first_where(it => grid.steps_between(stand.at, it) == 1) is some(spot) {
       return :crowded(stand, spot)
@@ -133,7 +165,7 @@ fn Sketch.spacing_fault(self, solid: [Spot]) -> Fault? {
     if at_side is some(ring) { return :ring_at_side(stand, ring) }
   }
 
-  :no_crossing(try @rings.first_where(ring => not @has_crossing(ring)))
+  none
 }
 
 fn first_repeat<T: Equal + Copy>(items: [T]) -> T? {

@@ -1,0 +1,53 @@
+import ./helpers { draft_of, sketch_of, spot, the_pair }
+import ./sketch { Fault }
+
+fn coral_to(foot: Str) -> Leg { Leg { crab: :coral, hip: spot("D3"), foot: spot(foot) } }
+
+test "a change that would break a rule is refused with that rule, and changes nothing" {
+  coral = Stand { crab: :coral, at: spot("D3") }
+  (change, reason) = each(
+    (Change.stretch(coral_to("E5")), Fault.not_in_line(coral_to("E5"))),
+    (Change.stretch(coral_to("E4")), Fault.wrong_reach(coral_to("E4"))),
+    (Change.stretch(coral_to("B3")), Fault.blocked(coral_to("A3"), spot("B3"))),
+    (Change.stretch(coral_to("F5")), Fault.shared_spot(spot("F5"))),
+    (
+      Change.stand(Stand { crab: :kelp, at: spot("F3") }),
+      Fault.blocked(coral_to("G3"), spot("F3")),
+    ),
+    (Change.add_ring(spot("B3")), Fault.no_crossing(spot("B3"))),
+    (Change.add_ring(spot("E3")), Fault.ring_at_side(coral, spot("E3"))),
+    (Change.resize(6), Fault.wrong_size),
+  )
+
+  var made = draft_of(the_pair())
+  var refusal: Fault? = none
+  made.apply(change) catch fault { refusal = fault }
+  expect refusal == reason and made.drawn == the_pair()
+}
+
+test "the grid shrinks only once nothing would be cut off" {
+  var made = draft_of(the_pair())
+  made.apply(:resize(9))
+  made.apply(:stretch(Leg { crab: :sky, hip: spot("C5"), foot: spot("C9") }))
+  expect made.apply(:resize(8)) fails Fault.off_grid(_)
+  made.apply(:lift(spot("C9")))
+  made.apply(:resize(8))
+  expect made.drawn == Sketch { ..the_pair(), size: 8 }
+}
+
+test "a removed crab takes its legs along, and a ring stays for as long as legs cross there" {
+  var made = draft_of(sketch_of(7, "pearl B2 E5, kelp F2 C5, rose D1 D6", rings: "D4"))
+  made.apply(:remove(:pearl))
+  expect made.drawn == sketch_of(7, "kelp F2 C5, rose D1 D6", rings: "D4")
+  made.apply(:lift(spot("D6")))
+  expect made.drawn == sketch_of(7, "kelp F2 C5, rose D1")
+}
+
+test "a new crab is the shortest, until it's ranked" {
+  var made = draft_of(sketch_of(7, "sky A1, kelp C1"))
+  made.apply(:stand(Stand { crab: :coral, at: spot("E1") }))
+  expect made.drawn == sketch_of(7, "sky A1, kelp C1, coral E1")
+  made.apply(:rank(:coral, 0))
+  made.apply(:rank(:coral, -1))
+  expect made.drawn == sketch_of(7, "coral E1, sky A1, kelp C1")
+}
