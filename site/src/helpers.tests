@@ -1,3 +1,4 @@
+import random
 import ./chart
 import ./draft { Draft }
 import ./grid { Spot }
@@ -57,3 +58,25 @@ pub fn sketch_of(size: Int, crabs: Str, rings: Str = "") -> Sketch {
 pub fn the_pair() -> Sketch { sketch_of(7, "sky C5 E7 F5 C1 G1, coral D3 D1 A3 G3 D7", rings: "D6") }
 
 pub fn draft_of(drawn: Sketch) -> Draft { Draft.of(drawn) else panic("the sketch breaks a rule") }
+
+// Tries legs and rings at random, and keeps those that aren't refused.
+pub fn random_draft(seed: Int) -> Draft {
+  var rng = random.new(seed), made = Draft(), crabs = Crab.all.list()
+  made.apply(:resize(7 + rng.below(6))) catch _ { panic("the size was refused") }
+  spots = grid.all_spots(made.drawn.size)
+  rng.shuffle(edit crabs)
+  for crab in crabs[..2 + rng.below(4)] {
+    made.apply(:stand(Stand { crab, at: spots[rng.below(spots.size)] })) catch _ { continue }
+  }
+
+  for _ in 0..20 + rng.below(200) {
+    stand = made.drawn.stands[rng.below(made.drawn.stands.size)]
+    made.apply(:stretch(stand.leg_to(spots[rng.below(spots.size)]))) catch _ { continue }
+  }
+
+  for at in spots {
+    if rng.below(5) > 0 { made.apply(:add_ring(at)) catch _ { continue } }
+  }
+
+  made
+}

@@ -169,6 +169,9 @@ fn Sketch.spacing_fault(self, solid: [Spot]) -> Fault? {
 }
 
 fn first_repeat<T: Equal + Copy>(items: [T]) -> T? {
+  claim (result is none) == items.all_distinct(it => it)
+  claim if result is some(item) { is_repeated(item, items) }
+
   for i, item in items {
     if items[..i].has(item) { return item }
   }
