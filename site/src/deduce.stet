@@ -23,17 +23,8 @@ pub data Solution { solved: Tangle, steps: List<Step> }
 pub fn solve(ground: Seabed) -> Solution? {
   claim if result is some(solution) { judge.is_only_answer(solution.solved, ground) }
 
-  var solved = Tangle(ground), steps = List<Step>()
-  while next_step(solved) is some(step) {
-    invariant every answer: Tangle {
-      if is_answer(answer, ground) { completes(answer, solved) }
-    }
-
-    solved.assign(step.leg.crab, step.leg.foot) catch _ { return none }
-    steps.push(step)
-  }
-
-  solved = try ranked(solved)
+  (settled, steps) = settle(ground)
+  solved = try ranked(settled)
   if not judge.is_solved(solved) { return none }
   prove every answer: Tangle {
     if is_answer(answer, ground) { judge.are_alike(answer, solved) }
@@ -42,6 +33,25 @@ pub fn solve(ground: Seabed) -> Solution? {
   }
 
   Solution { solved, steps }
+}
+
+// Places legs for as long as one is forced, which is how far hints get from the start.
+pub fn settle(ground: Seabed) -> (Tangle, List<Step>) {
+  claim result.0.seabed == ground and every answer: Tangle {
+    if is_answer(answer, ground) { completes(answer, result.0) }
+  }
+
+  var settled = Tangle(ground), steps = List<Step>()
+  while next_step(settled) is some(step) {
+    invariant every answer: Tangle {
+      if is_answer(answer, ground) { completes(answer, settled) }
+    }
+
+    settled.assign(step.leg.crab, step.leg.foot) catch _ { panic("a forced leg was refused") }
+    steps.push(step)
+  }
+
+  (settled, steps)
 }
 
 // Returns none unless the crossings allow just one ranking.
