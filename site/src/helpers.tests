@@ -80,3 +80,8 @@ pub fn random_draft(seed: Int) -> Draft {
 
   made
 }
+
+pub const pair_code = "00110010000000100C001000000000S0010000s0000001100-2334-2344"
+
+// Coral at B2 and Sky at D4 could each have D2 or B4.
+pub const swappable_code = "00000000C010000000000010S000000000000000000000000-2-2"

@@ -3,11 +3,11 @@ import json { Json }
 import ./grid { Spot }
 import ./seabed { Crab, Leg }
 
-const min_size = 7
-const max_size = 12
-const max_legs = 6
-const min_reach = 2
-const max_reach = 7
+pub const min_size = 7
+pub const max_size = 12
+pub const max_legs = 6
+pub const min_reach = 2
+pub const max_reach = 7
 
 pub data Stand { crab: Crab, at: Spot }
 

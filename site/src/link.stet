@@ -1,0 +1,91 @@
+// A homemade seabed's address holds all of it, as a code. First come the spots in reading order:
+// 0 is sand, 1 is a foot, a capital is the body of the crab that has that initial, and a small
+// letter is its ring. Then come the lists, each after a dash, in the order of the table of crabs.
+//
+// Links are shared and games are saved by their codes, so a code has to go on meaning what it does.
+import ./answer
+import ./deduce
+import ./grid { Spot }
+import ./judge
+import ./seabed { Body, Crab, Mark, Seabed }
+import ./sketch { Sketch }
+import ./tangle { Tangle }
+import ./verdict
+
+// It's given only what a player sees, so it can't give the answer away.
+pub fn code_of(ground: Seabed) -> Text {
+  claim if open(result) is some(opened) { opened == ground }
+
+  code = encode(ground)
+  if decode(code) != ground { panic("the code doesn't read back as its seabed") }
+  code
+}
+
+// Returns none unless the workshop could have given this very code.
+pub fn open(code: Str) -> Seabed? {
+  claim if result is some(ground) {
+    judge.has_one_answer(ground) and keeps_limits(ground) and encode(ground) == code
+  }
+
+  ground = try decode(code)
+  if encode(ground) != code or verdict.is_too_bare(ground) { return none }
+  solution = try deduce.solve(ground)
+  if answer.as_draft(solution.solved) is none { return none }
+  ground
+}
+
+spec fn keeps_limits(ground: Seabed) -> Bool {
+  ground.bodies.size >= 2
+    and ground.bodies.all(body => not body.reaches.is_empty())
+    and any solved: Tangle, drawn: Sketch {
+      judge.is_answer(solved, ground) and answer.is_drawn_by(solved, drawn) and drawn.is_lawful()
+    }
+}
+
+// There's a list for each crab. This is quick, since it doesn't check the code.
+pub fn crab_count(code: Str) -> Int { code.bytes.count(it => it == '-') }
+
+fn encode(ground: Seabed) -> Text {
+  cells = grid.all_spots(ground.size).map(at => cell_at(ground, at))
+  lists = ground.bodies.map(body => "-" + body.reaches.map(reach => "{reach}").join(""))
+  cells.join("") + lists.join("")
+}
+
+fn cell_at(ground: Seabed, at: Spot) -> Text {
+  if ground.bodies.first_where(it => it.at == at) is some(body) { return body.crab.label[..1] }
+  if ground.marks.first_where(it => it.at == at) is some(mark) { return mark.top.name[..1] }
+  if ground.feet.has(at) { "1" } else { "0" }
+}
+
+// This passes over what it doesn't know, which `open` then finds by writing the seabed out again.
+fn decode(code: Str) -> Seabed? {
+  var lists = code.split('-').list()
+  cells = lists.remove(0)
+  size = try width_of(cells.size)
+  spots = grid.all_spots(size)
+  var bodies = List<Body>(), feet = List<Spot>(), marks = List<Mark>()
+  for crab in Crab.all {
+    i = cells.bytes.find(crab.label[0]) else continue
+    digits = try lists.get(bodies.size)
+    if digits.size > sketch.max_legs { return none }
+    reaches = digits.bytes.filter_map(digit => digit.to_digit(10).map(it => Int(it)))
+    bodies.push(Body { crab, at: spots[i], reaches: reaches.sorted() })
+  }
+
+  for i, at in spots {
+    if cells[i] == '1' { feet.push(at) }
+    if Crab.all.first_where(it => it.name[0] == cells[i]) is some(top) {
+      marks.push(Mark { at, top })
+    }
+  }
+
+  Seabed.of(size, bodies, feet, marks)
+}
+
+fn width_of(spot_count: Int) -> Int? {
+  for size in sketch.min_size..=sketch.max_size {
+    if size * size == spot_count { return size }
+  }
+
+  none
+}
