@@ -6,6 +6,7 @@ import widgets/toasts
 import ./circles
 import ./generator
 import ./judge
+import ./link
 import ./place { Depth, Place }
 import ./play { Move, Play }
 import ./progress { Progress }
@@ -36,22 +37,20 @@ task follow_address {
   restart on @linked_id
 
   (@is_loading, @shows_finale) = (true, false)
-  @here = place.parse(@linked_id else "") else {
-    if @linked_id is not none {
-      toasts.show("That link doesn't lead to a seabed, so here's another.")
-    }
-
-    // The first unsolved seabed changes with play, so the address has to say which this one is.
-    router.replace(address_of(@saved.first_unsolved() else :level(1)))
-    return
-  }
-
-  ground = await load(@here)
+  @here = place.parse(@linked_id else "") else return begin_at_first_unsolved()
+  ground = await load(@here) else return begin_at_first_unsolved()
   @current = Play(@saved.restore(@here, ground))
   @is_loading = false
 }
 
-fn load(wanted: Place) -> Seabed {
+fn begin_at_first_unsolved() {
+  if @linked_id is not none { toasts.show("That link doesn't lead to a seabed, so here's another.") }
+
+  // The first unsolved seabed changes with play, so the address has to say which this one is.
+  router.replace(address_of(@saved.first_unsolved() else :level(1)))
+}
+
+fn load(wanted: Place) -> Seabed? {
   match wanted {
     :level(number) => tour.levels[number - 1].seabed
     :wild(depth, seed) => {
@@ -59,6 +58,7 @@ fn load(wanted: Place) -> Seabed {
       made = await worker.run(() => generator.generate(depth.recipe, seed))
       made else generator.generate(depth.recipe, seed)
     }
+    :homemade(code) => link.open(code)
   }
 }
 
@@ -71,7 +71,7 @@ pub fn go_wild(depth: Depth) { go_to(:wild(depth, u32(Random.below(1_000_000))))
 pub fn go_on() {
   match @here {
     :level(number) if number < tour.levels.size => go_to(:level(number + 1))
-    :level(_) => go_wild(:reef)
+    :level(_) | :homemade(_) => go_wild(:reef)
     :wild(depth, _) => go_wild(depth)
   }
 }

@@ -1,4 +1,5 @@
 import test_tabs { BrowserTab, becomes_true, css, open_tab, wait }
+import ./helpers { pair_code, swappable_code }
 import ./page_steps { feet_tally, foot, give, leg_count, place_first_seabed }
 
 with test_tabs
@@ -239,4 +240,34 @@ test "with thousands of games saved, a phone can reach the last of the six entri
   expect last.y >= 0.0 and last.y + last.height <= 660.0
   choose_entry(tab, 4_000_002_994)
   expect tab.address() == "/?seabed=shallows-4000002994"
+}
+
+test "a homemade seabed's link needs nothing saved, and plays like any other" {
+  tab = open_tab("/?seabed=made-{pair_code}")
+  expect tab.texts(css("hgroup .caption, h2")) == ["2 crabs", "Homemade"]
+  expect feet_tally(tab) == "0 of 8"
+  take_hint(tab)
+  tab.reload()
+  expect feet_tally(tab) == "1 of 8"
+
+  // The tour's first seabed looks the same, but has a game of its own.
+  expect feet_tally(open_tab("/?seabed=1")) == "0 of 8"
+}
+
+test "a link that's cut short or unfair is a broken link" {
+  tab = open_tab("/?seabed=made-{each(pair_code[..pair_code.size - 1], swappable_code, "")}")
+  expect tab.is_visible("That link doesn't lead to a seabed, so here's another.")
+  expect tab.address() == "/?seabed=1" and tab.texts(css("h2")) == ["After You"]
+}
+
+test "a homemade seabed is one of the same six, until it's solved" {
+  set_time_limit(120s)
+  tab = open_tab("/")
+  for seed in 1..=6 { place_a_leg_on(tab, "shallows-{seed}") }
+  place_a_leg_on(tab, "made-{pair_code}")
+  expect listed(tab) == ["Homemade, 2 crabs, 1 leg placed"] + shallows([6, 5, 4, 3, 2])
+  for _ in 0..8 { take_hint(tab) }
+  expect tab.count(css(".walker")) == 2 and listed(tab) == shallows([6, 5, 4, 3, 2, 1])
+  tab.click("Next seabed")
+  expect tab.address().starts_with("/?seabed=reef-")
 }

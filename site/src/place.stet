@@ -1,5 +1,6 @@
 // The names by which seabeds are linked to and saved.
 import ./generator { Recipe }
+import ./link
 import ./tour
 
 pub table Depth | title: Str     | recipe: Recipe {
@@ -10,20 +11,22 @@ pub table Depth | title: Str     | recipe: Recipe {
 
 pub type LevelNumber = Int where 1 <= it <= tour.levels.size
 
-// A wild seabed is generated from its seed.
-pub type Place = level(LevelNumber) | wild(Depth, seed: u32)
+// A wild seabed is generated from its seed. A homemade one is in its code, if that opens.
+pub type Place = level(LevelNumber) | wild(Depth, seed: u32) | homemade(code: Text)
 
-// Such as "3" or "reef-5150".
+// Such as "3", "reef-5150" or "made-0011…".
 pub fn Place.id(self) -> Text {
   match self {
     :level(number) => "{number}"
     :wild(depth, seed) => "{depth.name}-{seed}"
+    :homemade(code) => "made-{code}"
   }
 }
 
 pub fn parse(id: Str) -> Place? {
-  (name, some(seed)) = id.cut('-') else return :level(try LevelNumber.of(try id.to_int()))
-  :wild(try Depth.from_name(name), try u32.of(try seed.to_int()))
+  (name, some(rest)) = id.cut('-') else return :level(try LevelNumber.of(try id.to_int()))
+  if name == "made" { return :homemade(rest) }
+  :wild(try Depth.from_name(name), try u32.of(try rest.to_int()))
 }
 
 // A link leads to the place that it was made for.
@@ -38,6 +41,7 @@ pub fn Place.title(self) -> Text {
   match self {
     :level(number) => tour.levels[number - 1].title
     :wild(depth, _) => depth.title
+    :homemade(_) => "Homemade"
   }
 }
 
@@ -45,12 +49,13 @@ pub fn Place.caption(self) -> Text {
   match self {
     :level(number) => "Seabed {number} of {tour.levels.size}"
     :wild(_, seed) => "Wild seabed {seed}"
+    :homemade(code) => link.crab_count(code).with_noun("crab")
   }
 }
 
 pub fn Place.tip(self) -> Text {
   match self {
     :level(number) => tour.levels[number - 1].tip
-    :wild(_, _) => "There's one answer, and it takes no guessing. This page's address gives a friend the same crabs."
+    :wild(_, _) | :homemade(_) => "There's one answer, and it takes no guessing. This page's address gives a friend the same crabs."
   }
 }

@@ -60,7 +60,7 @@ pub fn Progress.first_unsolved(self) -> Place? {
 pub data Unfinished { key at: Place, leg_count: Int, recency: Int }
 
 spec fn Progress.is_unfinished(self, at: Place) -> Bool {
-  at is :wild(_, _)
+  (at is :wild(_, _) | :homemade(_))
     and @saved_at(at) is some(saved)
     and saved.legs.size >= 1
     and not saved.was_solved
@@ -68,7 +68,8 @@ spec fn Progress.is_unfinished(self, at: Place) -> Bool {
 
 spec fn Progress.recency_of(self, at: Place) -> Int { @saved_at(at)?.recency else 0 }
 
-// The wild seabeds to offer again. This generates none of them, since one can take a second.
+// The wild and homemade seabeds to offer again. This makes none of them, since one can take a
+// second.
 pub fn Progress.unfinished(self) -> List<Unfinished> {
   claim result.size <= 6 and result.all_distinct(it => it.at)
   claim every it in result {

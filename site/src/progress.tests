@@ -1,6 +1,6 @@
 import random
 import ./deduce
-import ./helpers { tangle_of, two_crabs }
+import ./helpers { pair_code, tangle_of, two_crabs }
 import ./place { Depth }
 
 // The claims stop at the Progress value, and the browser is given it as JSON.
@@ -28,7 +28,8 @@ test "the unfinished games match a plain list, with the latest change at its fro
   ground = two_crabs()
   answer = deduce.solve(ground)?.solved else panic("this seabed has an answer")
   tangles = ["", "sky:E3", "coral:D3", "sky:E3 coral:C5"].map(legs => tangle_of(ground, legs))
-  places = List.filled_by(18, i => Place.wild(Depth.all[i % 3], u32(i / 3))) + [Place.level(1)]
+  places = List.filled_by(18, i => Place.wild(Depth.all[i % 3], u32(i / 3)))
+    + [Place.level(1), Place.homemade(pair_code)]
   var rng = random.new(each(0..5)), kept = Progress(), was_crowded = false
   var games = List<(Place, Int)>(), solved = List<Place>()
   for _ in 0..200 {
