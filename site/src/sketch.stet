@@ -187,3 +187,13 @@ pub fn Sketch.has_crossing(self, at: Spot) -> Bool {
   first = @legs.first_where(leg => leg.passes(at)) else return false
   @legs.any(leg => leg.crab != first.crab and leg.passes(at))
 }
+
+pub type Piece = body(Crab) | foot(Crab) | ring
+
+pub fn Sketch.piece_at(self, at: Spot) -> Piece? {
+  if @stands.first_where(it => it.at == at) is some(stand) { return :body(stand.crab) }
+  if @legs.first_where(it => it.foot == at) is some(leg) { return :foot(leg.crab) }
+  if @rings.has(at) { :ring } else { none }
+}
+
+pub fn Sketch.stand_of(self, crab: Crab) -> Stand? { @stands.first_where(it => it.crab == crab) }

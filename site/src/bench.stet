@@ -1,0 +1,140 @@
+// What each of the maker's moves does.
+import extra/undo { History }
+import ./draft { Change, Draft }
+import ./grid { Spot }
+import ./seabed { Crab }
+import ./sketch { Fault, Piece, Stand }
+
+// What choosing a spot puts there. A crab's tool stands it, and from then on stretches its legs.
+pub type Tool = nothing | crab(Crab) | ring
+
+// `refusal` is a reply to the last move, which lasts until the next.
+pub type Bench {
+  pub readonly made: Draft,
+  pub readonly tool: Tool = :nothing,
+  pub readonly refusal: Fault? = none,
+  pub readonly history: History<Draft> = History<Draft>.new(),
+}
+  claim @history.max_steps > 0
+
+pub fn Bench.new(take made: Draft) -> Bench {
+  claim result.made == made and not result.history.can_undo() and not result.history.can_redo()
+
+  Bench { made }
+}
+
+pub type Move =
+  | choose(Tool)
+  | choose_spot(Spot)
+  | drop_leg(Crab, foot: Spot)
+  | erase(Spot)
+  | change(Change)
+  | adopt(Draft)
+  | start_over
+  | undo
+  | redo
+
+pub fn Bench.make(edit self, move: Move) {
+  spec start = old @made
+
+  // A refused move leaves nothing new to undo.
+  claim if @refusal is not none { @made == start and @tool == old @tool }
+
+  // Each edit is one step for Undo, and nothing else is.
+  claim if move is not (:undo | :redo) {
+    if @made == start {
+      identical(@history, old @history)
+    } else {
+      undone(@history, @made) == start
+    }
+  }
+
+  claim if move == :undo { @made == undone(old @history, start) }
+  claim if move == :redo { @made == redone(old @history, start) }
+  claim if move == :start_over { @made == Draft() }
+  claim if move is :adopt(other) { @made == other }
+  claim if move is :choose(tool) { @made == start and @tool == tool }
+
+  // An edit is made if it keeps the rules, and is otherwise refused with a rule that it breaks.
+  claim if (old self).asked_for(move) is some(change) {
+    @refusal == draft.changed(start.drawn, change).fault()
+      and (@refusal is not none or @made.drawn == draft.changed(start.drawn, change))
+  }
+
+  before = copy @made
+  @refusal = none
+  if @asked_for(move) is some(change) {
+    @made.apply(change) catch fault { @refusal = fault }
+  } else {
+    match move {
+      :choose(tool) => @tool = tool
+      :choose_spot(at) => if @made.drawn.piece_at(at) is some(:body(crab)) { @tool = :crab(crab) }
+      :adopt(other) => (@made, @tool) = (other, :nothing)
+      :start_over => (@made, @tool) = (Draft(), :nothing)
+      :undo => @history.undo(edit @made)
+      :redo => @history.redo(edit @made)
+      :drop_leg(_, _) | :erase(_) | :change(_) => {}
+    }
+  }
+
+  if move is not (:undo | :redo) and @made != before { @history.record(before) }
+}
+
+spec fn undone(history: History<Draft>, made: Draft) -> Draft {
+  var steps = copy history, earlier = copy made
+  steps.undo(edit earlier)
+  earlier
+}
+
+spec fn redone(history: History<Draft>, made: Draft) -> Draft {
+  var steps = copy history, later = copy made
+  steps.redo(edit later)
+  later
+}
+
+fn Bench.asked_for(self, move: Move) -> Change? {
+  drawn = @made.drawn
+  match move {
+    :choose_spot(at) => @change_at(at)
+    :drop_leg(crab, foot) => {
+      if drawn.piece_at(foot) is some(:body(own) | :foot(own)) and own == crab { return none }
+      :stretch((try drawn.stand_of(crab)).leg_to(foot))
+    }
+    :erase(at) => removal(try drawn.piece_at(at), at)
+    :change(change) => change
+    else => none
+  }
+}
+
+// A tool takes away what's its own, and never another's. A body is only ever chosen.
+fn Bench.change_at(self, at: Spot) -> Change? {
+  piece = @made.drawn.piece_at(at)
+  if @tool is :crab(crab) and @made.drawn.stand_of(crab) is none {
+    return :stand(Stand { crab, at })
+  }
+
+  if piece is some(:body(_)) { return none }
+  match @tool {
+    :nothing => removal(try piece, at)
+    :ring => if piece == :ring { :remove_ring(at) } else { :add_ring(at) }
+    :crab(crab) if piece == :foot(crab) => :lift(at)
+    :crab(crab) => :stretch((try @made.drawn.stand_of(crab)).leg_to(at))
+  }
+}
+
+fn removal(piece: Piece, at: Spot) -> Change {
+  match piece {
+    :body(crab) => :remove(crab)
+    :foot(_) => :lift(at)
+    :ring => :remove_ring(at)
+  }
+}
+
+// The spots at which the tool could add something.
+pub fn Bench.openings(self) -> List<Spot> {
+  grid.all_spots(@made.drawn.size).filter(at => {
+    change = @change_at(at) else return false
+    (change is :stand(_) | :stretch(_) | :add_ring(_))
+      and draft.changed(@made.drawn, change).fault() is none
+  })
+}
