@@ -1,44 +1,54 @@
-// The player's ranking of the crabs, with what the rings say about each.
+// A ranking of the crabs, with what the rings say about each.
 import icons { Icon }
 import extra/sortable { Sortable }
 import ./art { Standing }
-import ./game
-import ./judge
+import ./judge { Crossing }
 import ./seabed { Crab }
+import ./tangle { Tangle }
 
-pub view Heights() {
+pub view Heights(attempt: Tangle, is_fixed: Bool = false, on.rank: (Crab, Int)) {
+  live crossings = judge.crossings(attempt.legs, attempt.seabed.marks)
+
   <section class="heights">
     <h3>
       "Tallest first "
-      if not game.is_solved { <small>"Drag them into order"</small> }
+      if not is_fixed { <small>"Drag them into order"</small> }
     </h3>
     <Sortable
       class="ranking"
-      items={game.attempt.ranking}
+      items={attempt.ranking}
       id={crab => crab}
       name={crab => crab.label}
       label="The crabs, tallest first"
-      on.move={game.make(:rank(value.id, value.to.index))}
+      on.move={on.rank((value.id, value.to.index))}
     >
-      view row(crab) { <Row crab={crab}/> }
+      view row(crab) {
+        <Row
+          crab={crab}
+          attempt={attempt}
+          crossings={@crossings}
+          is_fixed={is_fixed}
+          on.rank={on.rank((crab, value))}
+        />
+      }
     </Sortable>
   </section>
 }
 
-view Row(crab: Crab) {
-  live place = game.attempt.rank_of(crab)
+view Row(crab: Crab, attempt: Tangle, crossings: [Crossing], is_fixed: Bool, on.rank: Int) {
+  live place = attempt.rank_of(crab)
 
   <div class="rank crab-{crab.name}">
     <svg viewBox="-100 -165 200 170" aria-hidden="true">
       <Standing
         crab={crab}
-        height={112.0 - 70.0 * F64(@place) / F64(game.attempt.ranking.size - 1)}
+        height={112.0 - 70.0 * F64(@place) / F64(max(attempt.ranking.size - 1, 1))}
       />
     </svg>
     <div class="about">
       <strong>{crab.label}</strong>
-      for lower in Crab.all if game.crossings.any(it => it.over == crab and it.under == lower) {
-        is_kept = judge.is_taller(game.attempt.ranking, crab, lower)
+      for lower in Crab.all if crossings.any(it => it.over == crab and it.under == lower) {
+        is_kept = judge.is_taller(attempt.ranking, crab, lower)
         <small class="fact" class.broken={not is_kept}>
           <Icon name={if is_kept { icons.check } else { icons.arrow_up_down }}/>
           "{if is_kept { "over" } else { "belongs over" }} {lower.label}"
@@ -48,8 +58,8 @@ view Row(crab: Crab) {
     <button
       class="ghost icon"
       aria-label="Make {crab.label} taller"
-      aria-disabled={@place == 0 or game.is_solved}
-      on.click={game.make(:rank(crab, @place - 1))}
+      aria-disabled={@place == 0 or is_fixed}
+      on.click={on.rank(@place - 1)}
     >
       <Icon name={icons.chevron_up}/>
     </button>

@@ -21,34 +21,47 @@ pub view Panel() {
       <Tally label="Feet" done={game.attempt.legs.size} total={@ground.feet.size}/>
       <Tally label="Rings" done={@right_marks} total={@ground.marks.size}/>
     </div>
-    <Heights/>
+    <Heights
+      attempt={game.attempt}
+      is_fixed={game.is_solved}
+      on.rank={game.make(:rank(value.0, value.1))}
+    />
     <Tools/>
   </aside>
 }
 
 view Tools() {
-  <div class="tools">
+  <UndoTools
+    can_undo={game.current.history.can_undo()}
+    can_redo={game.current.history.can_redo()}
+    can_start_over={game.attempt != Tangle(game.attempt.seabed)}
+    on.undo={game.make(:undo)}
+    on.redo={game.make(:redo)}
+    on.start_over={game.make(:start_over)}
+  >
     <button class="primary" disabled={game.is_solved} on.click={game.make(:hint)}>
       <Icon name={icons.lightbulb}/>
       if game.current.shown_hint() is none { "Hint" } else { "Do it" }
     </button>
-    <button disabled={not game.current.history.can_undo()} on.click={game.make(:undo)}>
-      <Icon name={icons.undo_2}/>"Undo"
-    </button>
-    <button
-      class="icon"
-      aria-label="Redo"
-      disabled={not game.current.history.can_redo()}
-      on.click={game.make(:redo)}
-    >
+  </UndoTools>
+}
+
+pub view UndoTools(
+  can_undo: Bool,
+  can_redo: Bool,
+  can_start_over: Bool,
+  children: view(),
+  on.undo,
+  on.redo,
+  on.start_over,
+) {
+  <div class="tools">
+    children()
+    <button disabled={not can_undo} on.click={on.undo()}><Icon name={icons.undo_2}/>"Undo"</button>
+    <button class="icon" aria-label="Redo" disabled={not can_redo} on.click={on.redo()}>
       <Icon name={icons.redo_2}/>
     </button>
-    <button
-      disabled={game.attempt == Tangle(game.attempt.seabed)}
-      on.click={game.make(:start_over)}
-    >
-      "Start over"
-    </button>
+    <button disabled={not can_start_over} on.click={on.start_over()}>"Start over"</button>
   </div>
 }
 

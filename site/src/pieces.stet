@@ -5,7 +5,7 @@ import ./grid { Spot }
 import ./judge { MarkState }
 import ./play { Move }
 import ./point
-import ./seabed { Body, Mark }
+import ./seabed { Body, Crab, Mark }
 
 pub view CrabBody(body: Body, on.press: PointerEvent) {
   live slots = game.attempt.slots(body)
@@ -57,10 +57,7 @@ pub view Foot(foot: Spot) {
     <circle class="halo" r="25"/>
     <circle class="dimple" r="16"/>
     if @owner is some(crab) {
-      <g class="crab-{crab.name}">
-        <circle class="sock" r="12"/>
-        <g transform="scale(0.7)"><Emblem crab={crab}/></g>
-      </g>
+      <Sock crab={crab}/>
     } else {
       <path class="print" d="M0 10C-10 9-12-3-5-11Q-5-3 0 0Q5-3 5-11C12-3 10 9 0 10Z"/>
     }
@@ -71,6 +68,18 @@ pub view Foot(foot: Spot) {
       </g>
     }
   </g>
+}
+
+pub view Sock(crab: Crab) {
+  <g class="crab-{crab.name}">
+    <circle class="sock" r="12"/>
+    <g transform="scale(0.7)"><Emblem crab={crab}/></g>
+  </g>
+}
+
+pub view Band() {
+  <circle class="rim" r="19"/>
+  <circle class="band" r="19"/>
 }
 
 table describe(state: MarkState) -> Str {
@@ -90,8 +99,7 @@ pub view Ring(mark: Mark) {
     role="img"
     aria-label="{mark.top.label}'s ring at {mark.at.label()}, {describe(@state)}"
   >
-    <circle class="rim" r="19"/>
-    <circle class="band" r="19"/>
+    <Band/>
     // Once its own crab's leg is there, the ring leaves the crossing in plain view.
     if not game.attempt.legs.any(leg => leg.goes_over(mark)) { <Emblem crab={mark.top}/> }
     if @state != :uncrossed and not @is_in_circle {
