@@ -11,6 +11,8 @@ import ./keys
 import ./panel { Panel }
 import ./picker { Picker }
 import ./words
+import ./workshop
+import ./workshop_views { Workshop }
 
 const config = site.Config { base: "./" }
 
@@ -21,12 +23,17 @@ view Page() {
   var listener = shortcuts.Listener()
   live commands = keys.commands(game.attempt.seabed.crabs())
 
-  <div
-    class="sea dark"
-    on.keydown={
-      if @listener.press(event, @commands) is some(move) { game.make_by_key(move, event) }
+  fn press(key: KeyEvent) {
+    if workshop.is_open {
+      if @listener.press(key, keys.workshop_commands()) is some(move) {
+        workshop.make_by_key(move, key)
+      }
+    } else if @listener.press(key, @commands) is some(move) {
+      game.make_by_key(move, key)
     }
-  >
+  }
+
+  <div class="sea dark" on.keydown={press(event)}>
     <header class="masthead">
       <h1>"Whose Leg Is That"</h1>
       <button class="ghost" aria-label="Seabeds" on.click={@overlay = :picker}>
@@ -36,7 +43,9 @@ view Page() {
         <Icon name={icons.circle_question_mark}/><span class="wide-only">"How to play"</span>
       </button>
     </header>
-    if game.is_loading {
+    if workshop.is_open {
+      <Workshop/>
+    } else if game.is_loading {
       <p class="message" role="status">"The crabs are piling in…"</p>
     } else {
       <Game key={game.here.id()}/>

@@ -13,9 +13,10 @@ import ./progress { Progress }
 import ./seabed { Seabed }
 import ./tangle { Tangle }
 import ./tour
+import ./workshop
 
 pub var here = Place.level(1)
-pub var is_loading = true
+pub var is_loading = true  // It stays true while the workshop is open, so that no move is made.
 pub var shows_finale = false
 pub var current = Play(Tangle(tour.levels[0].seabed))
 
@@ -34,9 +35,10 @@ tested claim @is_loading or place.parse(@linked_id else "") == @here
 tested claim @is_loading or @saved.restore(@here, @attempt.seabed) == @attempt
 
 task follow_address {
-  restart on @linked_id
+  restart on @linked_id, workshop.is_open
 
   (@is_loading, @shows_finale) = (true, false)
+  if workshop.is_open { return }
   @here = place.parse(@linked_id else "") else return begin_at_first_unsolved()
   ground = await load(@here) else return begin_at_first_unsolved()
   @current = Play(@saved.restore(@here, ground))
@@ -44,7 +46,9 @@ task follow_address {
 }
 
 fn begin_at_first_unsolved() {
-  if @linked_id is not none { toasts.show("That link doesn't lead to a seabed, so here's another.") }
+  if @linked_id is not none {
+    toasts.show("That link doesn't lead to a seabed, so here's another.")
+  }
 
   // The first unsolved seabed changes with play, so the address has to say which this one is.
   router.replace(address_of(@saved.first_unsolved() else :level(1)))

@@ -55,7 +55,9 @@ pub fn sketch_of(size: Int, crabs: Str, rings: Str = "") -> Sketch {
 }
 
 // The answer to the tour's first seabed.
-pub fn the_pair() -> Sketch { sketch_of(7, "sky C5 E7 F5 C1 G1, coral D3 D1 A3 G3 D7", rings: "D6") }
+pub fn the_pair() -> Sketch {
+  sketch_of(7, "sky C5 E7 F5 C1 G1, coral D3 D1 A3 G3 D7", rings: "D6")
+}
 
 pub fn draft_of(drawn: Sketch) -> Draft { Draft.of(drawn) else panic("the sketch breaks a rule") }
 
@@ -75,7 +77,9 @@ pub fn random_draft(seed: Int) -> Draft {
   }
 
   for at in spots {
-    if rng.below(5) > 0 { made.apply(:add_ring(at)) catch _ { continue } }
+    if rng.below(5) > 0 {
+      made.apply(:add_ring(at)) catch _ { continue }
+    }
   }
 
   made

@@ -2,6 +2,7 @@
 
 .tiles { display: grid; grid-template-columns: repeat(6, 1fr); gap: 0.5rem; }
 .tiles.wild { grid-template-columns: repeat(4, 1fr); margin-top: 0.75rem; }
+.tiles.own { grid-template-columns: 1fr; margin-top: 0.75rem; }
 .tiles.unfinished { grid-template-columns: repeat(3, 1fr); margin-top: 0.75rem; }
 
 .tile {
@@ -17,7 +18,7 @@
   text-align: center;
 }
 
-.wild .tile { padding-block: 1rem; }
+.wild .tile, .own .tile { padding-block: 1rem; }
 .tile:hover { background: #ffffff26; }
 .tile[aria-current] { box-shadow: inset 0 0 0 2px var(--sand); }
 .tile small { color: var(--mist); }

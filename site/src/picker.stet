@@ -2,10 +2,11 @@
 import locale
 import widgets/dialog
 import ./game
-import ./place { Depth, LevelNumber }
+import ./place { Depth, LevelNumber, Place }
 import ./progress { Unfinished }
 import ./seabed { Seabed }
 import ./tour
+import ./workshop
 
 pub view Picker(on.close) {
   live unfinished = game.saved.unfinished()
@@ -49,13 +50,28 @@ pub view Picker(on.close) {
         for entry in @unfinished { <UnfinishedTile entry={entry} on.choose={on.close()}/> }
       </div>
     }
+    <h2>"Your own"</h2>
+    <div class="tiles own">
+      <button
+        class="plain tile"
+        aria-current={if workshop.is_open { "page" }}
+        on.click={
+          workshop.open()
+          on.close()
+        }
+      >
+        <strong>"Make a seabed"</strong>
+      </button>
+    </div>
   </dialog.Dialog>
 }
+
+fn is_here(at: Place) -> Bool { not workshop.is_open and game.here == at }
 
 view UnfinishedTile(entry: Unfinished, on.choose) {
   <button
     class="plain tile"
-    aria-current={if game.here == entry.at { "page" }}
+    aria-current={if is_here(entry.at) { "page" }}
     on.click={
       game.go_to(entry.at)
       on.choose()
@@ -72,7 +88,7 @@ view LevelTile(number: LevelNumber, on.choose) {
 
   <button
     class="plain tile"
-    aria-current={if game.here == :level(number) { "page" }}
+    aria-current={if is_here(:level(number)) { "page" }}
     on.click={
       game.go_to(:level(number))
       on.choose()

@@ -13,6 +13,7 @@ data Pull { body: Body, tip: Point? = none }
 // `on.grab` has to choose the crab. Whatever then lets go of it, such as Escape, ends the drag too.
 pub helper puller(size: Int, chosen: Crab?, on.grab: Crab, on.drop: (Crab, Spot)) {
   var pull: Pull? = none
+
   live drag = dragging.drag<Body>(
     on.lift: lift(value),
     on.follow: follow(),
@@ -21,12 +22,14 @@ pub helper puller(size: Int, chosen: Crab?, on.grab: Crab, on.drop: (Crab, Spot)
   )
 
   pub live is_pressed = @drag.is_pressed
-  pub live leg: (Body, Point)? =
-    if @pull is some(pull) and pull.tip is some(tip) and chosen == pull.body.crab {
-      (pull.body, tip)
-    } else {
-      none
-    }
+
+  pub live leg: (Body, Point)? = if @pull is some(pull)
+      and pull.tip is some(tip)
+      and chosen == pull.body.crab {
+    (pull.body, tip)
+  } else {
+    none
+  }
 
   pub fn begin(body: Body, press: PointerEvent) { @drag.begin(body, press.handle, on_handle: true) }
 

@@ -1,5 +1,4 @@
 import ./answer
-import ./draft { Draft }
 import ./exhaustive { count_answers }
 import ./helpers { draft_of, random_draft, sketch_of, spot, the_pair }
 import ./play { Play }

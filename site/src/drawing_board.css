@@ -1,0 +1,11 @@
+.board { display: block; width: 100%; height: auto; user-select: none; touch-action: manipulation; }
+
+.halo { fill: white; fill-opacity: 0.3; stroke: var(--shade); stroke-width: 2; }
+.opening { fill: var(--pale); fill-opacity: 0.6; stroke: var(--shade); stroke-width: 2; stroke-dasharray: 4 3; }
+
+.spot { fill: white; fill-opacity: 0; cursor: pointer; outline: none; -webkit-tap-highlight-color: transparent; }
+.spot:focus-visible { stroke: var(--ink); stroke-width: 3; stroke-dasharray: 7 5; }
+
+@media (hover: hover) {
+  .spot:hover { fill-opacity: 0.3; }
+}
