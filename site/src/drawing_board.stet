@@ -91,6 +91,13 @@ view Pieces() {
   for leg in @attempt.legs key leg {
     <g transform={point.of(leg.foot).translation()}><Sock crab={leg.crab}/></g>
   }
+  for foot in workshop.unsettled key foot {
+    <g class="unsettled" id="unsettled-{foot.label()}" transform={point.of(foot).translation()}>
+      <circle class="doubt" r="22"/>
+      <circle cx="16" cy="-16" r="12"/>
+      <text x="16" y="-9">"?"</text>
+    </g>
+  }
 }
 
 view SpotButton(at: Spot, is_cursor: Bool, on.focus, on.press: PointerEvent) {
@@ -104,7 +111,7 @@ view SpotButton(at: Spot, is_cursor: Bool, on.focus, on.press: PointerEvent) {
     height="60"
     role="button"
     tabindex={if is_cursor { 0 } else { -1 }}
-    aria-label={workshop_words.describe(at, workshop.tangle)}
+    aria-label="{workshop_words.describe(at, workshop.tangle)}{if workshop.unsettled.has(at) { ", unsettled" } else { "" }}"
     on.focus={on.focus()}
     on.pointerdown={on.press(event)}
     on.click={workshop.make(:choose_spot(at))}

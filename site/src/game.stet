@@ -66,7 +66,7 @@ fn load(wanted: Place) -> Seabed? {
   }
 }
 
-fn address_of(wanted: Place) -> Href { "?seabed={wanted.id()}" }
+pub fn address_of(wanted: Place) -> Href { "?seabed={wanted.id()}" }
 
 pub fn go_to(wanted: Place) { router.push(address_of(wanted)) }
 

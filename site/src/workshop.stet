@@ -4,7 +4,9 @@ import storage
 import ./answer
 import ./bench { Bench, Move }
 import ./draft { Draft }
+import ./grid { Spot }
 import ./sketch { Sketch }
+import ./verdict
 
 live store = storage.slot("draft", Sketch {}, on.outside_change: catch_up())
 live saved = Draft.of(@store.value) else Draft()
@@ -14,6 +16,8 @@ pub var current = Bench(@saved)
 live made = @current.made
 pub live drawn = @made.drawn
 pub live tangle = answer.of(@made)
+pub live fairness = verdict.on(@tangle)
+pub live unsettled: List<Spot> = if @fairness is :unsettled(feet) { feet } else { [] }
 
 // An address that names a seabed leads there, whatever else it says.
 pub live is_open = router.query("workshop") is not none and router.query("seabed") is none

@@ -26,3 +26,24 @@ pub fn list_of(tab: BrowserTab, crab: Str) -> Text {
 }
 
 pub fn saved_draft(tab: BrowserTab) -> Text? { tab.stored(:local, "draft") }
+
+pub fn verdict_of(tab: BrowserTab) -> Text { tab.texts(css(".verdict-card p")).join("") }
+
+// The feet that are marked as unsettled, in reading order.
+pub fn marked(tab: BrowserTab) -> Text {
+  ids = List.filled_by(tab.count(css(".unsettled")), i => {
+    tab.attribute(css(":nth-child({i + 1} of .unsettled)"), "id") else panic("a mark has no id")
+  })
+
+  ids.join(" ").replace("unsettled-", "")
+}
+
+// What Copy link gives, after the site's address.
+pub fn link_of(tab: BrowserTab) -> Text? {
+  expect tab.is_visible("Play") == tab.is_visible("Copy link")
+  if not tab.is_visible("Copy link") { return none }
+  tab.click("Copy link")
+  whole = tab.copied() else panic("nothing was copied")
+  expect whole.starts_with("http") and tab.value("The link") == whole
+  "/?{whole.cut('?').1 else panic("the link names no seabed")}"
+}

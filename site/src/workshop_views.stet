@@ -8,6 +8,7 @@ import ./panel { UndoTools }
 import ./pieces { Band }
 import ./seabed { Crab }
 import ./sketch { Sketch }
+import ./verdict_views { VerdictCard }
 import ./workshop
 import ./workshop_words
 
@@ -23,6 +24,7 @@ pub view Workshop() {
       <h2>"The workshop"</h2>
       <Palette/>
       <div class="row spread"><GridSize/><RemoveButton/></div>
+      <VerdictCard/>
       <UndoTools
         can_undo={workshop.current.history.can_undo()}
         can_redo={workshop.current.history.can_redo()}

@@ -3,6 +3,7 @@ import ./bench { Bench }
 import ./grid { Spot }
 import ./sketch { Fault, Sketch, max_legs, max_reach, max_size, min_reach, min_size }
 import ./tangle { Tangle }
+import ./verdict { Verdict }
 
 pub fn status(current: Bench) -> Text {
   drawn = current.made.drawn
@@ -13,6 +14,19 @@ pub fn status(current: Bench) -> Text {
     :crab(crab) if drawn.stand_of(crab) is none => "Choose a spot for {crab.label} to stand on."
     :crab(crab) => "Choose a spot to stretch {crab.label}'s leg to, or its foot to lift a leg."
     :ring => "Choose a crossing to ring it, or a ring to remove it."
+  }
+}
+
+pub fn sum_up(fairness: Verdict) -> Text {
+  match fairness {
+    :too_bare => "It needs two crabs, and a leg on every crab."
+    :unsettled(feet) =>
+      "Hints couldn't settle the marked feet: {feet.map(foot => foot.label()).join(", ")}."
+    :open(upper, lower) =>
+      "The rings leave the ranking open. {upper.label} and {lower.label} could go either way."
+    :fair(0) => "It's fair. No hint needs heights."
+    :fair(1) => "It's fair. One hint needs heights."
+    :fair(count) => "It's fair. {count} hints need heights."
   }
 }
 

@@ -1,0 +1,111 @@
+import test_tabs { css, open_tab }
+import ./helpers { pair_code }
+import ./page_steps { feet_tally, foot, give, leg_count, ranking }
+import ./workshop_steps {
+  cell, draw, draw_pair, link_of, list_of, marked, shrink_to_seven, verdict_of,
+}
+
+with test_tabs
+
+const too_bare = "It needs two crabs, and a leg on every crab."
+const plainly_fair = "It's fair. No hint needs heights."
+
+test "the pair has no link until its ring settles the ranking" {
+  set_time_limit(120s)
+  tab = open_tab("/?workshop")
+  expect verdict_of(tab) == too_bare and link_of(tab) is none
+  draw_pair(tab, ring: "")
+  expect verdict_of(tab) == "The rings leave the ranking open. Sky and Coral could go either way."
+  expect link_of(tab) is none
+  draw(tab, "Ring", "D6")
+  expect verdict_of(tab) == plainly_fair and link_of(tab) == "/?seabed=made-{pair_code}"
+}
+
+test "the link follows what a player sees, and not how it was drawn" {
+  set_time_limit(120s)
+  tab = open_tab("/?workshop")
+  draw_pair(tab)
+  first = link_of(tab)
+  tab.click("Make Coral taller")
+  expect tab.name_of(cell("D6")) == "Coral's ring at D6" and verdict_of(tab) == plainly_fair
+  expect link_of(tab) is some(other) and other != first
+  tab.click("Undo")
+  expect link_of(tab) == first
+
+  draw(tab, "Sky", "E7")
+  expect tab.count(css(".mark")) == 0 and list_of(tab, "sky") == "3 4 4" and link_of(tab) is none
+  tab.click("Undo")
+  expect tab.count(css(".mark")) == 1 and leg_count(tab) == 8
+
+  tab.click("Start over")
+  expect tab.is_visible("9 wide") and tab.is_disabled("Start over")
+  shrink_to_seven(tab)
+  draw(tab, "Sky", "C5 G1 C1 F5 E7")
+  draw(tab, "Coral", "D3 D7 G3 A3 D1")
+  draw(tab, "Ring", "D6")
+  expect link_of(tab) == first
+}
+
+test "feet that could be swapped are marked, once every crab has a leg" {
+  set_time_limit(120s)
+  tab = open_tab("/?workshop")
+  shrink_to_seven(tab)
+  draw(tab, "Coral", "B2 D2")
+  draw(tab, "Sky", "D4")
+  expect verdict_of(tab) == too_bare and marked(tab) == ""
+  draw(tab, "Sky", "B4")
+  expect verdict_of(tab) == "Hints couldn't settle the marked feet: D2, B4."
+  expect marked(tab) == "D2 B4" and link_of(tab) is none
+  expect tab.name_of(cell("B4")) == "Sky's foot at B4, unsettled"
+}
+
+test "a ring passes to the next tallest, and a friend's hints find the answer that was drawn" {
+  set_time_limit(120s)
+  tab = open_tab("/?workshop")
+  shrink_to_seven(tab)
+  draw(tab, "Pearl", "B2 E5")
+  draw(tab, "Kelp", "F2 C5")
+  draw(tab, "Ring", "D4")
+  expect tab.name_of(cell("D4")) == "Pearl's ring at D4" and verdict_of(tab) == plainly_fair
+  draw(tab, "Rose", "D1 D6")
+  expect verdict_of(tab) == "The rings leave the ranking open. Kelp and Rose could go either way."
+  tab.click(cell("B2"))
+  tab.click("Remove Pearl")
+  expect tab.name_of(cell("D4")) == "Kelp's ring at D4" and verdict_of(tab) == plainly_fair
+
+  friend = open_tab(link_of(tab) else panic("it has a link"), browser: "friend")
+  expect friend.count(css("#body-kelp, #body-rose")) == 2 and feet_tally(friend) == "0 of 2"
+  for _ in 0..4 { friend.press("h") }
+  expect friend.is_visible("Next seabed") and ranking(friend) == ["Kelp", "Rose"]
+}
+
+test "a homemade game and the draft that it came from each go their own way" {
+  set_time_limit(120s)
+  tab = open_tab("/?seabed=reef-5")
+  expect test_tabs.becomes_true(10s, () => tab.count(css(".board")) == 1)
+  give(tab, "kelp", "E1")
+  tab.visit("/?workshop")
+  draw_pair(tab)
+  tab.click("Play")
+  give(tab, "coral", "D1")
+  tab.click("Seabeds")
+  expect tab.texts(css(".unfinished .tile > *"))
+    == ["Homemade", "2 crabs", "1 leg placed", "The Reef", "Wild seabed 5", "1 leg placed"]
+
+  tab.click("Make a seabed")
+  expect leg_count(tab) == 8
+  tab.click("Start over")
+  tab.click("Seabeds")
+  tab.click(css(".unfinished strong", text: "Homemade"))
+  expect tab.name_of(foot("D1")) == "Coral's foot at D1" and feet_tally(tab) == "1 of 8"
+
+  give(tab, "coral", "A3 G3 D7")
+  give(tab, "sky", "C1 G1 F5 E7")
+  tab.click("Make Sky taller")
+  expect tab.count(css(".walker")) == 2
+  tab.click("Seabeds")
+  expect tab.texts(css(".unfinished strong")) == ["The Reef"]
+  tab.click("Close")
+  tab.click("Next seabed")
+  expect tab.address().starts_with("/?seabed=reef-")
+}
