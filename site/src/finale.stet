@@ -6,6 +6,7 @@ import ./point
 import ./sand { Sand }
 import ./seabed { Crab }
 import ./tangle { Tangle }
+import ./workshop
 
 pub view Finale(attempt: Tangle) {
   var seconds = 0.0
@@ -85,5 +86,6 @@ pub view WhatNext() {
     <button class="ghost" on.click={game.toggle_finale()}>
       if game.shows_finale { "See the tangle" } else { "Watch them go" }
     </button>
+    <button class="ghost" on.click={workshop.start_from(game.attempt)}>"Change this seabed"</button>
   </div>
 }

@@ -6,6 +6,7 @@ import ./bench { Bench, Move }
 import ./draft { Draft }
 import ./grid { Spot }
 import ./sketch { Sketch }
+import ./tangle { Tangle }
 import ./verdict
 
 live store = storage.slot("draft", Sketch {}, on.outside_change: catch_up())
@@ -34,6 +35,13 @@ task tidy_up {
 
 pub fn open() {
   if not @is_open { router.push("?workshop") }
+}
+
+// Unlike a move, this doesn't depend on the draft that the tab last saw, so it's never dropped.
+pub fn start_from(solved: Tangle) {
+  @store.read_again()
+  make(:adopt(answer.as_draft(solved) else panic("an answer breaks the workshop's rules")))
+  open()
 }
 
 pub fn make(move: Move) {

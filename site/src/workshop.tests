@@ -1,0 +1,149 @@
+import json
+import test_tabs { BrowserTab, css, open_blank_tab, open_tab }
+import ./helpers { sketch_of, the_pair }
+import ./page_steps { feet_tally, leg_count }
+import ./workshop_steps { cell, draw, draw_pair, link_of, marked, saved_draft, verdict_of }
+
+with test_tabs
+
+fn finish_by_hints(tab: BrowserTab) {
+  while not tab.is_visible("Next seabed") { tab.press("h") }
+}
+
+fn go_to_level(tab: BrowserTab, title: Str) {
+  tab.click("Seabeds")
+  tab.click(css(".tile span", text: title))
+}
+
+fn go_to_workshop(tab: BrowserTab) {
+  tab.click("Seabeds")
+  tab.click("Make a seabed")
+}
+
+test "a finished seabed can be changed, and Undo brings back the earlier draft" {
+  set_time_limit(120s)
+  tab = open_tab("/?workshop")
+  draw_pair(tab)
+  pair = saved_draft(tab)
+  go_to_level(tab, "5. Rock, Paper, Pincers")
+  expect not tab.is_visible("Change this seabed")
+  finish_by_hints(tab)
+  games = tab.stored(:local, "progress")
+  expect saved_draft(tab) == pair
+
+  tab.click("Change this seabed")
+  expect verdict_of(tab) == "It's fair. One hint needs heights." and leg_count(tab) == 16
+  draw(tab, "Ring", "B2")
+  expect marked(tab) == "G1 I3 C9"
+  for _ in 0..2 { tab.click("Undo") }
+  expect saved_draft(tab) == pair and leg_count(tab) == 8 and tab.is_disabled("Undo")
+
+  expect tab.stored(:local, "progress") == games
+  tab.back()
+  expect tab.is_visible("Every leg is accounted for.")
+  tab.click("Start over")
+  expect not tab.is_visible("Change this seabed")
+  tab.click("Seabeds")
+  expect tab.texts(css(".tile:has(.solved) span")) == ["5. Rock, Paper, Pincers"]
+}
+
+// Each piece's name has its spot, and a body's has its list.
+fn pieces(tab: BrowserTab) -> List<Text> {
+  List.filled_by(tab.count(css(".piece, .mark")), i => {
+    tab.name_of(css(":nth-child({i + 1} of .piece, .mark)"))
+  })
+}
+
+test "the last seabed is changed on a phone, and its link opens the same pieces elsewhere" {
+  set_time_limit(5m)
+  tab = open_blank_tab()
+  tab.add_touch_screen()
+  tab.resize(390, 800)
+  tab.visit("/?seabed=12")
+  original = pieces(tab)
+  finish_by_hints(tab)
+  tab.tap("Change this seabed")
+  expect verdict_of(tab).starts_with("It's fair.") and not tab.overflows_horizontally(css("html"))
+  for target in [css(".palette button", text: "Ring"), cell("E9")] { tab.tap(target) }
+  expect marked(tab) == "A10 E10"
+  tab.tap("Undo")
+
+  address = link_of(tab) else panic("it has a link")
+  friend = open_tab(address, browser: "friend")
+  expect address.size < 300 and original.size == 7 + 34 + 7
+  expect pieces(friend) == original and feet_tally(friend) == "0 of 34"
+}
+
+test "two tabs share the draft, and the one that's behind loses its history" {
+  (one, other) = (open_tab("/?workshop"), open_tab("/?workshop"))
+  draw(one, "Coral", "A1")
+  draw(other, "Sky", "E5")
+  expect one.is_disabled("Undo") and other.is_enabled("Undo")
+  draw(one, "Kelp", "I9")
+  expect one.count(css(".body")) == 3 and other.count(css(".body")) == 3
+}
+
+test "a tab that missed another's edit catches up, and drops its own" {
+  tab = open_tab("/?workshop")
+  draw(tab, "Kelp", "I9")
+  tab.store(:local, "draft", json.encode(the_pair()), is_heard: false)
+  tab.click("Grow the grid")
+  expect saved_draft(tab) == json.encode(the_pair()) and leg_count(tab) == 8
+  expect tab.is_disabled("Undo")
+}
+
+test "a draft that the tab never heard of is the one that Undo brings back" {
+  tab = open_tab("/?seabed=1")
+  finish_by_hints(tab)
+  unheard = json.encode(sketch_of(8, "rose A1 A4"))
+  tab.store(:local, "draft", unheard, is_heard: false)
+  tab.click("Change this seabed")
+  expect leg_count(tab) == 8
+  tab.click("Undo")
+  expect saved_draft(tab) == unheard
+}
+
+test "the keys reach just the screen that's open, and leaving the workshop ends its history" {
+  tab = open_tab("/?seabed=1")
+  for key in ["h", "h"] { tab.press(key) }
+  games = tab.stored(:local, "progress")
+  go_to_workshop(tab)
+  tab.click("Grow the grid")
+  go_to_workshop(tab)
+  for key in ["h", "h", "ctrl+z", "ctrl+z", "ctrl+shift+z"] { tab.press(key) }
+  expect tab.is_visible("10 wide") and tab.stored(:local, "progress") == games
+
+  tab.back()
+  tab.press("ctrl+z")
+  expect feet_tally(tab) == "1 of 8"
+  tab.forward()
+  expect tab.is_visible("10 wide") and tab.is_disabled("Undo")
+}
+
+test "drawing goes on when the browser can't save" {
+  tab = open_tab("/?workshop")
+  draw(tab, "Coral", "A1")
+  tab.set_storage_full(true)
+  draw(tab, "Coral", "A3 C1")
+  tab.set_storage_full(false)
+  draw(tab, "Coral", "C3")
+  expect leg_count(open_tab("/?workshop")) == 3
+}
+
+test "a saved draft that can't be read, or breaks a rule, gives an empty grid" {
+  tab = open_tab("/?workshop")
+  tab.store(:local, "draft", each("nonsense", json.encode(sketch_of(7, "coral A1 B1"))))
+  tab.reload()
+  expect tab.is_visible("9 wide") and tab.count(css(".body")) == 0
+}
+
+test "an address that names a seabed never opens the workshop" {
+  expect open_tab("/?seabed=2&workshop").texts(css("h2")) == ["Three's a Crowd"]
+}
+
+test "random editing never breaks the page" {
+  set_time_limit(5m)
+  tab = open_tab("/?workshop")
+  tab.store(:local, "draft", json.encode(the_pair()))
+  tab.run_random_steps(150)
+}
