@@ -23,7 +23,8 @@ h2 { margin: 0; color: var(--sand); font-size: 1.7rem; line-height: 1.15; }
 .row button:not(.primary) { border-color: #ffffff2e; background: var(--glass); }
 .row button:not(.primary):hover { background: #ffffff26; }
 
-/* On a phone, what's needed to draw comes right under the draft. */
+/* On a phone, what's needed to draw, and the verdict, come right under the draft. */
 @media (max-width: 50rem), (max-width: 64rem) and (orientation: portrait) {
   .palette { order: -2; }
+  aside > :global(.verdict-card) { order: -1; }
 }

@@ -23,8 +23,6 @@ pub view Workshop() {
     <aside>
       <h2>"The workshop"</h2>
       <Palette/>
-      <div class="row spread"><GridSize/><RemoveButton/></div>
-      <VerdictCard/>
       <UndoTools
         can_undo={workshop.current.history.can_undo()}
         can_redo={workshop.current.history.can_redo()}
@@ -33,6 +31,8 @@ pub view Workshop() {
         on.redo={workshop.make(:redo)}
         on.start_over={workshop.make(:start_over)}
       ></UndoTools>
+      <div class="row spread"><GridSize/><RemoveButton/></div>
+      <VerdictCard/>
       if not workshop.drawn.stands.is_empty() {
         <Heights
           attempt={workshop.tangle}
