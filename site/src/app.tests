@@ -34,6 +34,15 @@ test "the help says when a foot is taken, refused or lifted" {
   expect help.contains("choose its foot while its own crab is chosen, or while no crab is.")
 }
 
+test "the help explains the workshop, and lists the keys of the screen that's open" {
+  is_workshop = each(false, true)
+  tab = open_tab(if is_workshop { "/?workshop" } else { "/" })
+  tab.click("How to play")
+  expect tab.is_visible("Making a seabed")
+  expect tab.has_text(css("dialog .shortcuts"), "Choose Ring") == is_workshop
+  expect tab.has_text(css("dialog .shortcuts"), "Hint") == not is_workshop
+}
+
 test "keys don't reach the game while the help is open" {
   tab = open_tab("/")
   tab.click("How to play")

@@ -3,6 +3,7 @@ import widgets/dialog
 import widgets/shortcuts
 import ./game
 import ./keys
+import ./workshop
 
 pub view Help(on.close) {
   <dialog.Dialog class="help" aria-label="How to play" on.close={on.close()}>
@@ -36,6 +37,43 @@ pub view Help(on.close) {
       "To lift a leg, choose its foot while its own crab is chosen, or while no crab is. Each "
       "seabed has one answer, and none takes a guess."
     </p>
-    <shortcuts.Sheet class="wide-only" commands={keys.commands(game.attempt.seabed.crabs())}/>
+    if not workshop.is_open {
+      <shortcuts.Sheet class="wide-only" commands={keys.commands(game.attempt.seabed.crabs())}/>
+    }
+    <WorkshopHelp/>
   </dialog.Dialog>
+}
+
+view WorkshopHelp() {
+  <h3>"Making a seabed"</h3>
+  <p>
+    "Choose Make a seabed under Seabeds, or Change this seabed once you've finished one. In the "
+    "workshop you draw the answer, and your one draft is saved as you go."
+  </p>
+  <ol>
+    <li>
+      <strong>"Stand the crabs. "</strong>
+      "Choose a crab and then a spot. No body or foot can stand right beside a body. Remove takes "
+      "away the chosen crab, with its legs."
+    </li>
+    <li>
+      <strong>"Stretch their legs. "</strong>
+      "With a crab chosen, choose a spot for a foot, or drag there from its body. Choose the foot "
+      "again to lift the leg. A crab has up to six legs, 2 to 7 steps long."
+    </li>
+    <li>
+      <strong>"Rank them, and ring some crossings. "</strong>
+      "Choose Ring and then a crossing, or a ring to remove it. It takes the color of the tallest "
+      "crab there, and can't go directly above, below or beside a body."
+    </li>
+    <li>
+      <strong>"Make it fair. "</strong>
+      "After each edit the workshop says what's missing. Once hints can find your whole answer, "
+      "Play it, or Copy link for a friend."
+    </li>
+  </ol>
+  <p class="wide-only">
+    "On the grid, the arrow keys move, Enter or Space chooses the spot, and Delete removes what's there."
+  </p>
+  if workshop.is_open { <shortcuts.Sheet class="wide-only" commands={keys.workshop_commands()}/> }
 }
