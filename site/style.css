@@ -46,7 +46,7 @@ dialog h2 { margin: 0; color: var(--sand); font: 600 1.4rem var(--font-heading);
 .masthead h1 { margin: 0 auto 0 0; color: var(--sand); font-size: 1.75rem; font-style: italic; }
 
 .play { display: grid; grid-template-columns: var(--pool) minmax(0, 1fr); gap: 0 1.75rem; }
-.pool { position: relative; overflow: hidden; border-radius: 1.5rem; box-shadow: 0 1rem 3rem #0006; }
+.pool { container-type: inline-size; position: relative; overflow: hidden; border-radius: 1.5rem; box-shadow: 0 1rem 3rem #0006; }
 
 .message {
   display: flex;

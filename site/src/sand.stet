@@ -5,7 +5,7 @@ import ./point { margin, step_length }
 pub view Sand(size: Int) {
   width = point.picture_width(size)
 
-  <g aria-hidden="true">
+  <g aria-hidden="true" style.--picture-width="{width}px">
     <radialGradient id="sunlight" cx="45%" cy="40%" r="80%">
       <stop offset="0" stop-color="#f8edcf"/>
       <stop offset="0.55" stop-color="#e6e0bb"/>
@@ -22,8 +22,8 @@ pub view Sand(size: Int) {
       along = F64(i) * step_length
       end = F64(size - 1) * step_length
       <path class="rule" d="M{along} 0V{end}M0 {along}H{end}"/>
-      <text x={along} y="-34">{grid.column_label(i)}</text>
-      <text x="-39" y={along + 4.0}>"{i + 1}"</text>
+      <text class="name" x={along} y="-34">{grid.column_label(i)}</text>
+      <text class="name" x="-39" y={along} dy="0.33em">"{i + 1}"</text>
     }
     for spot in grid.all_spots(size) key spot {
       <circle cx={point.of(spot).x} cy={point.of(spot).y} r="2.5"/>
