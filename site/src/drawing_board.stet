@@ -2,6 +2,7 @@
 import ./art { Shell }
 import ./board { Legs }
 import ./grid { Spot }
+import ./passing { MakingWay }
 import ./pieces { Band, Sock }
 import ./point
 import ./pulling { PulledLeg }
@@ -84,8 +85,13 @@ view Pieces() {
       transform={point.of(body.at).translation()}
     >
       if workshop.current.tool == :crab(body.crab) { <circle class="halo" cy="-5" r="56"/> }
-      // These are drawn dark, as the player will first see them.
-      <Shell crab={body.crab} slots={body.reaches.map(reach => Slot { reach, is_filled: false })}/>
+      <MakingWay body={body} attempt={@attempt}>
+        // The numbers are dark, as a player will first see them.
+        <Shell
+          crab={body.crab}
+          slots={body.reaches.map(reach => Slot { reach, is_filled: false })}
+        />
+      </MakingWay>
     </g>
   }
   for leg in @attempt.legs key leg {

@@ -75,5 +75,7 @@ view WorkshopHelp() {
   <p class="wide-only">
     "On the grid, the arrow keys move, Enter or Space chooses the spot, and Delete removes what's there."
   </p>
-  if workshop.is_open { <shortcuts.Sheet class="wide-only" commands={keys.workshop_commands()}/> }
+  if workshop.is_open {
+    <shortcuts.Sheet class="wide-only" commands={keys.workshop_commands()}/>
+  }
 }

@@ -3,6 +3,7 @@ import ./art { Emblem, Shell }
 import ./game
 import ./grid { Spot }
 import ./judge { MarkState }
+import ./passing { MakingWay }
 import ./play { Move }
 import ./point
 import ./seabed { Body, Crab, Mark }
@@ -28,7 +29,9 @@ pub view CrabBody(body: Body, on.press: PointerEvent) {
     on.keydown.space.prevent={game.make_by_key(choice, event)}
   >
     <circle class="halo" cy="-5" r="56"/>
-    <Shell crab={body.crab} slots={@slots}/>
+    <MakingWay body={body} attempt={game.attempt}>
+      <Shell crab={body.crab} slots={@slots}/>
+    </MakingWay>
   </g>
 }
 
