@@ -1,9 +1,12 @@
 // A circular ranking is shown twice: as arrows between its rings, and as a list of its crossings.
+import ./arrows
 import ./game
 import ./judge { Crossing }
 import ./point
 
 pub view CircleArrows() {
+  live laid = arrows.lay_out(game.found_circles, game.attempt.seabed)
+
   <g aria-hidden="true" class="arrows">
     <marker
       id="arrowhead"
@@ -21,21 +24,12 @@ pub view CircleArrows() {
         <circle class="blame" cx={point.of(crossing.at).x} cy={point.of(crossing.at).y} r="29"/>
         <path
           class="arrow"
-          d={arc(crossing, circle[(i + 1) % circle.size])}
+          d={@laid[(crossing.at, circle[(i + 1) % circle.size].at)].path}
           marker-end="url(#arrowhead)"
         />
       }
     }
   </g>
-}
-
-// An arrow bows to one side, so that it doesn't lie along a leg or along the one that comes back.
-fn arc(crossing: Crossing, next: Crossing) -> Text {
-  (from, to) = (point.of(crossing.at), point.of(next.at))
-  bend = from.toward(to, 0.5).moved(from.angle_to(to) + 90.0.to_radians(), 75.0)
-  start = from.moved(from.angle_to(bend), 30.0)
-  end = to.moved(to.angle_to(bend), 38.0)
-  "M{start.x} {start.y}Q{bend.x} {bend.y} {end.x} {end.y}"
 }
 
 pub view CircleReport() {
