@@ -6,16 +6,26 @@ import ./seabed { Body, Crab, Mark, Seabed }
 import ./sketch { Sketch, Stand }
 import ./tangle { Tangle }
 
+part proofs/answer
+
 // What the maker drew is always an answer, though it may not be the only one.
 pub fn of(made: Draft) -> Tangle {
   claim is_drawn_by(result, made.drawn) and judge.is_answer(result, result.seabed)
 
+  drawn = made.drawn
   var built = Tangle(hide_legs(made))
-  for leg in made.drawn.legs {
+  spec ground = built.seabed
+  for done, leg in drawn.legs {
+    invariant built.seabed == ground and built.legs == drawn.legs[..done]
+
+    proof leg_is_new(drawn, ground, done)
     built.assign(leg.crab, leg.foot) catch _ { panic("a draft's leg was refused") }
   }
 
-  for stand in reverse made.drawn.stands { built.move_rank(built.rank_of(stand.crab), 0) }
+  ranking = drawn.stands.map(it => it.crab)
+  prove is_permutation(ranking, ground.crabs())
+  built.rank_as(ranking)
+  proof drawing_is_an_answer(built, drawn)
   built
 }
 
@@ -30,24 +40,70 @@ pub spec fn is_drawn_by(attempt: Tangle, drawn: Sketch) -> Bool {
     }
 }
 
+// The seabed shows each crab with the reaches of its legs, each foot, and each ring in the color of
+// the tallest crab there.
+spec fn is_seen_of(ground: Seabed, drawn: Sketch) -> Bool {
+  ground.size == drawn.size
+    and is_permutation(drawn.stands.map(it => it.crab), ground.crabs())
+    and (every body in ground.bodies { is_body_of(body, drawn) })
+    and (every foot in ground.feet { drawn.legs.any(leg => leg.foot == foot) })
+    and (every at: Spot { ground.marks.any(it => it.at == at) == drawn.rings.has(at) })
+    and every mark in ground.marks { is_on_top(mark.top, mark.at, drawn) }
+}
+
+spec fn is_body_of(body: Body, drawn: Sketch) -> Bool {
+  drawn.stands.has(Stand { crab: body.crab, at: body.at }) and every reach: Int {
+    body.reaches.count_of(reach) == tangle.count_legs(drawn.legs, body.crab, reach)
+  }
+}
+
+spec fn is_on_top(crab: Crab, at: Spot, drawn: Sketch) -> Bool {
+  drawn.legs.any(leg => leg.crab == crab and leg.passes(at)) and any place, stand in drawn.stands {
+    stand.crab == crab and every above in 0..place {
+      not drawn.legs.any(leg => leg.crab == drawn.stands[above].crab and leg.passes(at))
+    }
+  }
+}
+
 // Everything is sorted, so that its order doesn't tell how it was drawn.
 fn hide_legs(made: Draft) -> Seabed {
-  drawn = made.drawn
-  bodies = drawn.stands.map(stand => {
-    reaches = drawn.legs.filter(leg => leg.crab == stand.crab).map(leg => leg.reach())
-    Body { crab: stand.crab, at: stand.at, reaches: reaches.sorted() }
-  })
+  claim is_seen_of(result, made.drawn)
 
-  ground = Seabed.of(
-    drawn.size,
-    bodies.sorted_by(body => Int(body.crab)),
-    drawn.legs.map(leg => leg.foot).sorted_by(foot => (foot.y, foot.x)),
-    drawn.rings.sorted_by(at => (at.y, at.x)).map(at => Mark { at, top: tallest_at(drawn, at) }),
-  )
-  ground else panic("a draft isn't a seabed")
+  drawn = made.drawn
+  feet = drawn.legs.map(leg => leg.foot).sorted_by(foot => (foot.y, foot.x))
+  Seabed.of(drawn.size, bodies_of(drawn), feet, marks_of(drawn))
+    else panic("a draft isn't a seabed")
+}
+
+fn bodies_of(drawn: Sketch) -> List<Body> {
+  claim is_permutation(drawn.stands.map(it => it.crab), result.map(body => body.crab))
+  claim every body in result { is_body_of(body, drawn) }
+
+  bodies = drawn.stands.map(stand => body_for(stand, drawn))
+  prove bodies.map(body => body.crab) == drawn.stands.map(it => it.crab)
+  bodies.sorted_by(body => Int(body.crab))
+}
+
+fn marks_of(drawn: Sketch) -> List<Mark> {
+  claim every at: Spot { result.any(it => it.at == at) == drawn.rings.has(at) }
+  claim every mark in result { is_on_top(mark.top, mark.at, drawn) }
+
+  drawn.rings.sorted_by(at => (at.y, at.x)).map(at => Mark { at, top: tallest_at(drawn, at) })
+}
+
+fn body_for(stand: Stand, drawn: Sketch) -> Body {
+  claim result.crab == stand.crab and result.at == stand.at
+  claim every reach: Int {
+    result.reaches.count_of(reach) == tangle.count_legs(drawn.legs, stand.crab, reach)
+  }
+
+  reaches = drawn.legs.filter(leg => leg.crab == stand.crab).map(leg => leg.reach())
+  Body { crab: stand.crab, at: stand.at, reaches: reaches.sorted() }
 }
 
 fn tallest_at(drawn: Sketch, at: Spot) -> Crab {
+  claim is_on_top(result, at, drawn)
+
   over = drawn.legs.filter(leg => leg.passes(at)).map(leg => leg.crab)
   drawn.stands.first_where(it => over.has(it.crab))?.crab else panic("a ring has no crossing")
 }

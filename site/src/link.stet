@@ -12,8 +12,11 @@ import ./sketch { Sketch }
 import ./tangle { Tangle }
 import ./verdict
 
+// This leaves room for the rest of a link, which is under 300 characters after the site's address.
+pub type Code = Text where it.size <= 280
+
 // It's given only what a player sees, so it can't give the answer away.
-pub fn code_of(ground: Seabed) -> Text {
+pub fn code_of(ground: Seabed) -> Code {
   claim if open(result) is some(opened) { opened == ground }
 
   code = encode(ground)

@@ -1,6 +1,6 @@
 // The names by which seabeds are linked to and saved.
 import ./generator { Recipe }
-import ./link
+import ./link { Code }
 import ./tour
 
 pub table Depth | title: Str     | recipe: Recipe {
@@ -12,7 +12,7 @@ pub table Depth | title: Str     | recipe: Recipe {
 pub type LevelNumber = Int where 1 <= it <= tour.levels.size
 
 // A wild seabed is generated from its seed. A homemade one is in its code, if that opens.
-pub type Place = level(LevelNumber) | wild(Depth, seed: u32) | homemade(code: Text)
+pub type Place = level(LevelNumber) | wild(Depth, seed: u32) | homemade(Code)
 
 // Such as "3", "reef-5150" or "made-0011…".
 pub fn Place.id(self) -> Text {
@@ -25,7 +25,7 @@ pub fn Place.id(self) -> Text {
 
 pub fn parse(id: Str) -> Place? {
   (name, some(rest)) = id.cut('-') else return :level(try LevelNumber.of(try id.to_int()))
-  if name == "made" { return :homemade(rest) }
+  if name == "made" { return :homemade(try Code.of(rest)) }
   :wild(try Depth.from_name(name), try u32.of(try rest.to_int()))
 }
 

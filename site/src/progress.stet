@@ -139,7 +139,7 @@ pub fn Progress.restore(self, at: Place, ground: Seabed) -> Tangle {
   var attempt = Tangle(ground)
   saved = @seabeds.get(at.id()) else return attempt
   replay_legs(edit attempt, saved.legs)
-  replay_ranking(edit attempt, saved.ranking)
+  attempt.rank_as(saved.ranking)
   attempt
 }
 
@@ -165,23 +165,5 @@ fn replay_legs(edit attempt: Tangle, legs: [SavedLeg]) {
     }
 
     attempt.assign(leg.crab, leg.foot) catch _ { continue }
-  }
-}
-
-fn replay_ranking(edit attempt: Tangle, ranking: [Crab]) {
-  spec is_whole = is_permutation(ranking, (old attempt).seabed.crabs())
-  claim attempt.seabed == old attempt.seabed and attempt.legs == old attempt.legs
-  claim if is_whole { attempt.ranking == ranking }
-
-  prove if is_whole {
-    ranking.all_distinct(it => it) and ranking.size == attempt.ranking.size
-  }
-
-  for left, crab in reverse ranking {
-    invariant if is_whole {
-      every i in left..ranking.size { attempt.ranking.get(i - left) == ranking[i] }
-    }
-
-    if attempt.ranking.find(crab) is some(from) { attempt.move_rank(from, 0) }
   }
 }

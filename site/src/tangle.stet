@@ -150,6 +150,25 @@ pub fn Tangle.move_rank(edit self, from: Size, to: Size) {
   @ranking.insert(to, crab)
 }
 
+// A crab that the list leaves out ends up below the rest.
+pub fn Tangle.rank_as(edit self, ranking: [Crab]) {
+  spec is_whole = is_permutation(ranking, (old @seabed).crabs())
+  claim @legs == old @legs
+  claim if is_whole { @ranking == ranking }
+
+  prove if is_whole {
+    ranking.all_distinct(it => it) and ranking.size == @ranking.size
+  }
+
+  for left, crab in reverse ranking {
+    invariant if is_whole {
+      every i in left..ranking.size { @ranking.get(i - left) == ranking[i] }
+    }
+
+    if @ranking.find(crab) is some(from) { @move_rank(from, 0) }
+  }
+}
+
 // 0 is the place of the tallest crab.
 pub fn Tangle.rank_of(self, crab: Crab) -> Int {
   claim if @ranking.has(crab) {

@@ -42,6 +42,15 @@ pub fn on(drawn: Tangle) -> Verdict {
 
   (settled, _) = deduce.settle(drawn.seabed)
   unsettled = drawn.seabed.feet.filter(foot => settled.owner(foot) is none)
+  prove judge.completes(drawn, settled)
+  prove every other: Tangle {
+    if is_answer(other, ground) {
+      every leg in other.legs { settled.legs.has(leg) or unsettled.has(leg.foot) }
+    }
+  } by {
+    prove judge.completes(other, settled)
+  }
+
   if not unsettled.is_empty() { return :unsettled(unsettled) }
   (upper, lower) = open_pair(drawn) else panic("the solver missed the only ranking")
   :open(upper, lower)

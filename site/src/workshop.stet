@@ -17,7 +17,7 @@ pub var current = Bench(@saved)
 live made = @current.made
 pub live drawn = @made.drawn
 pub live tangle = answer.of(@made)
-pub live fairness = verdict.on(@tangle)
+pub live fairness = verdict.on(answer.of(@made))
 pub live unsettled: List<Spot> = if @fairness is :unsettled(feet) { feet } else { [] }
 
 // An address that names a seabed leads there, whatever else it says.

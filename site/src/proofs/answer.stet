@@ -1,0 +1,34 @@
+// Why what the maker draws is an answer to its own seabed.
+part of answer
+
+// Placing a draft's next leg takes no foot from an earlier one, and gives just that leg.
+proof fn leg_is_new(drawn: Sketch, ground: Seabed, done: Int) {
+  require drawn.is_lawful(), is_seen_of(ground, drawn), 0 <= done < drawn.legs.size
+  claim drawn.legs[..done].filter(it => it.foot != drawn.legs[done].foot) == drawn.legs[..done]
+  claim ground.body_of(drawn.legs[done].crab)?.at == drawn.legs[done].hip
+}
+
+proof fn drawing_is_an_answer(built: Tangle, drawn: Sketch) {
+  require drawn.is_lawful(), is_seen_of(built.seabed, drawn)
+  require built.legs == drawn.legs, built.ranking == drawn.stands.map(it => it.crab)
+  claim judge.is_answer(built, built.seabed)
+
+  prove every mark in built.seabed.marks { is_crossed_from_above(mark, built) } by {
+    prove drawn.rings.has(mark.at)
+    ring_is_kept(mark, built, drawn)
+  }
+}
+
+spec fn is_crossed_from_above(mark: Mark, built: Tangle) -> Bool {
+  built.legs.any(leg => leg.goes_under(mark)) and every leg in built.legs {
+    if leg.goes_under(mark) { judge.is_taller(built.ranking, mark.top, leg.crab) }
+  }
+}
+
+proof fn ring_is_kept(mark: Mark, built: Tangle, drawn: Sketch) {
+  require built.legs == drawn.legs, built.ranking == drawn.stands.map(it => it.crab)
+  require sketch.are_crossed(drawn.legs, mark.at), is_on_top(mark.top, mark.at, drawn)
+  claim is_crossed_from_above(mark, built)
+
+  prove every leg in built.legs { built.ranking.has(leg.crab) }
+}
