@@ -1,4 +1,4 @@
-import ./helpers { draft_of, sketch_of, spot, the_pair }
+import ./helpers { draft_of, random_draft, sketch_of, spot, the_pair }
 import ./sketch { Fault }
 
 fn coral_to(foot: Str) -> Leg { Leg { crab: :coral, hip: spot("D3"), foot: spot(foot) } }
@@ -41,6 +41,14 @@ test "a removed crab takes its legs along, and a ring stays for as long as legs 
   expect made.drawn == sketch_of(7, "kelp F2 C5, rose D1 D6", rings: "D4")
   made.apply(:lift(spot("D6")))
   expect made.drawn == sketch_of(7, "kelp F2 C5, rose D1")
+}
+
+test "taking something away or changing a rank is never refused, so a maker can't get stuck" {
+  start = random_draft(each(0..20))
+  changes = start.drawn.stands.flat_map(it => [Change.remove(it.crab), Change.rank(it.crab, 0)])
+    + start.drawn.legs.map(it => Change.lift(it.foot))
+    + start.drawn.rings.map(it => Change.remove_ring(it))
+  for change in changes { expect changed(start.drawn, change).fault() is none }
 }
 
 test "a new crab is the shortest, until it's ranked" {

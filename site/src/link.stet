@@ -5,9 +5,10 @@
 // Links are shared and games are saved by their codes, so a code has to go on meaning what it does.
 import ./answer
 import ./deduce
+import ./draft { Draft }
 import ./grid { Spot }
 import ./judge
-import ./seabed { Body, Crab, Mark, Seabed }
+import ./seabed { Body, Crab, Leg, Mark, Seabed }
 import ./sketch { Sketch }
 import ./tangle { Tangle }
 import ./verdict
@@ -43,6 +44,19 @@ spec fn keeps_limits(ground: Seabed) -> Bool {
     and any solved: Tangle, drawn: Sketch {
       judge.is_answer(solved, ground) and answer.is_drawn_by(solved, drawn) and drawn.is_lawful()
     }
+}
+
+// Whoever opens a fair draft's link can finish it only with the legs and the ranking that were
+// drawn.
+pub proof fn link_has_the_drawn_answer(made: Draft, finished: Tangle) {
+  claim if answer.of(made) returns drawn and verdict.on(drawn) returns fairness {
+    if fairness is :fair(_) and code_of(drawn.seabed) returns code and open(code) returns opened {
+      if opened is some(ground) and judge.is_answer(finished, ground) {
+        finished.ranking == made.drawn.stands.map(it => it.crab)
+          and every leg: Leg { finished.legs.has(leg) == made.drawn.legs.has(leg) }
+      }
+    }
+  }
 }
 
 // There's a list for each crab. This is quick, since it doesn't check the code.

@@ -39,6 +39,22 @@ test "two answers that look the same to a player have the same code" {
     == swappable_code
 }
 
+test "the largest draft, with seven crabs of six legs on a grid 12 wide, has a short enough link" {
+  crabs = [
+    "coral I6 I12 C12 B6 L6 L9 L3",
+    "kelp I4 B11 C4 L4 G2 K2 L7",
+    "sky E3 L10 K3 A3 C1 G1 E1",
+    "violet J10 F10 L12 H8 L8 J12 H12",
+    "amber D7 J1 K7 D1 H11 D12 A4",
+    "rose E5 E12 L5 I1 A5 A1 A9",
+    "pearl C9 J2 H9 A11 F12 C11 A7",
+  ]
+  rings = "B5 B8 C3 C6 D2 D4 D10 D11 E8 E9 E10 E11 F4 F6 F7 F9 G3 G4 G5 G6 G10 H3 H5 H7 I9 I11 J3 J5 J7 K4 K6 K9"
+  code = code_for(sketch_of(12, crabs.join(","), rings: rings))
+  expect "?seabed=made-{code}".size == 206 and crab_count(code) == 7
+  expect open(code)?.feet.size == 42
+}
+
 test "a code that's cut short anywhere, or has more after it, doesn't open" {
   code = each(pair_code, code_of(tour.levels[11].seabed))
   expect open(code) is not none
