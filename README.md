@@ -53,6 +53,8 @@ The Seabeds dialog has a section headed Unfinished, unless there's nothing to li
 
 "Make a seabed", in the Seabeds dialog, opens it at `?workshop`. The maker draws the answer, by mouse, touch or keyboard.
 
+Choose a crab and then a spot to stand it, and then spots for its feet, or drag to them from its body. Choose Ring and then a crossing. Choosing the crab's own foot, or a ring with Ring, takes it away. Dashed circles show where the chosen thing could go. On the grid, the arrows move, Enter or Space chooses, and Delete removes, and a held key counts once as in play.
+
 - The grid is 7 to 12 wide, and 9 at first. It grows and shrinks at the right and bottom.
 - Any of the seven crabs may have up to six legs, 2 to 7 steps long, and its list follows its legs. A new crab is ranked shortest, and a removed one takes its legs along.
 - No body or foot stands in the eight spots around a body, and no ring in the four of those that share its row or column.
@@ -104,8 +106,18 @@ A proof covers the calls that return. None says that a call ends or never panics
 - Moving a crab in the ranking puts it at that place, keeps the rest in order, and changes no leg.
 - A finished seabed ignores every move but Undo, Redo and Start over. Start over clears the legs and the ranking. One Undo takes back a change that's just been made. Redo always takes the history's next step, on a finished seabed too. That this is the step that was undone, and going further back, are only tested.
 - A game that's recorded and restored has the same legs and ranking. Recording it changes no other seabed's game, and a seabed that was solved stays ticked. The trip through JSON and the browser's storage is only tested.
-- Recording a game makes it more recent than every other. The list of unfinished games has only wild seabeds that have a saved leg and were never solved, each once, with its number of saved legs. It has six at most, the most recent first, and leaves one out only for six that are at least as recent.
+- Recording a game makes it more recent than every other. The list of unfinished games has only wild and homemade seabeds that have a saved leg and were never solved, each once, with its number of saved legs. It has six at most, the most recent first, and leaves one out only for six that are at least as recent.
 - A seabed's id, which is what its address holds, reads back as that seabed's.
+
+**The workshop**
+
+- A draft always keeps the rules of drawing: the grid's size, the legs' number, length and line, the room round each body, and a crossing under each ring.
+- An edit is refused exactly when it would break one of them, with a rule that it would break, and then it changes nothing and leaves nothing to undo. Otherwise it does what it says. A new crab is shortest, a removed one takes its legs, and lifting or removing takes just the rings whose crossings went. Which edit a click, a drag or a key asks for is only tested.
+- One Undo takes back an edit that's just been made, or Start over, or the taking of a finished seabed. Going further back is only tested.
+- What's drawn is an answer to the seabed that's made from it. So each list matches its legs, and each ring has the color of the tallest crab there.
+- The verdict asks for two crabs and their legs exactly when they're lacking. When it marks feet, they include every foot that could be another crab's. Two crabs that it calls open can each be the taller in some answer. A draft that it calls fair has just the one answer that was drawn. That it marks no more feet than hints leave, the order of the last three verdicts, and the count of hints are only tested.
+- Whatever a link holds, a seabed that opens has exactly one answer, two crabs or more with a leg each, keeps the rules of drawing, and has just that one spelling. That a fair draft's link does open is only tested.
+- A fair draft's link can be finished only with the legs and ranking that were drawn. That rests on a check, below, that the link reads back.
 
 ## What's checked as it runs
 
@@ -113,6 +125,7 @@ A proof covers the calls that return. None says that a call ends or never panics
 - The solver has the judge confirm each answer before it returns it.
 - The build solves each seabed of the tour, and stops if it can't. So each has exactly one answer.
 - Undo and Redo panic if they'd change the seabed. What extra/undo holds is private, so a claim can't name it.
+- Each link that the workshop gives is read back and compared with its seabed, and checked to be short enough. The longest is 206 characters after the site's address.
 
 ## What's only tested
 
@@ -121,7 +134,11 @@ A proof covers the calls that return. None says that a call ends or never panics
 - All that the page draws and says, including the order of legs in the SVG and the walk. Circles are tested alone and in pairs that are separate, share a ring or share a crossing.
 - Which move each click, drag, touch and key makes, and that a key does the same held as tapped. Undo and Redo are compared with a plain list over long random games.
 - That a game is recorded only when it changes, so that opening it doesn't move it in Unfinished. That a save from before that list still opens, and that its games keep a steady order. The list is also compared with a plain one over long random runs.
-- Addresses and saving, with one tab, with two, with a tab that misses another's saves, and with full storage. The page tests check after each event that the address and the saved game are those of the seabed on the page.
+- Addresses and saving, with one tab, with two, with a tab that misses another's saves, and with full storage. The page tests check after each event that the address and the saved game are those of the seabed on the page, and that the saved draft is the workshop's.
+- That a link is the same however its draft was drawn, and is broken wherever it's cut short. Verdicts on random drafts, and links that are mangled at random, are compared with the solver that tries everything.
+- That editing changes no saved game, and playing no draft. Each is saved under its own key, by the one file that can write it.
+- That the answers of the tour, and of a sample of wild seabeds, keep the rules of drawing, so that they can be changed.
+- That the arrows keep clear of other rings, for every two rings of the tour. Where a homemade seabed's rings leave no clear arc, the least cluttered is drawn.
 
 ## The code
 
@@ -133,13 +150,17 @@ It's all in site/src. What the page calls a ring, the code calls a mark, as the 
 | deduce, hints | A solver that reasons as a person would |
 | pile, generator, chart, tour, place | Where seabeds come from |
 | play, progress, words, keys | What each move does, what's saved, and what the player is told |
-| proofs/ | The lemmas for deduce and progress |
-| point, gait | The picture's geometry, and the walk |
-| game | The page's state |
+| sketch, draft, answer, verdict, link | A homemade seabed's rules, its edits, whether it's fair, and its link |
+| bench, workshop_words | What each of the maker's moves does, and what the maker is told |
+| proofs/ | The lemmas for answer, deduce and progress |
+| point, arrows, gait | The picture's geometry, and the walk |
+| game, workshop | The page's state |
 | app and the rest | The views, with their style sheets |
 
-A random seabed's address and its saved game hold only its seed, so a change to the generator changes what they lead to. A test pins one seabed at each depth for that reason.
+A random seabed's address and its saved game hold only its seed, so a change to the generator changes what they lead to. A test pins one seabed at each depth for that reason. A homemade seabed's address spells all of it out, as link.stet describes, and a test pins that too. It opens only if the solver can finish it, so a weaker solver would break links that have been shared.
+
+Timed by hand in Chromium, an edit and its verdict took under a tenth of a second on the largest drafts, with 42 legs and up to 32 rings.
 
 Unfinished is worked out from the saved games alone, and generates no seabed. Timed by hand, the dialog opened in under a tenth of a second with 30,000 games saved, which nearly fills a browser's storage.
 
-The page uses Stet's look, sortable and its dragging, undo, dialog, toasts, shortcuts and icons. It leaves out extra/zoomable, whose drags and double clicks would compete with placing legs. The browser's own pinch zoom is left on. It also leaves out tooltips, since the line under the seabed explains things to touch users too.
+The page uses Stet's look, sortable and its dragging, undo, dialog, toasts, shortcuts and icons. It leaves out extra/zoomable, whose drags and double clicks would compete with placing legs. The browser's own pinch zoom is left on. It also leaves out tooltips, since the line under the seabed explains things to touch users too. The workshop leaves out list_keys, which moves along one list, since its arrows move over a grid.
