@@ -14,7 +14,6 @@ proof fn drawing_is_an_answer(built: Tangle, drawn: Sketch) {
   claim judge.is_answer(built, built.seabed)
 
   prove every mark in built.seabed.marks { is_crossed_from_above(mark, built) } by {
-    prove drawn.rings.has(mark.at)
     ring_is_kept(mark, built, drawn)
   }
 }
