@@ -48,7 +48,8 @@ view WorkshopHelp() {
   <h3>"Making a seabed"</h3>
   <p>
     "Choose Make a seabed under Seabeds, or Change this seabed once you've finished one. In the "
-    "workshop you draw the answer, and your one draft is saved as you go."
+    "workshop you draw the answer, and your one draft is saved as you go. The grid can be 7 to 12 "
+    "wide, and dashed circles show where whatever you've chosen could go."
   </p>
   <ol>
     <li>
