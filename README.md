@@ -38,7 +38,8 @@ Where the brief is silent, the page decides as follows.
 - Finishing a seabed starts the walk. Next seabed never takes the focus by itself, so the key that made the last move can't skip the walk.
 - A leg can be followed past another crab's body, and never covers its numbers. It passes over a shorter crab's claws and eyes, and shows through a taller one's.
 - A circle's arrows have room to be read, and go round the other rings where there's a way.
-- On a phone 390 wide, the names of the rows and columns are at least 10 pixels.
+- On a phone 390 wide, the names of the rows and columns are at least 10 pixels. No body covers a name, at any size.
+- A one-legged crab's number is in the middle of its shell.
 
 The Seabeds dialog has a section headed Unfinished, unless there's nothing to list.
 
@@ -46,7 +47,8 @@ The Seabeds dialog has a section headed Unfinished, unless there's nothing to li
 - The one whose game changed most recently comes first, and the order survives a reload. A change to the ranking counts, and so do Undo and Redo. Opening a seabed doesn't.
 - Games that were saved before the page kept that order come after the rest, in a steady order.
 - It shows six at most. The others keep their saved games, and come into the list as room is made.
-- Each entry gives the depth, the seabed's number and how many legs are placed. A homemade one gives "Homemade" and its number of crabs. Choosing it opens that seabed with its game.
+- Each entry gives the depth, the seabed's number and how many legs are placed. A homemade one gives its title and caption. Choosing it opens that seabed with its game, and with that title.
+- A seabed has one saved game, whatever it's called. Its entry has the title, or lack of one, under which it was last opened or played. A new title doesn't move it in the list.
 - The dialog opens without a wait, however many games are saved, and all of it can be reached on a phone 390 wide.
 
 ### The workshop
@@ -55,14 +57,23 @@ The Seabeds dialog has a section headed Unfinished, unless there's nothing to li
 
 Choose a crab and then a spot to stand it, and then spots for its feet, or drag to them from its body. Choose Ring and then a crossing. Choosing the crab's own foot, or a ring with Ring, takes it away. Dashed circles show where the chosen thing could go. On the grid, the arrows move, Enter or Space chooses, and Delete removes, and a held key counts once as in play.
 
+- On a phone, the heading comes before the tools and the verdict.
 - The grid is 7 to 12 wide, and 9 at first. It grows and shrinks at the right and bottom.
 - Any of the seven crabs may have up to six legs, 2 to 7 steps long, and its list follows its legs. A new crab is ranked shortest, and a removed one takes its legs along.
 - No body or foot stands in the eight spots around a body, and no ring in the four of those that share its row or column.
 - A ring goes only where legs cross. It always has the color of the tallest crab there, and goes when the crossing does.
 - An edit that would break these or the game's rules, or cut something off the grid, is refused with its reason and changes nothing. Unlike in play, a crab can't take another's foot, which has to be lifted first.
 - There's one draft, which is saved and shared between tabs as a game is. Editing it changes no saved game and no link's seabed, and playing never changes it.
-- Undo, Redo and Start over work as in play, with one step for each edit. So Undo's history lasts until the maker reloads or leaves the workshop, and Start over goes back to an empty grid 9 wide.
-- Every finished seabed, and no other, offers "Change this seabed", which opens the workshop with that answer as the draft. One Undo brings back the earlier draft. A seabed that was solved and then started over isn't finished.
+- Undo, Redo and Start over work as in play, with one step for each edit. So Undo's history lasts until the maker reloads or leaves the workshop, and Start over goes back to an empty grid 9 wide, with no title.
+- Every finished seabed, and no other, offers "Change this seabed", which opens the workshop with that answer as the draft. A homemade seabed's title comes along, and any other leaves the box empty. One Undo brings back the earlier draft. A seabed that was solved and then started over isn't finished.
+
+The box named Title is empty at first.
+
+- A title is one line of up to 20 characters, in any language. Spaces of any kind at its ends are dropped before it's counted, and the rest is kept just as it was typed.
+- Characters are counted as Unicode code points. So W, ä, 蟹 and 🦀 are one each. An accent or a vowel sign that's a code point of its own counts too, a flag is two, and a joined emoji is several. What looks like one character can have any number of them, so counting by looks couldn't keep a link under 300 characters.
+- Enter, or leaving the box, sets the title. That's one edit, and has no bearing on the verdict. A longer title is refused with its reason, and the box goes back to the draft's.
+- While the box has the focus, letters choose no tool, and the keys for Undo and Redo work on its text.
+- A title is shown as plain text, in its own direction and with all its inner spaces. It wraps to fit a phone 390 wide.
 
 After each edit, without a wait, the workshop says the first of these that applies.
 
@@ -73,11 +84,12 @@ After each edit, without a wait, the workshop says the first of these that appli
 
 Only a fair draft offers Play and Copy link.
 
-- The link holds the whole seabed, in under 300 characters after the site's address, and needs nothing saved.
-- It holds only what a player sees. Drafts with the same grid, bodies, lists, feet and rings have the same link, however they were drawn.
-- It opens as "Homemade", with no leg placed at first, and plays like any seabed. Next seabed leads to the Reef.
+- The link holds the whole seabed and its title, in under 300 characters after the site's address, and needs nothing saved.
+- It holds only what a player sees. Drafts with the same grid, bodies, lists, feet, rings and title have the same link, however they were drawn. A draft with no title has the link that it had before there were titles.
+- It opens with its title, under a caption such as "Homemade, 2 crabs", or with no title as "Homemade", under "2 crabs". The title is always the link's own, whatever is saved.
+- It has no leg placed at first, and plays like any seabed. Next seabed leads to the Reef.
 - Whatever a link holds, a seabed that opens has exactly one answer. For a link from the workshop, it's the one that the maker drew.
-- A link that's cut short, breaks the limits or holds an unfair seabed is a broken link. So is one that spells a seabed in any way but the workshop's, so that no seabed has two saved games.
+- A link that's cut short, breaks the limits or holds an unfair seabed is a broken link. So is one that spells a seabed in any way but the workshop's, so that no seabed has two saved games. The same goes for its title, so a link that's cut short never opens with part of one.
 
 ## What's proved
 
