@@ -64,6 +64,7 @@ test "Undo and Redo match a plain list of the edits" {
       30..=33 => :choose(:ring)
       34..=44 => :choose(:crab(crab))
       45..=54 => :drop_leg(crab, at)
+      55..=58 => :change(:retitle(" {"W".repeat(rng.below(4) * 7)}"))
       else => :choose_spot(at)
     }
 

@@ -1,4 +1,5 @@
 // A seabed that's being made, and the changes that its maker can ask for.
+import unicode
 import ./grid { Spot }
 import ./seabed { Crab, Leg }
 import ./sketch { Sketch, Stand, are_crossed }
@@ -7,7 +8,7 @@ pub type Draft { pub readonly drawn: Sketch }
   claim @drawn.is_lawful()
 
 pub fn Draft.new() -> Draft {
-  claim result.drawn == Sketch { size: 9, stands: [], legs: [], rings: [] }
+  claim result.drawn == Sketch { size: 9, stands: [], legs: [], rings: [], title: "" }
 
   Draft { drawn: Sketch {} }
 }
@@ -28,6 +29,7 @@ pub type Change =
   | remove_ring(Spot)
   | rank(Crab, place: Int)
   | resize(Int)
+  | retitle(typed: Text)
 
 // Fails with the rule that the change would break.
 pub fn Draft.apply(edit self, change: Change) {
@@ -53,7 +55,10 @@ pub fn changed(before: Sketch, change: Change) -> Sketch {
     :rank(_, _) => is_permutation(result.stands, before.stands)
       and result == Sketch { ..before, stands: result.stands }
     :resize(size) => result == Sketch { ..before, size }
+    :retitle(typed) => result == Sketch { ..before, title: unicode.trim(typed) }
   }
+
+  claim change is :retitle(_) or result.title == before.title
 
   // A ring goes when its crossing does, and not before.
   claim if change is :remove(_) | :lift(_) {
@@ -82,6 +87,7 @@ pub fn changed(before: Sketch, change: Change) -> Sketch {
     :remove_ring(at) => after.rings.retain(it => it != at)
     :rank(crab, place) => rank(edit after.stands, crab, place)
     :resize(size) => after.size = size
+    :retitle(typed) => after.title = unicode.trim(typed)
   }
 
   if change is :remove(_) | :lift(_) {

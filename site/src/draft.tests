@@ -17,6 +17,7 @@ test "a change that would break a rule is refused with that rule, and changes no
     (Change.add_ring(spot("B3")), Fault.no_crossing(spot("B3"))),
     (Change.add_ring(spot("E3")), Fault.ring_at_side(coral, spot("E3"))),
     (Change.resize(6), Fault.wrong_size),
+    (Change.retitle(" Rock, Paper, Pincers! "), Fault.wrong_title(21)),
   )
 
   var made = draft_of(the_pair())
@@ -58,4 +59,17 @@ test "a new crab is the shortest, until it's ranked" {
   made.apply(:rank(:coral, 0))
   made.apply(:rank(:coral, -1))
   expect made.drawn == sketch_of(7, "coral E1, sky A1, kelp C1")
+}
+
+test "the spaces at a title's ends are dropped before it's counted, and the rest is kept" {
+  (typed, kept) = each(
+    ("  Low Tide ", "Low Tide"),
+    ("\u{3000}Rock, Paper, Pincers\u{a0}\t", "Rock, Paper, Pincers"),
+    ("Low   Tide", "Low   Tide"),
+    ("   ", ""),
+  )
+
+  var made = draft_of(Sketch { ..the_pair(), title: "Earlier" })
+  made.apply(:retitle(typed))
+  expect made.drawn == Sketch { ..the_pair(), title: kept }
 }

@@ -2,6 +2,7 @@
 import json { Json }
 import ./grid { Spot }
 import ./seabed { Crab, Leg }
+import ./titles
 
 pub const min_size = 7
 pub const max_size = 12
@@ -20,6 +21,7 @@ pub data Sketch {
   stands: List<Stand> = [],
   legs: List<Leg> = [],
   rings: List<Spot> = [],
+  title: Text = "",
 }
 
 pub Sketch is Json
@@ -27,6 +29,7 @@ pub Sketch is Json
 pub spec fn Sketch.is_lawful(self) -> Bool {
   spots = @solid_spots() + @rings
   7 <= @size <= 12
+    and (@title == "" or (titles.is_title(@title) and @title.char_count() <= 20))
     and (every spot in spots { spot.x < @size and spot.y < @size })
     and spots.all_distinct(spot => spot)
     and @stands.all_distinct(it => it.crab)
@@ -71,6 +74,7 @@ spec fn is_at_side(spot: Spot, body: Spot) -> Bool {
 // A rule that a sketch breaks.
 pub type Fault =
   | wrong_size
+  | wrong_title(characters: Int)
   | off_grid(Spot)
   | shared_spot(Spot)
   | two_bodies(Crab)
@@ -87,6 +91,8 @@ spec fn Fault.is_true_of(self, drawn: Sketch) -> Bool {
   solid = drawn.solid_spots()
   match self {
     :wrong_size => drawn.size < 7 or drawn.size > 12
+    :wrong_title(characters) =>
+      characters == drawn.title.char_count() and characters > 0 and not titles.is_title(drawn.title)
     :off_grid(at) => (solid + drawn.rings).has(at) and (at.x >= drawn.size or at.y >= drawn.size)
     :shared_spot(at) => is_repeated(at, solid + drawn.rings)
     :two_bodies(crab) => is_repeated(crab, drawn.stands.map(it => it.crab))
@@ -116,6 +122,7 @@ pub fn Sketch.fault(self) -> Fault? {
   solid = @stands.map(it => it.at) + @legs.map(leg => leg.foot)
   spots = solid + @rings
   if @size < min_size or @size > max_size { return :wrong_size }
+  if @title != "" and not titles.is_title(@title) { return :wrong_title(@title.char_count()) }
   if spots.first_where(it => max(it.x, it.y) >= @size) is some(at) { return :off_grid(at) }
   if first_repeat(spots) is some(at) { return :shared_spot(at) }
   if first_repeat(@stands.map(it => it.crab)) is some(crab) { return :two_bodies(crab) }

@@ -65,3 +65,8 @@ test "the slow solver finds one answer to a fair draft, and more to an open one"
 
   expect seen == Set.of<Text>(["bare", "unsettled", "open", "fair"])
 }
+
+test "a title has no bearing on the verdict" {
+  drawn = random_draft(each(0..20)).drawn
+  expect on_sketch(Sketch { ..drawn, title: "Low Tide" }) == on_sketch(drawn)
+}

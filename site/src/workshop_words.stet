@@ -3,6 +3,7 @@ import ./bench { Bench }
 import ./grid { Spot }
 import ./sketch { Fault, Sketch, max_legs, max_reach, max_size, min_reach, min_size }
 import ./tangle { Tangle }
+import ./titles
 import ./verdict { Verdict }
 
 pub fn status(current: Bench) -> Text {
@@ -34,6 +35,7 @@ pub fn sum_up(fairness: Verdict) -> Text {
 fn refusal(fault: Fault, drawn: Sketch) -> Text {
   match fault {
     :wrong_size => "The grid has to be {min_size} to {max_size} wide."
+    :wrong_title(characters) => "A title has up to {titles.max_characters} characters, and that one has {characters}."
     :off_grid(at) => "That would cut {name_at(at, drawn)} off the grid."
     :shared_spot(at) => "That spot is taken by {name_at(at, drawn)}."
     :two_bodies(crab) => "{crab.label} is already standing."
