@@ -38,7 +38,7 @@ test "the help explains the workshop, and lists the keys of the screen that's op
   is_workshop = each(false, true)
   tab = open_tab(if is_workshop { "/?workshop" } else { "/" })
   tab.click("How to play")
-  expect tab.is_visible("Making a seabed")
+  expect tab.is_visible("Making a seabed") and tab.has_text(css("dialog"), "in the Title box")
   expect tab.has_text(css("dialog .shortcuts"), "Choose Ring") == is_workshop
   expect tab.has_text(css("dialog .shortcuts"), "Hint") == not is_workshop
 }

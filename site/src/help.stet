@@ -73,6 +73,10 @@ view WorkshopHelp() {
       "Play it, or Copy link for a friend."
     </li>
   </ol>
+  <p>
+    "To name your seabed, type up to 20 characters in the Title box, and press Enter or leave the "
+    "box. Whoever opens your link sees that title."
+  </p>
   <p class="wide-only">
     "On the grid, the arrow keys move, Enter or Space chooses the spot, and Delete removes what's there."
   </p>

@@ -21,6 +21,11 @@ pub fn draw_pair(tab: BrowserTab, ring: Str = "D6") {
   draw(tab, "Ring", ring)
 }
 
+pub fn set_title(tab: BrowserTab, typed: Str) {
+  tab.type("Title", typed)
+  tab.press("enter")
+}
+
 pub fn list_of(tab: BrowserTab, crab: Str) -> Text {
   tab.texts(css("#body-{crab} .reach")).join(" ")
 }

@@ -1,5 +1,6 @@
 // The workshop's screen, and everything that's beside the draft.
 import icons { Icon }
+import widgets/toasts
 import ./art { Shell }
 import ./bench { Tool }
 import ./drawing_board { DrawingBoard }
@@ -32,6 +33,7 @@ pub view Workshop() {
         on.start_over={workshop.make(:start_over)}
       ></UndoTools>
       <div class="row spread"><GridSize/><RemoveButton/></div>
+      <TitleBox/>
       <VerdictCard/>
       if not workshop.drawn.stands.is_empty() {
         <Heights
@@ -95,4 +97,24 @@ view RemoveButton() {
       <Icon name={icons.trash_2}/>"Remove {crab.label}"
     </button>
   }
+}
+
+view TitleBox() {
+  // The click that leaves the box may be a move, which would clear the reason before it's read.
+  fn keep_reason_in_sight() {
+    if workshop.current.refusal is some(:wrong_title(_)) {
+      toasts.show(workshop_words.status(workshop.current))
+    }
+  }
+
+  <label class="title-box">
+    "Title"
+    <input
+      dir="auto"
+      autocomplete="off"
+      value={workshop.drawn.title}
+      on.change={workshop.make(:change(:retitle(value)))}
+      on.blur={keep_reason_in_sight()}
+    />
+  </label>
 }

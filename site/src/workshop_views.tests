@@ -1,0 +1,77 @@
+import json
+import test_tabs { BrowserTab, css, open_tab }
+import ./helpers { the_pair }
+import ./page_steps { leg_count, message }
+import ./workshop_steps { cell, draw, draw_pair, saved_draft, set_title, verdict_of }
+
+with test_tabs
+
+const too_long = "A title has up to 20 characters, and that one has 21."
+
+fn chosen_tool(tab: BrowserTab) -> List<Text> { tab.texts(css(".palette [aria-pressed='true']")) }
+
+test "a title loses the spaces at its ends, leaves the draft fair, and is the same after a reload" {
+  set_time_limit(120s)
+  tab = open_tab("/?workshop")
+  draw_pair(tab)
+  expect tab.value("Title") == ""
+  set_title(tab, "  Low Tide ")
+  for _ in 0..2 {
+    expect tab.value("Title") == "Low Tide" and verdict_of(tab).starts_with("It's fair.")
+    tab.reload()
+  }
+}
+
+test "each title is one step for Undo, a refused one is none, and Start over clears it" {
+  set_time_limit(120s)
+  tab = open_tab("/?workshop")
+  draw_pair(tab)
+  set_title(tab, "Low Tide")
+  set_title(tab, "Rock, Paper, Pincers!")
+  expect message(tab) == too_long and tab.value("Title") == "Low Tide"
+  set_title(tab, "Rock, Paper, Pincers")
+  expect tab.value("Title") == "Rock, Paper, Pincers" and chosen_tool(tab) == ["Ring"]
+  expect tab.count(css(".notice")) == 0
+
+  tab.click("Undo")
+  expect tab.value("Title") == "Low Tide"
+  tab.click("Undo")
+  expect tab.value("Title") == "" and tab.count(css(".mark")) == 1
+  for button in ["Redo", "Start over"] { tab.click(button) }
+  expect tab.value("Title") == "" and leg_count(tab) == 0
+  tab.click("Undo")
+  expect tab.value("Title") == "Low Tide" and leg_count(tab) == 8
+}
+
+test "leaving the box sets the title, which alone is something to start over from" {
+  tab = open_tab("/?workshop")
+  tab.type("Title", "Low Tide")
+  expect saved_draft(tab) is none and tab.is_disabled("Start over")
+  tab.press("tab")
+  expect open_tab("/?workshop").value("Title") == "Low Tide" and tab.is_enabled("Start over")
+
+  set_title(tab, "Low Tide ")
+  expect tab.value("Title") == "Low Tide"
+  tab.click("Undo")
+  expect tab.value("Title") == "" and tab.is_disabled("Undo")
+}
+
+test "a title that's refused as the box is left gives its reason, though the click is a move" {
+  set_time_limit(120s)
+  tab = open_tab("/?workshop")
+  draw(tab, "Coral", "A1")
+  tab.type("Title", "Rock, Paper, Pincers!")
+  tab.click(cell("A3"))
+  expect leg_count(tab) == 1 and tab.value("Title") == "" and tab.is_visible(too_long)
+}
+
+test "two tabs share the title, and one that missed the other's edit drops its own" {
+  (one, other) = (open_tab("/?workshop"), open_tab("/?workshop"))
+  set_title(one, "Low Tide")
+  expect other.value("Title") == "Low Tide"
+
+  unheard = json.encode(Sketch { ..the_pair(), title: "High Tide" })
+  one.store(:local, "draft", unheard, is_heard: false)
+  set_title(one, "Ebb")
+  expect one.value("Title") == "High Tide" and saved_draft(one) == unheard
+}
