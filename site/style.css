@@ -38,6 +38,9 @@
 
 h2, h3 { font-family: var(--font-heading); }
 
+/* A maker's title keeps its own direction and its spaces, and may be one long word. */
+bdi { white-space: pre-wrap; overflow-wrap: anywhere; }
+
 dialog { border-radius: 1.25rem; background: #0c3843; }
 dialog header { display: flex; align-items: center; justify-content: space-between; }
 dialog h2 { margin: 0; color: var(--sand); font: 600 1.4rem var(--font-heading); }

@@ -3,6 +3,7 @@ import unicode
 import ./grid { Spot }
 import ./seabed { Crab, Leg }
 import ./sketch { Sketch, Stand, are_crossed }
+import ./titles { Title }
 
 pub type Draft { pub readonly drawn: Sketch }
   claim @drawn.is_lawful()
@@ -18,6 +19,12 @@ pub fn Draft.of(take drawn: Sketch) -> Draft? {
   claim if result is some(it) { it.drawn == drawn }
 
   if drawn.fault() is none { Draft { drawn } } else { none }
+}
+
+pub fn Draft.title(self) -> Title? {
+  claim (result else "") == @drawn.title
+
+  Title.of(@drawn.title)
 }
 
 pub type Change =

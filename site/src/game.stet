@@ -12,10 +12,12 @@ import ./play { Move, Play }
 import ./progress { Progress }
 import ./seabed { Seabed }
 import ./tangle { Tangle }
+import ./titles { Title }
 import ./tour
 import ./workshop
 
 pub var here = Place.level(1)
+pub var title: Title? = none
 pub var is_loading = true  // It stays true while the workshop is open, so that no move is made.
 pub var shows_finale = false
 pub var current = Play(Tangle(tour.levels[0].seabed))
@@ -30,8 +32,8 @@ pub live saved = @store.value
 
 live linked_id = router.query("seabed")
 
-// After any event, a reload or Back would lead to the seabed and the tangle that are on the page.
-tested claim @is_loading or place.parse(@linked_id else "") == @here
+// After any event, a reload or Back would lead to the seabed, title and tangle on the page.
+tested claim @is_loading or place.parse_link(@linked_id else "") == (@here, @title)
 tested claim @is_loading or @saved.restore(@here, @attempt.seabed) == @attempt
 
 task follow_address {
@@ -39,7 +41,7 @@ task follow_address {
 
   (@is_loading, @shows_finale) = (true, false)
   if workshop.is_open { return }
-  @here = place.parse(@linked_id else "") else return begin_at_first_unsolved()
+  (@here, @title) = place.parse_link(@linked_id else "") else return begin_at_first_unsolved()
   ground = await load(@here) else return begin_at_first_unsolved()
   @current = Play(@saved.restore(@here, ground))
   @is_loading = false
@@ -66,9 +68,9 @@ fn load(wanted: Place) -> Seabed? {
   }
 }
 
-pub fn address_of(wanted: Place) -> Href { "?seabed={wanted.id()}" }
+pub fn address_of(wanted: Place, given: Title? = none) -> Href { "?seabed={wanted.link_id(given)}" }
 
-pub fn go_to(wanted: Place) { router.push(address_of(wanted)) }
+pub fn go_to(wanted: Place, given: Title? = none) { router.push(address_of(wanted, given: given)) }
 
 pub fn go_wild(depth: Depth) { go_to(:wild(depth, u32(Random.below(1_000_000)))) }
 

@@ -13,8 +13,9 @@ import ./sketch { Sketch }
 import ./tangle { Tangle }
 import ./verdict
 
-// This leaves room for the rest of a link, which is under 300 characters after the site's address.
-pub type Code = Text where it.size <= 280
+// This leaves room for a title and the rest of a link, which is under 300 characters after the
+// site's address. A dot in a link ends its title.
+pub type Code = Text where it.size <= 200 and not it.has('.')
 
 // It's given only what a player sees, so it can't give the answer away.
 pub fn code_of(ground: Seabed) -> Code {

@@ -1,6 +1,7 @@
 import random
 import ./exhaustive { count_answers }
 import ./helpers { draft_of, pair_code, random_draft, sketch_of, swappable_code, the_pair }
+import ./place { Place }
 import ./tour
 
 fn code_for(drawn: Sketch) -> Text { code_of(answer.of(draft_of(drawn)).seabed) }
@@ -52,6 +53,7 @@ test "the largest draft, with seven crabs of six legs on a grid 12 wide, has a s
   rings = "B5 B8 C3 C6 D2 D4 D10 D11 E8 E9 E10 E11 F4 F6 F7 F9 G3 G4 G5 G6 G10 H3 H5 H7 I9 I11 J3 J5 J7 K4 K6 K9"
   code = code_for(sketch_of(12, crabs.join(","), rings: rings))
   expect "?seabed=made-{code}".size == 206 and crab_count(code) == 7
+  expect "?seabed={Place.homemade(code).link_id("🦀".repeat(20))}".size == 287
   expect open(code)?.feet.size == 42
 }
 

@@ -13,6 +13,9 @@ pub fn give(tab: BrowserTab, crab: Str, feet: Str) {
 
 pub fn message(tab: BrowserTab) -> Text { tab.texts(css(".message p")).join("") }
 
+// The caption and the title that are beside the seabed.
+pub fn heading(tab: BrowserTab) -> List<Text> { tab.texts(css("hgroup .caption, hgroup h2")) }
+
 pub fn leg_count(tab: BrowserTab) -> Int { tab.count(css(".leg")) }
 
 // Such as "3 of 8". Unlike the legs, it's still there during the walk.

@@ -77,8 +77,8 @@ view UnfinishedTile(entry: Unfinished, on.choose) {
       on.choose()
     }
   >
-    <strong>{entry.at.title()}</strong>
-    <small>{entry.at.caption()}</small>
+    <strong>{entry.at.title(none)}</strong>
+    <small>{entry.at.caption(none)}</small>
     <small>"{entry.leg_count.with_noun("leg")} placed"</small>
   </button>
 }

@@ -260,6 +260,12 @@ test "a link that's cut short or unfair is a broken link" {
   expect tab.address() == "/?seabed=1" and tab.texts(css("h2")) == ["After You"]
 }
 
+test "a link whose title is cut short or mangled is a broken link" {
+  tab = open_tab("/?seabed=made-{each("AABFAABi", "AABFAAB.{pair_code}")}")
+  expect tab.is_visible("That link doesn't lead to a seabed, so here's another.")
+  expect tab.address() == "/?seabed=1" and tab.texts(css("h2")) == ["After You"]
+}
+
 test "a homemade seabed is one of the same six, until it's solved" {
   set_time_limit(120s)
   tab = open_tab("/")

@@ -1,6 +1,7 @@
 // The names by which seabeds are linked to and saved.
 import ./generator { Recipe }
 import ./link { Code }
+import ./titles { Title }
 import ./tour
 
 pub table Depth | title: Str     | recipe: Recipe {
@@ -37,19 +38,48 @@ pub proof fn ids_differ(one: Place, other: Place) {
   claim (one.id() == other.id()) == (one == other)
 }
 
-pub fn Place.title(self) -> Text {
-  match self {
-    :level(number) => tour.levels[number - 1].title
-    :wild(depth, _) => depth.title
-    :homemade(_) => "Homemade"
+// What an address holds. The title isn't part of the place, so that a seabed has one saved game
+// whatever it's called. It comes before the code, so that a link that's cut short is broken.
+pub fn Place.link_id(self, given: Title?) -> Text {
+  claim if given is none { result == @id() }
+  claim if self is :homemade(_) { "?seabed=".size + result.size < 300 }
+
+  if self is :homemade(code) and given is some(title) {
+    "made-{titles.spell(title)}.{code}"
+  } else {
+    @id()
   }
 }
 
-pub fn Place.caption(self) -> Text {
+pub fn parse_link(link_id: Str) -> (Place, Title?)? {
+  if link_id.strip_prefix("made-") is some(rest) and rest.cut('.') is (spelling, some(code)) {
+    return (:homemade(try Code.of(code)), try titles.read(spelling))
+  }
+
+  (try parse(link_id), none)
+}
+
+// A friend gets the maker's seabed, with the very title that the maker gave it.
+pub proof fn link_reads_back(at: Place, given: Title?) {
+  claim parse_link(at.link_id(given)) == (at, if at is :homemade(_) { given } else { none })
+}
+
+pub fn Place.title(self, given: Title?) -> Text {
+  match self {
+    :level(number) => tour.levels[number - 1].title
+    :wild(depth, _) => depth.title
+    :homemade(_) => given else "Homemade"
+  }
+}
+
+pub fn Place.caption(self, given: Title?) -> Text {
   match self {
     :level(number) => "Seabed {number} of {tour.levels.size}"
     :wild(_, seed) => "Wild seabed {seed}"
-    :homemade(code) => link.crab_count(code).with_noun("crab")
+    :homemade(code) => {
+      crabs = link.crab_count(code).with_noun("crab")
+      if given is none { crabs } else { "Homemade, {crabs}" }
+    }
   }
 }
 

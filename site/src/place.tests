@@ -1,4 +1,5 @@
 import ./exhaustive { count_answers }
+import ./helpers { pair_code }
 
 test "a place reads back from its id" (it: Place) { expect parse(it.id()) == it }
 
@@ -34,4 +35,29 @@ test "a link that has been shared still leads to the same crabs" {
   ground = generator.generate(depth.recipe, 5150)
   expect ground.marks.map(mark => mark.at.label()).join(" ") == pinned_marks(depth)
   expect ground.feet.map(foot => foot.label()).join("") == pinned_feet(depth)
+}
+
+test "a titled link that has been shared still leads to the same seabed and title" {
+  (pair, shared) = (Place.homemade(pair_code), "made-AABFAABiAABi.{pair_code}")
+  expect pair.link_id("Ebb") == shared and parse_link(shared) == (pair, "Ebb")
+  expect pair.link_id(none) == "made-{pair_code}"
+}
+
+test "a titled link that's cut short anywhere opens nothing" {
+  whole = Place.homemade(pair_code).link_id(each("Low Tide", "1-2.3", "🦀🦀"))
+  for size in 0..=whole.size {
+    opens = match parse_link(whole[..size]) {
+      some((:homemade(code), _)) => link.open(code) is not none
+      some(_) => true
+      none => false
+    }
+
+    expect opens == (size == whole.size)
+  }
+}
+
+test "only a homemade seabed's link has a title, and never an empty one or two" {
+  expect parse_link(
+    each("made-.{pair_code}", "made-AABX.AABX.{pair_code}", "reef-AABX.5", "AABX.5")
+  ) is none
 }

@@ -20,7 +20,8 @@ pub view VerdictCard() {
 
 view Sharing(at: Place) {
   // The site may be served from any folder.
-  live address = "{window.origin}{router.url.cut('?').0}{game.address_of(at)}"
+  live address =
+    "{window.origin}{router.url.cut('?').0}{game.address_of(at, given: workshop.title)}"
 
   action copy_link() {
     skip if running
@@ -36,7 +37,9 @@ view Sharing(at: Place) {
   }
 
   <div class="sharing">
-    <button class="primary" on.click={game.go_to(at)}><Icon name={icons.play}/>"Play"</button>
+    <button class="primary" on.click={game.go_to(at, given: workshop.title)}>
+      <Icon name={icons.play}/>"Play"
+    </button>
     <button on.click={copy_link()}><Icon name={icons.link}/>"Copy link"</button>
     <input readonly aria-label="The link" value={@address}/>
   </div>

@@ -16,6 +16,7 @@ pub var current = Bench(@saved)
 
 live made = @current.made
 pub live drawn = @made.drawn
+pub live title = @made.title()
 pub live tangle = answer.of(@made)
 pub live fairness = verdict.on(answer.of(@made))
 pub live unsettled: List<Spot> = if @fairness is :unsettled(feet) { feet } else { [] }
