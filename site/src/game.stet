@@ -44,6 +44,7 @@ task follow_address {
   (@here, @title) = place.parse_link(@linked_id else "") else return begin_at_first_unsolved()
   ground = await load(@here) else return begin_at_first_unsolved()
   @current = Play(@saved.restore(@here, ground))
+  if @saved.has_other_title(@here, @title) { retitle(@here, @title) }
   @is_loading = false
 }
 
@@ -94,7 +95,7 @@ pub fn make(move: Move) {
   @current.make(move)
   if @attempt == before { return }
   @shows_finale = @is_solved
-  save(@here, @attempt)
+  save(@here, @attempt, @title)
 }
 
 // A key that's held counts as one press, unless it's for Undo or Redo. Stet sees to that for a
@@ -105,7 +106,11 @@ pub fn make_by_key(move: Move, key: KeyEvent) {
 
 pub fn toggle_finale() { @shows_finale = @is_solved and not @shows_finale }
 
-fn save(at: Place, take latest: Tangle) { @store.change(it => it.record(at, latest)) }
+fn save(at: Place, take latest: Tangle, take given: Title?) {
+  @store.change(it => it.record(at, latest, title: given))
+}
+
+fn retitle(at: Place, take given: Title?) { @store.change(it => it.retitle(at, given)) }
 
 // If another tab has played on this seabed, Undo here would erase its moves, so the history goes.
 fn catch_up() {

@@ -73,12 +73,12 @@ view UnfinishedTile(entry: Unfinished, on.choose) {
     class="plain tile"
     aria-current={if is_here(entry.at) { "page" }}
     on.click={
-      game.go_to(entry.at)
+      game.go_to(entry.at, given: entry.title)
       on.choose()
     }
   >
-    <strong>{entry.at.title(none)}</strong>
-    <small>{entry.at.caption(none)}</small>
+    <strong><bdi>{entry.at.title(entry.title)}</bdi></strong>
+    <small>{entry.at.caption(entry.title)}</small>
     <small>"{entry.leg_count.with_noun("leg")} placed"</small>
   </button>
 }

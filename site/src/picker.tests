@@ -1,6 +1,9 @@
-import test_tabs { BrowserTab, becomes_true, css, open_tab, wait }
+import test_tabs { BrowserTab, becomes_true, css, open_blank_tab, open_tab, wait }
 import ./helpers { pair_code, swappable_code }
-import ./page_steps { feet_tally, foot, give, leg_count, place_first_seabed }
+import ./page_steps { feet_tally, foot, give, heading, leg_count, place_first_seabed }
+import ./place { Place }
+import ./titles { Title }
+import ./workshop_steps { draw, draw_pair, set_title }
 
 with test_tabs
 
@@ -276,4 +279,125 @@ test "a homemade seabed is one of the same six, until it's solved" {
   expect tab.count(css(".walker")) == 2 and listed(tab) == shallows([6, 5, 4, 3, 2, 1])
   tab.click("Next seabed")
   expect tab.address().starts_with("/?seabed=reef-")
+}
+
+test "homemade seabeds are listed by their titles, and open with them" {
+  set_time_limit(120s)
+  tab = open_tab("/?workshop")
+  draw_pair(tab)
+  set_title(tab, "Low Tide")
+  tab.click("Play")
+  give(tab, "coral", "D1")
+  for button in ["Seabeds", "Make a seabed", "Start over"] { tab.click(button) }
+  draw(tab, "Pearl", "B2 E5")
+  draw(tab, "Kelp", "F2 C5")
+  draw(tab, "Ring", "D4")
+  set_title(tab, "High Tide")
+  tab.click("Play")
+  give(tab, "pearl", "E5")
+  tab.reload()
+  expect listed(tab) == ["High Tide", "Low Tide"].map(it => "{it}, Homemade, 2 crabs, 1 leg placed")
+
+  tab.click("Seabeds")
+  tab.click(css(".unfinished strong", text: "Low Tide"))
+  expect heading(tab) == ["Homemade, 2 crabs", "Low Tide"]
+  expect tab.name_of(foot("D1")) == "Coral's foot at D1"
+}
+
+fn pair_titled(title: Title?) -> Text { Place.homemade(pair_code).link_id(title) }
+
+test "a seabed has one game under any title, and opening it renames its entry without moving it" {
+  set_time_limit(120s)
+  tab = open_tab("/")
+  visit_seabed(tab, pair_titled("Unplayed"))
+  expect tab.stored(:local, "progress") is none
+  for id in [pair_titled("Low Tide"), "shallows-1"] { place_a_leg_on(tab, id) }
+
+  visit_seabed(tab, pair_titled("High Tide"))
+  expect heading(tab) == ["Homemade, 2 crabs", "High Tide"] and feet_tally(tab) == "1 of 8"
+  expect listed(tab) == shallows([1]) + ["High Tide, Homemade, 2 crabs, 1 leg placed"]
+
+  visit_seabed(tab, pair_titled(none))
+  expect heading(tab) == ["2 crabs", "Homemade"] and feet_tally(tab) == "1 of 8"
+  expect listed(tab) == shallows([1]) + ["Homemade, 2 crabs, 1 leg placed"]
+}
+
+test "two tabs share a game under two titles, and each goes on showing its own" {
+  set_time_limit(120s)
+  low = open_tab("/?seabed={pair_titled("Low Tide")}")
+  take_hint(low)
+  high = open_tab("/?seabed={pair_titled("High Tide")}")
+  expect low.is_enabled("Undo") and listed(low) == ["High Tide, Homemade, 2 crabs, 1 leg placed"]
+  take_hint(low)
+  expect listed(high) == ["Low Tide, Homemade, 2 crabs, 2 legs placed"]
+  expect heading(low)[1] == "Low Tide" and heading(high)[1] == "High Tide"
+}
+
+// The page wrote these before there were titles. They're the pair, and its game with one leg.
+const untitled_draft = `{"size":7,"stands":[`
+  + `{"crab":"sky","at":{"x":2,"y":4}},{"crab":"coral","at":{"x":3,"y":2}}],"legs":[`
+  + `{"crab":"coral","hip":{"x":3,"y":2},"foot":{"x":3,"y":0}},`
+  + `{"crab":"coral","hip":{"x":3,"y":2},"foot":{"x":0,"y":2}},`
+  + `{"crab":"coral","hip":{"x":3,"y":2},"foot":{"x":6,"y":2}},`
+  + `{"crab":"coral","hip":{"x":3,"y":2},"foot":{"x":3,"y":6}},`
+  + `{"crab":"sky","hip":{"x":2,"y":4},"foot":{"x":4,"y":6}},`
+  + `{"crab":"sky","hip":{"x":2,"y":4},"foot":{"x":5,"y":4}},`
+  + `{"crab":"sky","hip":{"x":2,"y":4},"foot":{"x":2,"y":0}},`
+  + `{"crab":"sky","hip":{"x":2,"y":4},"foot":{"x":6,"y":0}}],"rings":[{"x":3,"y":5}]}`
+
+const untitled_game =
+  `{"seabeds":{"made-00110010000000100C001000000000S0010000s0000001100-2334-2344":`
+    + `{"legs":[{"crab":"coral","foot":{"x":3,"y":0}}],`
+    + `"ranking":["coral","sky"],"was_solved":false,"recency":1}}}`
+
+test "a draft and a homemade game from before there were titles work as they did" {
+  set_time_limit(120s)
+  tab = open_tab("/?workshop")
+  tab.store(:local, "draft", untitled_draft)
+  tab.store(:local, "progress", untitled_game)
+  tab.reload()
+  expect leg_count(tab) == 8 and tab.value("Title") == ""
+  expect tab.value("The link").ends_with("?seabed=made-{pair_code}")
+  expect listed(tab) == ["Homemade, 2 crabs, 1 leg placed"]
+
+  tab.click("Seabeds")
+  tab.click(css(".unfinished strong", text: "Homemade"))
+  expect heading(tab) == ["2 crabs", "Homemade"] and tab.name_of(foot("D1")) == "Coral's foot at D1"
+  expect tab.stored(:local, "progress") == untitled_game
+}
+
+// All of the title's text is inside the box, and that's inside a phone's screen.
+fn expect_whole(tab: BrowserTab, box: Str, title: Str) {
+  (outer, inner) = (tab.bounding_box(css(box)), tab.bounding_box(css("{box} bdi")))
+  expect tab.texts(css("{box} bdi")) == [title] and not tab.overflows_horizontally(css(box))
+  expect 0.0 <= outer.x <= inner.x and inner.x + inner.width <= outer.x + outer.width <= 390.0
+  expect outer.y <= inner.y and inner.y + inner.height <= outer.y + outer.height
+  expect not tab.overflows_horizontally(css("html"))
+}
+
+test "on a phone, twenty Ws can be read beside the seabed and in Unfinished" {
+  set_time_limit(120s)
+  title = "W".repeat(20)
+  tab = open_blank_tab()
+  tab.add_touch_screen()
+  tab.resize(390, 800)
+  tab.visit("/?workshop")
+  tab.store(:local, "draft", untitled_draft)
+  tab.type("Title", title)
+  expect not tab.overflows_horizontally(css("html"))
+  tab.tap("Play")
+  give(tab, "coral", "D1")
+  expect_whole(tab, "hgroup", title)
+  tab.tap("Seabeds")
+  expect_whole(tab, ".unfinished .tile", title)
+  expect not tab.overflows_horizontally(css("dialog"))
+}
+
+test "a title's inner spaces are all shown" {
+  set_time_limit(120s)
+  widths = ["a b", "a    b"].map(title => {
+    open_tab("/?seabed={pair_titled(title)}").bounding_box(css("h2 bdi")).width
+  })
+
+  expect widths[1] > widths[0] + 10.0
 }

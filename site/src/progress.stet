@@ -5,6 +5,7 @@ import ./judge
 import ./place { LevelNumber, Place }
 import ./seabed { Crab, Leg, Seabed }
 import ./tangle { Tangle }
+import ./titles { Title }
 import ./tour
 
 part proofs/progress
@@ -15,7 +16,14 @@ data SavedLeg { crab: Crab, foot: Spot }
 
 // `was_solved` stays true if the player starts the seabed over. `recency` is highest for the game
 // that changed last. It's a count and not a time, so that no clock can tie or reorder two games.
-data SavedTangle { legs: List<SavedLeg>, ranking: List<Crab>, was_solved: Bool, recency: Int = 0 }
+// `title` is the one under which the game was last opened or played.
+data SavedTangle {
+  legs: List<SavedLeg>,
+  ranking: List<Crab>,
+  was_solved: Bool,
+  recency: Int = 0,
+  title: Title? = none,
+}
 
 // The keys are the ids of places.
 pub type Progress { seabeds: Map<Text, SavedTangle> = Map() }
@@ -57,7 +65,7 @@ pub fn Progress.first_unsolved(self) -> Place? {
   none
 }
 
-pub data Unfinished { key at: Place, leg_count: Int, recency: Int }
+pub data Unfinished { key at: Place, title: Title?, leg_count: Int, recency: Int }
 
 spec fn Progress.is_unfinished(self, at: Place) -> Bool {
   (at is :wild(_, _) | :homemade(_))
@@ -75,6 +83,8 @@ pub fn Progress.unfinished(self) -> List<Unfinished> {
   claim every it in result {
     @is_unfinished(it.at) and @saved_at(it.at)?.legs.size == it.leg_count
   }
+
+  claim every it in result { @saved_at(it.at) is some(saved) and saved.title == it.title }
 
   claim every later in 0..result.size {
     every earlier in 0..later {
@@ -101,11 +111,12 @@ fn as_unfinished(id: Str, saved: SavedTangle) -> Unfinished? {
 
   // "reef-05" reads as a place too, but isn't where that place's game is kept.
   if at is :level(_) or at.id() != id { return none }
-  Unfinished { at, leg_count: saved.legs.size, recency: saved.recency }
+  Unfinished { at, title: saved.title, leg_count: saved.legs.size, recency: saved.recency }
 }
 
-pub fn Progress.record(edit self, at: Place, attempt: Tangle) {
+pub fn Progress.record(edit self, at: Place, attempt: Tangle, title: Title? = none) {
   claim @holds(at, attempt)
+  claim @saved_at(at) is some(saved) and saved.title == title
   claim @was_solved(at) == ((old self).was_solved(at) or judge.is_answer(attempt, attempt.seabed))
   claim every other: Place {
     other == at or @saved_at(other) == (old self).saved_at(other)
@@ -124,7 +135,24 @@ pub fn Progress.record(edit self, at: Place, attempt: Tangle) {
     ranking: attempt.ranking,
     was_solved: @was_solved(at) or judge.is_solved(attempt),
     recency: latest + 1,
+    title,
   }
+}
+
+pub fn Progress.has_other_title(self, at: Place, title: Title?) -> Bool {
+  @seabeds.get(at.id()) is some(saved) and saved.title != title
+}
+
+// This changes nothing else about the game, so it keeps its place among the unfinished ones.
+pub fn Progress.retitle(edit self, at: Place, title: Title?) {
+  claim @saved_at(at) == (old self).saved_at(at).map(was => SavedTangle { ..was, title })
+  claim every other: Place {
+    other == at or @saved_at(other) == (old self).saved_at(other)
+  } by {
+    place.ids_differ(other, at)
+  }
+
+  if edit @seabeds.get(at.id()) is some(saved) { saved.title = title }
 }
 
 // What was saved is played again as moves, so anything in it that breaks a rule is left out.
