@@ -5,6 +5,7 @@ import ./judge
 import ./seabed { Body, Crab, Mark, Seabed }
 import ./sketch { Sketch, Stand }
 import ./tangle { Tangle }
+import ./titles { Title }
 
 part proofs/answer
 
@@ -109,8 +110,9 @@ fn tallest_at(drawn: Sketch, at: Spot) -> Crab {
 }
 
 // Returns none if the tangle couldn't have been drawn in the workshop.
-pub fn as_draft(solved: Tangle) -> Draft? {
+pub fn as_draft(solved: Tangle, title: Title? = none) -> Draft? {
   claim if result is some(made) { is_drawn_by(solved, made.drawn) }
+  claim if result is some(made) { made.drawn.title == (title else "") }
 
   ground = solved.seabed
   stands = solved.ranking.map(crab => {
@@ -122,5 +124,6 @@ pub fn as_draft(solved: Tangle) -> Draft? {
     stands,
     legs: solved.legs,
     rings: ground.marks.map(it => it.at),
+    title: title else "",
   })
 }

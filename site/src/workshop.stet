@@ -7,6 +7,7 @@ import ./draft { Draft }
 import ./grid { Spot }
 import ./sketch { Sketch }
 import ./tangle { Tangle }
+import ./titles { Title }
 import ./verdict
 
 live store = storage.slot("draft", Sketch {}, on.outside_change: catch_up())
@@ -39,9 +40,10 @@ pub fn open() {
 }
 
 // Unlike a move, this doesn't depend on the draft that the tab last saw, so it's never dropped.
-pub fn start_from(solved: Tangle) {
+pub fn start_from(solved: Tangle, given: Title?) {
   @store.read_again()
-  make(:adopt(answer.as_draft(solved) else panic("an answer breaks the workshop's rules")))
+  adopted = answer.as_draft(solved, title: given)
+  make(:adopt(adopted else panic("an answer breaks the workshop's rules")))
   open()
 }
 

@@ -1,7 +1,8 @@
 import json
 import test_tabs { BrowserTab, css, open_blank_tab, open_tab }
-import ./helpers { sketch_of, the_pair }
+import ./helpers { pair_code, sketch_of, the_pair }
 import ./page_steps { feet_tally, leg_count }
+import ./place { Place }
 import ./workshop_steps { cell, draw, draw_pair, link_of, marked, saved_draft, verdict_of }
 
 with test_tabs
@@ -45,6 +46,22 @@ test "a finished seabed can be changed, and Undo brings back the earlier draft" 
   expect not tab.is_visible("Change this seabed")
   tab.click("Seabeds")
   expect tab.texts(css(".tile:has(.solved) span")) == ["5. Rock, Paper, Pincers"]
+}
+
+test "a homemade seabed's title comes along when it's changed, and the tour's doesn't" {
+  set_time_limit(120s)
+  address = "/?seabed={Place.homemade(pair_code).link_id("Low Tide")}"
+  tab = open_tab(address)
+  finish_by_hints(tab)
+  tab.click("Change this seabed")
+  expect tab.value("Title") == "Low Tide" and link_of(tab) == address
+
+  go_to_level(tab, "5. Rock, Paper, Pincers")
+  finish_by_hints(tab)
+  tab.click("Change this seabed")
+  expect tab.value("Title") == "" and leg_count(tab) == 16
+  tab.click("Undo")
+  expect tab.value("Title") == "Low Tide" and link_of(tab) == address
 }
 
 // Each piece's name has its spot, and a body's has its list.
