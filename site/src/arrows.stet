@@ -66,7 +66,7 @@ fn arc(from: Point, to: Point, bow: F64) -> Arrow {
 
 // Leaving the picture or being cramped is worst, then touching another ring, and so on down.
 fn clutter(arrow: Arrow, ends: (Spot, Spot), ground: Seabed, taken: [Point]) -> Int {
-  (low, high) = (10.0 - point.margin, point.picture_width(ground.size) - point.margin - 10.0)
+  (low, high) = (10.0 - point.margin, point.picture_width(ground.size) - point.named_margin - 10.0)
   if arrow.length < min_length
       or not arrow.trail.all(it => low < it.x < high and low < it.y < high) {
     return Int.max_value()

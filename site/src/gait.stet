@@ -81,7 +81,7 @@ fn stilts_for(hip: Point, feet: [Point]) -> List<Stilt> {
 }
 
 fn distance_out_of_sight(hip: Point, heading: F64, size: Int) -> F64 {
-  clearance = point.margin + widest_stance + stride
+  clearance = point.named_margin + widest_stance + stride
   far_side = F64(size - 1) * point.step_length + clearance
   var distance = 0.0
   loop {

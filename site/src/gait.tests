@@ -26,7 +26,7 @@ test "no crab leaves before a taller one, or stands as high" {
 test "every crab is out of the picture within twelve seconds" {
   attempt = solved(each(0..12))
   walkers = plan(attempt)
-  (near, far) = (-point.margin, point.picture_width(attempt.seabed.size) - point.margin)
+  (near, far) = (-point.named_margin, point.picture_width(attempt.seabed.size) - point.named_margin)
   expect duration(walkers) < 12.0
   for leg in walkers.flat_map(walker => walker.pose(duration(walkers)).legs) {
     for at in [leg.hip, leg.knee, leg.ankle, leg.foot] {

@@ -3,8 +3,11 @@ import ./grid { Coordinate, Spot }
 
 pub const step_length = 60.0
 
-// The sand that's left round the grid, for its letters and numbers.
+// The sand that's left round the grid, which is room for a body at its edge.
 pub const margin = 56.0
+
+// There's more at the top and the left, so that the letters and numbers stand clear of such a body.
+pub const named_margin = 80.0
 
 pub data Point { x: F64, y: F64 }
 
@@ -18,10 +21,10 @@ pub fn Point.nearest_spot(self) -> Spot? {
   Spot { x, y }
 }
 
-pub fn picture_width(size: Int) -> F64 { F64(size - 1) * step_length + 2.0 * margin }
+pub fn picture_width(size: Int) -> F64 { F64(size - 1) * step_length + named_margin + margin }
 
 pub fn view_box(size: Int) -> Text {
-  "{-margin} {-margin} {picture_width(size)} {picture_width(size)}"
+  "{-named_margin} {-named_margin} {picture_width(size)} {picture_width(size)}"
 }
 
 pub fn Point.toward(self, other: Point, share: F64) -> Point {

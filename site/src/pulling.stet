@@ -70,7 +70,7 @@ fn in_picture(pointer: dragging.Point, size: Int) -> Point? {
   box = try page.rect(".board")
   scale = point.picture_width(size) / box.width
   Point {
-    x: (pointer.x - box.x) * scale - point.margin,
-    y: (pointer.y - box.y) * scale - point.margin,
+    x: (pointer.x - box.x) * scale - point.named_margin,
+    y: (pointer.y - box.y) * scale - point.named_margin,
   }
 }

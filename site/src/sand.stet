@@ -1,6 +1,6 @@
 // The empty seabed, with its grid.
 import ./grid
-import ./point { margin, step_length }
+import ./point { named_margin, step_length }
 
 pub view Sand(size: Int) {
   width = point.picture_width(size)
@@ -11,7 +11,7 @@ pub view Sand(size: Int) {
       <stop offset="0.55" stop-color="#e6e0bb"/>
       <stop offset="1" stop-color="#8cc4b6"/>
     </radialGradient>
-    <rect x={-margin} y={-margin} width={width} height={width} fill="url(#sunlight)"/>
+    <rect x={-named_margin} y={-named_margin} width={width} height={width} fill="url(#sunlight)"/>
     for row in 0..2 * size + 4 {
       <path
         class="ripple"
@@ -22,8 +22,8 @@ pub view Sand(size: Int) {
       along = F64(i) * step_length
       end = F64(size - 1) * step_length
       <path class="rule" d="M{along} 0V{end}M0 {along}H{end}"/>
-      <text class="name" x={along} y="-34">{grid.column_label(i)}</text>
-      <text class="name" x="-39" y={along} dy="0.33em">"{i + 1}"</text>
+      <text class="name" x={along} y="-56">{grid.column_label(i)}</text>
+      <text class="name" x="-62" y={along} dy="0.33em">"{i + 1}"</text>
     }
     for spot in grid.all_spots(size) key spot {
       <circle cx={point.of(spot).x} cy={point.of(spot).y} r="2.5"/>
