@@ -40,7 +40,7 @@ pub view Shell(crab: Crab, slots: [Slot] = []) {
       <g transform="translate(0 6) scale(1.6)"><Emblem crab={crab}/></g>
     } else {
       <g transform="translate(0 -25) scale(0.55)"><Emblem crab={crab}/></g>
-      <ReachRow slots={slots[..slots.size.ceil_div(2)]} y={3}/>
+      <ReachRow slots={slots[..slots.size.ceil_div(2)]} y={if slots.size == 1 { 13 } else { 3 }}/>
       <ReachRow slots={slots[slots.size.ceil_div(2)..]} y={22}/>
     }
   </g>
