@@ -26,8 +26,8 @@ h2 { margin: 0; color: var(--sand); font-size: 1.7rem; line-height: 1.15; }
 .title-box { display: flex; flex-direction: row; align-items: center; gap: 0.6rem; }
 .title-box input { flex: 1; width: 0; min-width: 0; border-color: #ffffff2e; background: var(--glass); }
 
-/* On a phone, what's needed to draw, and the verdict, come right under the draft. */
+/* On a phone, the heading, what's needed to draw, and the verdict come right under the draft. */
 @media (max-width: 50rem), (max-width: 64rem) and (orientation: portrait) {
-  .palette { order: -2; }
+  h2, .palette { order: -2; }
   .title-box, aside > :global(.verdict-card) { order: -1; }
 }

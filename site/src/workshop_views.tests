@@ -75,3 +75,13 @@ test "two tabs share the title, and one that missed the other's edit drops its o
   set_title(one, "Ebb")
   expect one.value("Title") == "High Tide" and saved_draft(one) == unheard
 }
+
+test "on a phone, the heading comes before the tools, the title and the verdict" {
+  set_time_limit(120s)
+  tab = open_tab("/?workshop")
+  tab.resize(390, 800)
+  tops = [".pool", "h2", ".palette", ".tools", ".title-box", ".verdict-card"].map(
+    it => tab.bounding_box(css(it)).y
+  )
+  for i in 1..tops.size { expect tops[i - 1] < tops[i] }
+}
