@@ -6,8 +6,9 @@ pub const step_length = 60.0
 // The sand that's left round the grid, which is room for a body at its edge.
 pub const margin = 56.0
 
-// There's more at the top and the left, so that the letters and numbers stand clear of such a body.
-pub const named_margin = 80.0
+// There's more at the top and the left, so that the letters and numbers stand clear of such a body
+// and its halo.
+pub const named_margin = 92.0
 
 pub data Point { x: F64, y: F64 }
 

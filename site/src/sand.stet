@@ -22,8 +22,8 @@ pub view Sand(size: Int) {
       along = F64(i) * step_length
       end = F64(size - 1) * step_length
       <path class="rule" d="M{along} 0V{end}M0 {along}H{end}"/>
-      <text class="name" x={along} y="-56">{grid.column_label(i)}</text>
-      <text class="name" x="-62" y={along} dy="0.33em">"{i + 1}"</text>
+      <text class="name" x={along} y="-68">{grid.column_label(i)}</text>
+      <text class="name" x="-74" y={along} dy="0.33em">"{i + 1}"</text>
     }
     for spot in grid.all_spots(size) key spot {
       <circle cx={point.of(spot).x} cy={point.of(spot).y} r="2.5"/>

@@ -17,7 +17,7 @@ test "on a phone, the names of the rows and columns are at least 10 pixels, and 
   }
 }
 
-test "no part of a body in column A or row 1 covers a name, in the workshop or in play" {
+test "no body in column A or row 1, nor its halo, covers a name, in the workshop or in play" {
   set_time_limit(120s)
   (size, crabs, ring) =
     each((9, "coral A1 E5, kelp A7 F2", "D4"), (12, "coral L1 E8, kelp A11 F6 A8, sky G1 G8", "G6"))
@@ -25,6 +25,7 @@ test "no part of a body in column A or row 1 covers a name, in the workshop or i
   tab = open_tab("/?workshop")
   tab.set_reduced_motion(true)
   tab.store(:local, "draft", json.encode(sketch_of(size, crabs, rings: ring)))
+  tab.press(each("c", "k"))
   expect_clear_names(tab, size)
   if size == 9 {
     tab.click("Play")
@@ -36,8 +37,8 @@ fn expect_clear_names(tab: BrowserTab, size: Int) {
   for width in [1280, 390] {
     tab.resize(width, 800)
     names = tab.bounding_boxes(css(".name"))
-    parts = tab.bounding_boxes(css(".body .shell :is(path, circle)"))
-    expect names.size == 2 * size and parts.size >= 20
+    parts = tab.bounding_boxes(css(".body .halo, .body .shell"))
+    expect names.size == 2 * size and parts.size >= 3
     for name in names { expect not parts.any(it => it.overlaps(name)) }
   }
 }
