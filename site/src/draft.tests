@@ -73,3 +73,10 @@ test "the spaces at a title's ends are dropped before it's counted, and the rest
   made.apply(:retitle(typed))
   expect made.drawn == Sketch { ..the_pair(), title: kept }
 }
+
+test "whatever a box can hold is taken as a title, unless it's too long" (text: Text) {
+  typed = text.replace("\n", " ").replace("\r", " ")
+  var made = Draft(), was_refused = false
+  made.apply(:retitle(typed)) catch _ { was_refused = true }
+  expect was_refused == (unicode.trim(typed).char_count() > 20)
+}

@@ -86,6 +86,8 @@ pub view WhatNext() {
     <button class="ghost" on.click={game.toggle_finale()}>
       if game.shows_finale { "See the tangle" } else { "Watch them go" }
     </button>
-    <button class="ghost" on.click={workshop.start_from(game.attempt, game.title)}>"Change this seabed"</button>
+    <button class="ghost" on.click={workshop.start_from(game.attempt, game.title)}>
+      "Change this seabed"
+    </button>
   </div>
 }

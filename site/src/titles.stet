@@ -20,27 +20,62 @@ pub fn is_title(text: Str) -> Bool {
 pub fn spell(title: Title) -> Text {
   claim result.size <= 80 and not result.has('.')
 
-  points = title.chars.list().map(it => u32(it))
-  codec.base64_url(List.filled_by(3 * points.size, i => byte_of(points[i / 3], i % 3)))
-}
-
-fn byte_of(point: u32, place: Int) -> u8 {
-  u8.wrap(if place == 0 { point >> 16 } else if place == 1 { point >> 8 } else { point })
+  codec.base64_url(pack(title.chars.list()))
 }
 
 // Returns none unless this is just how some title is spelled.
 pub fn read(spelling: Str) -> Title? {
   claim if result is some(title) { spell(title) == spelling }
+  claim every title: Title {
+    if spell(title) returns spelled { spelled != spelling or result == title }
+  }
 
   bytes = try codec.from_base64_exact(spelling, codec.base64_url_safe)
-  var characters = List<Char>()
-  for i in 0..bytes.size / 3 { characters.push(try Char.of(point_at(bytes, i))) }
-  title = try Title.of(Text.from_chars(characters))
+  text = Text.from_chars(unpack(bytes))
+  prove every title: Title {
+    if spell(title) returns spelled { spelled != spelling or text == title }
+  } by {
+    if spell(title) == spelling { unpacks(title, bytes, text) }
+  }
+
+  title = try Title.of(text)
   if spell(title) == spelling { title } else { none }
 }
 
-fn point_at(bytes: [u8], i: Int) -> u32 {
-  (u32(bytes[3 * i]) << 16) | (u32(bytes[3 * i + 1]) << 8) | bytes[3 * i + 2]
+fn pack(characters: [Char]) -> List<u8> {
+  List.filled_by(3 * characters.size, i => byte_of(characters[i / 3], i % 3))
 }
 
-pub proof fn spelling_reads_back(title: Title) { claim read(spell(title)) == title }
+fn byte_of(character: Char, place: Int) -> u8 {
+  point = u32(character)
+  u8.wrap(if place == 0 { point >> 16 } else if place == 1 { point >> 8 } else { point })
+}
+
+// This passes over what it doesn't know, which `read` then finds by spelling the title out again.
+fn unpack(bytes: [u8]) -> List<Char> {
+  List.filled_by(bytes.size / 3, i => join(bytes[3 * i], bytes[3 * i + 1], bytes[3 * i + 2]))
+}
+
+fn join(high: u8, middle: u8, low: u8) -> Char {
+  Char.of((u32(high) << 16) | (u32(middle) << 8) | low) else '?'
+}
+
+proof fn unpacks(title: Title, bytes: [u8], text: Str) {
+  spec characters = title.chars.list()
+
+  require bytes == pack(characters)
+  require utf8_chars(text) == unpack(bytes).map(it => Int(u32(it)))
+
+  claim text == title
+
+  prove every it: Char { join(byte_of(it, 0), byte_of(it, 1), byte_of(it, 2)) == it }
+  prove every i in 0..characters.size {
+    bytes[3 * i] == byte_of(characters[i], 0)
+      and bytes[3 * i + 1] == byte_of(characters[i], 1)
+      and bytes[3 * i + 2] == byte_of(characters[i], 2)
+  }
+
+  prove unpack(bytes) == characters
+  prove characters.map(c => Int(u32(c))) == utf8_chars(title)
+  utf8_back(text, title)
+}

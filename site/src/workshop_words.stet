@@ -35,7 +35,8 @@ pub fn sum_up(fairness: Verdict) -> Text {
 fn refusal(fault: Fault, drawn: Sketch) -> Text {
   match fault {
     :wrong_size => "The grid has to be {min_size} to {max_size} wide."
-    :wrong_title(characters) => "A title has up to {titles.max_characters} characters, and that one has {characters}."
+    :wrong_title(characters) =>
+      "A title has up to {titles.max_characters} characters, and that one has {characters}."
     :off_grid(at) => "That would cut {name_at(at, drawn)} off the grid."
     :shared_spot(at) => "That spot is taken by {name_at(at, drawn)}."
     :two_bodies(crab) => "{crab.label} is already standing."

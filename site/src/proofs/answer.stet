@@ -6,6 +6,11 @@ proof fn leg_is_new(drawn: Sketch, ground: Seabed, done: Int) {
   require drawn.is_lawful(), is_seen_of(ground, drawn), 0 <= done < drawn.legs.size
   claim drawn.legs[..done].filter(it => it.foot != drawn.legs[done].foot) == drawn.legs[..done]
   claim ground.body_of(drawn.legs[done].crab)?.at == drawn.legs[done].hip
+
+  leg = drawn.legs[done]
+  prove drawn.stands.has(Stand { crab: leg.crab, at: leg.hip })
+  prove ground.crabs().has(leg.crab)
+  prove every body in ground.bodies { body.crab != leg.crab or body.at == leg.hip }
 }
 
 proof fn drawing_is_an_answer(built: Tangle, drawn: Sketch) {
