@@ -100,6 +100,7 @@ pub fn Progress.unfinished(self) -> List<Unfinished> {
   }
 
   var found = @seabeds.filter_map((id, saved) => as_unfinished(id, saved))
+  prove found.all_distinct(it => it.at)
   found.sort_by(it => -it.recency)
   found.truncate(max_listed)
   found

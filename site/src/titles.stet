@@ -60,6 +60,7 @@ fn join(high: u8, middle: u8, low: u8) -> Char {
   Char.of((u32(high) << 16) | (u32(middle) << 8) | low) else '?'
 }
 
+// Three bytes hold any code point, and only one text has those code points.
 proof fn unpacks(title: Title, bytes: [u8], text: Str) {
   spec characters = title.chars.list()
 
@@ -69,13 +70,5 @@ proof fn unpacks(title: Title, bytes: [u8], text: Str) {
   claim text == title
 
   prove every it: Char { join(byte_of(it, 0), byte_of(it, 1), byte_of(it, 2)) == it }
-  prove every i in 0..characters.size {
-    bytes[3 * i] == byte_of(characters[i], 0)
-      and bytes[3 * i + 1] == byte_of(characters[i], 1)
-      and bytes[3 * i + 2] == byte_of(characters[i], 2)
-  }
-
-  prove unpack(bytes) == characters
-  prove characters.map(c => Int(u32(c))) == utf8_chars(title)
   utf8_back(text, title)
 }

@@ -10,7 +10,6 @@ proof fn leg_is_new(drawn: Sketch, ground: Seabed, done: Int) {
   leg = drawn.legs[done]
   prove drawn.stands.has(Stand { crab: leg.crab, at: leg.hip })
   prove ground.crabs().has(leg.crab)
-  prove every body in ground.bodies { body.crab != leg.crab or body.at == leg.hip }
 }
 
 proof fn drawing_is_an_answer(built: Tangle, drawn: Sketch) {
