@@ -2,7 +2,7 @@
 
 A logic puzzle in a web page. Spider crabs have piled into one patch of seabed, and only their bodies and feet are shown. Give every foot back to its owner, rank the crabs by height, and watch them stilt apart.
 
-Choose a crab and then a foot, or drag from the crab to the foot. Choose the foot again to lift the leg. Drag the list of crabs into order, tallest first. A hint explains the next move, and makes it if you ask again. There's a tour of twelve seabeds, a new one each day, and random ones at three depths, whose addresses can be shared. Progress is saved in the browser, and the Seabeds dialog leads back to unfinished games. It also opens a workshop, in which to make a seabed and share it as a link.
+Choose a crab and then a foot, or drag from the crab to the foot. Choose the foot again to lift the leg. Drag the list of crabs into order, tallest first. A hint explains the next move, and makes it if you ask again. There's a tour of twelve seabeds, a new one each day, and random ones at three depths, whose addresses can be shared. Progress is saved in the browser, and the Seabeds dialog leads back to unfinished games. It also opens a workshop, in which to make a seabed, give it a title and share it as a link.
 
     stet run --watch    # serves the page, and prints its address
     stet prove
@@ -38,7 +38,7 @@ Where the brief is silent, the page decides as follows.
 - Finishing a seabed starts the walk. Next seabed never takes the focus by itself, so the key that made the last move can't skip the walk.
 - A leg can be followed past another crab's body, and never covers its numbers. It passes over a shorter crab's claws and eyes, and shows through a taller one's.
 - A circle's arrows have room to be read, and go round the other rings where there's a way.
-- On a phone 390 wide, the names of the rows and columns are at least 10 pixels. No body covers a name, at any size.
+- On a phone 390 wide, the names of the rows and columns are at least 10 pixels. No body covers a name, at any size, even when it's chosen.
 - A one-legged crab's number is in the middle of its shell.
 
 The Seabeds dialog has a section headed Unfinished, unless there's nothing to list.
@@ -71,7 +71,7 @@ The box named Title is empty at first.
 
 - A title is one line of up to 20 characters, in any language. Spaces of any kind at its ends are dropped before it's counted, and the rest is kept just as it was typed.
 - Characters are counted as Unicode code points. So W, ä, 蟹 and 🦀 are one each. An accent or a vowel sign that's a code point of its own counts too, a flag is two, and a joined emoji is several. What looks like one character can have any number of them, so counting by looks couldn't keep a link under 300 characters.
-- Enter, or leaving the box, sets the title. That's one edit, and has no bearing on the verdict. A longer title is refused with its reason, and the box goes back to the draft's.
+- Enter, or leaving the box, sets the title. That's one edit, and has no bearing on the verdict. A longer title is refused with its reason, and the box goes back to the draft's. If the box was left, a toast repeats the reason, since the click that left it may clear the line under the draft.
 - While the box has the focus, letters choose no tool, and the keys for Undo and Redo work on its text.
 - A title is shown as plain text, in its own direction and with all its inner spaces. It wraps to fit a phone 390 wide.
 
@@ -119,16 +119,18 @@ A proof covers the calls that return. None says that a call ends or never panics
 - A finished seabed ignores every move but Undo, Redo and Start over. Start over clears the legs and the ranking. One Undo takes back a change that's just been made. Redo always takes the history's next step, on a finished seabed too. That this is the step that was undone, and going further back, are only tested.
 - A game that's recorded and restored has the same legs and ranking. Recording it changes no other seabed's game, and a seabed that was solved stays ticked. The trip through JSON and the browser's storage is only tested.
 - Recording a game makes it more recent than every other. The list of unfinished games has only wild and homemade seabeds that have a saved leg and were never solved, each once, with its number of saved legs. It has six at most, the most recent first, and leaves one out only for six that are at least as recent.
-- A seabed's id, which is what its address holds, reads back as that seabed's.
+- A recorded game has the title that it was given, and is listed with that title. Giving it another changes nothing else in it, and no other game. That the page passes on the link's title is only tested.
+- A seabed's id, under which its game is saved, reads back as that seabed's. What its address holds reads back as that seabed, and for a homemade one, as the very title that it was given, or none. With no title, it's just the id.
 
 **The workshop**
 
-- A draft always keeps the rules of drawing: the grid's size, the legs' number, length and line, the room round each body, and a crossing under each ring.
-- An edit is refused exactly when it would break one of them, with a rule that it would break, and then it changes nothing and leaves nothing to undo. Otherwise it does what it says. A new crab is shortest, a removed one takes its legs, and lifting or removing takes just the rings whose crossings went. Which edit a click, a drag or a key asks for is only tested.
+- A draft always keeps the rules of drawing: the grid's size, the legs' number, length and line, the room round each body, and a crossing under each ring. Its title, if it has one, has 20 code points at most.
+- An edit is refused exactly when it would break one of them, with a rule that it would break, and then it changes nothing and leaves nothing to undo. Otherwise it does what it says. A new crab is shortest, a removed one takes its legs, and lifting or removing takes just the rings whose crossings went. Setting the title keeps what was typed, less the spaces at its ends, and changes nothing else. No other change to the drawing touches it. Which edit a click, a drag or a key asks for is only tested.
 - One Undo takes back an edit that's just been made, or Start over, or the taking of a finished seabed. Going further back is only tested.
 - What's drawn is an answer to the seabed that's made from it. So each list matches its legs, and each ring has the color of the tallest crab there.
 - The verdict asks for two crabs and their legs exactly when they're lacking. When it marks feet, they include every foot that could be another crab's. Two crabs that it calls open can each be the taller in some answer. A draft that it calls fair has just the one answer that was drawn. That it marks no more feet than hints leave, the order of the last three verdicts, and the count of hints are only tested.
 - Whatever a link holds, a seabed that opens has exactly one answer, two crabs or more with a leg each, keeps the rules of drawing, and has just that one spelling. That a fair draft's link does open is only tested.
+- A title in a link has just one spelling, and no title makes `?seabed=…` as long as 300 characters. That an address needs no escapes for it, and its trip through the browser, are only tested.
 - A fair draft's link can be finished only with the legs and ranking that were drawn. That rests on a check, below, that the link reads back.
 
 ## What's checked as it runs
@@ -137,7 +139,7 @@ A proof covers the calls that return. None says that a call ends or never panics
 - The solver has the judge confirm each answer before it returns it.
 - The build solves each seabed of the tour, and stops if it can't. So each has exactly one answer.
 - Undo and Redo panic if they'd change the seabed. What extra/undo holds is private, so a claim can't name it.
-- Each link that the workshop gives is read back and compared with its seabed, and checked to be short enough. The longest is 206 characters after the site's address.
+- Each link that the workshop gives is read back and compared with its seabed, and checked to be short enough. The longest is 206 characters after the site's address, or 287 with a title.
 
 ## What's only tested
 
@@ -145,9 +147,10 @@ A proof covers the calls that return. None says that a call ends or never panics
 - That the generator finishes, and that a seabed takes no guess, so that hints lead from a muddle to the answer. That heights settle some feet is tested for the tour, and the generator checks it on each seabed.
 - All that the page draws and says, including the order of legs in the SVG and the walk. Circles are tested alone and in pairs that are separate, share a ring or share a crossing.
 - Which move each click, drag, touch and key makes, and that a key does the same held as tapped. Undo and Redo are compared with a plain list over long random games.
-- That a game is recorded only when it changes, so that opening it doesn't move it in Unfinished. That a save from before that list still opens, and that its games keep a steady order. The list is also compared with a plain one over long random runs.
+- That a game is recorded only when it changes, so that opening it, under any title, doesn't move it in Unfinished. That a save from before that list still opens, and that its games keep a steady order. The list is also compared with a plain one over long random runs.
 - Addresses and saving, with one tab, with two, with a tab that misses another's saves, and with full storage. The page tests check after each event that the address and the saved game are those of the seabed on the page, and that the saved draft is the workshop's.
-- That a link is the same however its draft was drawn, and is broken wherever it's cut short. Verdicts on random drafts, and links that are mangled at random, are compared with the solver that tries everything.
+- That a link is the same however its draft was drawn, and is broken wherever it's cut short, with a title or without. Verdicts on random drafts, and links that are mangled at random, are compared with the solver that tries everything.
+- That a title has no bearing on the verdict, that only its length can get one from the box refused, and that a draft and a game from before titles still open.
 - That editing changes no saved game, and playing no draft. Each is saved under its own key, by the one file that can write it.
 - That the answers of the tour, and of a sample of wild seabeds, keep the rules of drawing, so that they can be changed.
 - That the arrows keep clear of other rings, for every two rings of the tour. Where a homemade seabed's rings leave no clear arc, the least cluttered is drawn.
@@ -162,14 +165,14 @@ It's all in site/src. What the page calls a ring, the code calls a mark, as the 
 | deduce, hints | A solver that reasons as a person would |
 | pile, generator, chart, tour, place | Where seabeds come from |
 | play, progress, words, keys | What each move does, what's saved, and what the player is told |
-| sketch, draft, answer, verdict, link | A homemade seabed's rules, its edits, whether it's fair, and its link |
+| sketch, draft, answer, verdict, link, titles | A homemade seabed's rules, its edits, whether it's fair, its link and its title |
 | bench, workshop_words | What each of the maker's moves does, and what the maker is told |
 | proofs/ | The lemmas for answer, deduce and progress |
 | point, arrows, gait | The picture's geometry, and the walk |
 | game, workshop | The page's state |
 | app and the rest | The views, with their style sheets |
 
-A random seabed's address and its saved game hold only its seed, so a change to the generator changes what they lead to. A test pins one seabed at each depth for that reason. A homemade seabed's address spells all of it out, as link.stet describes, and a test pins that too. It opens only if the solver can finish it, so a weaker solver would break links that have been shared.
+A random seabed's address and its saved game hold only its seed, so a change to the generator changes what they lead to. A test pins one seabed at each depth for that reason. A homemade seabed's address spells all of it out, as link.stet describes, and a test pins that too. A title goes before the code, as in `?seabed=made-TITLE.CODE`, spelled as titles.stet describes, and is pinned as well. It opens only if the solver can finish it, so a weaker solver would break links that have been shared.
 
 Timed by hand in Chromium, an edit and its verdict took under a tenth of a second on the largest drafts, with 42 legs and up to 32 rings.
 
