@@ -93,45 +93,66 @@ Only a fair draft offers Play and Copy link.
 
 ## What's proved
 
-A proof covers the calls that return. None says that a call ends or never panics, and none says what a view draws.
+The proofs are about the rules behind the page. None says that the page always answers, or never stops with an error. These gaps apply to everything below, and are only tested:
+
+- What the page draws and says, including the wording of hints and refusals.
+- Which move or edit a click, a drag or a key asks for.
+- The trip through the browser's storage and its address bar, and what happens with several tabs.
+- Undo beyond one step, that Redo brings back what was undone, and how long Undo's history lasts.
 
 **Legs and rings**
 
-- No foot ever has two owners, no crab has more legs of a length than it lists, and the ranking always has each of the seabed's crabs once.
-- Every leg runs straight from its crab to a foot, over no other body or foot, and its length is the fewest steps between its ends. Such a leg is never refused while the crab has that length to spare. A leg that breaks the rules is refused with a true reason, and no leg or rank changes.
-- A ring is uncrossed exactly when its crab crosses no other there. Once crossed, it's right exactly when that crab is ranked above all that it crosses there, and otherwise it's upside down.
+- No foot ever has two owners, and no crab has more legs of a length than it lists. The ranking has each of the seabed's crabs once.
+- Every leg runs straight from its crab to a foot, over no other body or foot. Its length is the fewest steps between its ends.
+- Such a leg is never refused while the crab has that length to spare. Any other is refused with a true reason, and no leg or rank changes.
+- A ring is uncrossed exactly when its crab crosses no other there. Once crossed, it's right if that crab is ranked above all that it crosses there, and otherwise it's upside down.
 - A seabed counts as solved exactly when every foot is owned, every list is matched and every ring is right.
-- The list of legs that the board draws has each leg once, with no shorter crab's after a taller one's. The list of numbers for a shell has one filled for each leg.
-- The crossings that are searched for circles are exactly those that the player's legs make at the rings. Each circle that's found is made of them, and no ranking could satisfy it. Every crossing from which a circle can be followed is in one that's found.
+- The board is handed each leg once, with a taller crab's over a shorter one's. Each leg fills one number of its length on its crab's list.
+- Every circle that's found is made of crossings that the player's legs make at rings, and no ranking could satisfy it. Every such crossing that's part of a circle is in one that's found.
 
 **One answer, and hints**
 
-- Each of the solver's steps is forced, and an answer that it finds is the only one, in its legs and in its ranking.
-- So every seabed that the generator returns has exactly one answer, whatever the seed. The proof stops there: its trip from the worker to the page is only tested.
+- Each of the solver's steps is forced. An answer that it finds is the only one, in its legs and in its ranking.
+- The generator keeps only seabeds that the solver finishes, so each wild seabed has exactly one answer. Its trip from the generator to the page is only tested.
 - A hint is true of the answer, whether it says that a foot isn't a crab's, that it is, or that one crab is taller. It's never out of date, and following it does what it says and nothing else. That there always is a hint, and the reason that it gives, are only tested.
 
-**Moves and saving**
+**Moves**
 
-- No move changes the seabed. For Undo and Redo, that's only because it's checked on every call.
-- Choosing a crab or a foot, or dropping a leg, changes no foot but the chosen one, gives it to no crab but the chosen one, and leaves the ranking alone. On an unfinished seabed, a leg that keeps the rules is placed whichever way it's asked for. One that breaks them gets the same reason each way, and unless it was dragged, what was chosen stays chosen.
-- Asking for a leg costs no other crab a leg, unless the crab that asked gets that foot. On an unfinished seabed, choosing an owned foot lifts its leg if its own crab is chosen, or none is.
-- Moving a crab in the ranking puts it at that place, keeps the rest in order, and changes no leg.
-- A finished seabed ignores every move but Undo, Redo and Start over. Start over clears the legs and the ranking. One Undo takes back a change that's just been made. Redo always takes the history's next step, on a finished seabed too. That this is the step that was undone, and going further back, are only tested.
-- A game that's recorded and restored has the same legs and ranking. Recording it changes no other seabed's game, and a seabed that was solved stays ticked. The trip through JSON and the browser's storage is only tested.
-- Recording a game makes it more recent than every other. The list of unfinished games has only wild and homemade seabeds that have a saved leg and were never solved, each once, with its number of saved legs. It has six at most, the most recent first, and leaves one out only for six that are at least as recent.
-- A recorded game has the title that it was given, and is listed with that title. Giving it another changes nothing else in it, and no other game. That the page passes on the link's title is only tested.
-- A seabed's id, under which its game is saved, reads back as that seabed's. What its address holds reads back as that seabed, and for a homemade one, as the very title that it was given, or none. With no title, it's just the id.
+- No move changes the seabed. For Undo and Redo, that's checked on every call.
+- Choosing a crab or a foot, or dropping a leg, changes only the chosen foot, and can give it only to the chosen crab. It leaves the ranking alone.
+- Asking for a leg costs no other crab a leg, unless the crab that asked gets that foot.
+- A finished seabed ignores every move but Undo, Redo and Start over. On an unfinished one:
+  - A leg that keeps the rules is placed, whether the crab is chosen first, the foot is, or the leg is dragged.
+  - A leg that breaks them gets the same reason all three ways. Unless it was dragged, what was chosen stays chosen.
+  - Choosing an owned foot lifts its leg, unless another crab is chosen.
+  - Moving a crab in the ranking puts it at that place, keeps the rest in order, and changes no leg.
+- Start over clears the legs and resets the ranking. One Undo takes back a change that's just been made. Finishing a seabed doesn't block Redo.
+
+**Saved games**
+
+- A saved game comes back with the same legs and ranking. Saving it changes no other seabed's game, and a seabed that was solved stays ticked.
+- Unfinished lists only wild and homemade seabeds that have a saved leg and were never solved. Each is there once, with its number of saved legs.
+- Saving a game makes it the most recent. Unfinished has six at most, the most recent first, and leaves one out only for six that are at least as recent.
+- A game is listed with the title that it was saved under. Renaming it changes nothing else in it, and no other game. That it's saved under the link's title is only tested.
 
 **The workshop**
 
-- A draft always keeps the rules of drawing: the grid's size, the legs' number, length and line, the room round each body, and a crossing under each ring. Its title, if it has one, has 20 code points at most.
-- An edit is refused exactly when it would break one of them, with a rule that it would break, and then it changes nothing and leaves nothing to undo. Otherwise it does what it says. A new crab is shortest, a removed one takes its legs, and lifting or removing takes just the rings whose crossings went. Setting the title keeps what was typed, less the spaces at its ends, and changes nothing else. No other change to the drawing touches it. Which edit a click, a drag or a key asks for is only tested.
-- One Undo takes back an edit that's just been made, or Start over, or the taking of a finished seabed. Going further back is only tested.
+- A draft always keeps the rules of drawing: the grid's size, the legs' number, length and line, the room round each body, and a crossing under each ring.
+- An edit to the drawing is refused exactly when it would break one of those rules, and the reason is one that it would break. Otherwise it does what it says. A new crab is shortest, a removed one takes its legs along, and lifting or removing takes only the rings whose crossings went.
+- A title never has more than 20 characters. That every title within that limit is taken is only tested.
+- Setting the title keeps what was typed, less the spaces at its ends, and changes nothing else. No edit to the drawing changes the title.
+- A refused edit or title changes nothing, and leaves nothing to undo. One Undo takes back an edit that's just been made, Start over, or "Change this seabed".
 - What's drawn is an answer to the seabed that's made from it. So each list matches its legs, and each ring has the color of the tallest crab there.
-- The verdict asks for two crabs and their legs exactly when they're lacking. When it marks feet, they include every foot that could be another crab's. Two crabs that it calls open can each be the taller in some answer. A draft that it calls fair has just the one answer that was drawn. That it marks no more feet than hints leave, the order of the last three verdicts, and the count of hints are only tested.
-- Whatever a link holds, a seabed that opens has exactly one answer, two crabs or more with a leg each, keeps the rules of drawing, and has just that one spelling. That a fair draft's link does open is only tested.
-- A title in a link has just one spelling, and no title makes `?seabed=…` as long as 300 characters. That an address needs no escapes for it, and its trip through the browser, are only tested.
-- A fair draft's link can be finished only with the legs and ranking that were drawn. That rests on a check, below, that the link reads back.
+- The verdict asks for two crabs and their legs exactly when they're lacking. Two crabs that it says could go either way really could.
+- When it marks feet, they include every foot that could be another crab's. That it marks only those that hints can't settle is only tested.
+- A draft that it calls fair has just the one answer that was drawn. That it calls a draft fair whenever hints can finish it is only tested, as are the order of the last three verdicts and the count of hints.
+
+**Links**
+
+- Each seabed has a name of its own, in its address and for its saved game. An address reads back as that name, and for a homemade seabed, as the very title that it was given, or none. That a name goes on leading to the same crabs in later versions is only tested.
+- Whatever a link holds, a homemade seabed that opens has exactly one answer, has two crabs or more with a leg each, and keeps the rules of drawing. Neither it nor its title can be spelled in two ways.
+- If a fair draft's link opens, it can be finished only with the legs and ranking that were drawn. That rests on a check, made for every link, that it reads back as its seabed. That it does open is only tested.
+- With any title, a link is under 300 characters after the site's address. The length of the seabed's part is checked for every link. That the browser needn't lengthen it with escapes is only tested.
 
 ## What's checked as it runs
 
