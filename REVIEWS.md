@@ -20,3 +20,33 @@ None of these breaks SPEC.md or README.md, but each could hurt someone. The wors
 3. **A title that's one character too long has to be typed again,** since the box goes back to the draft's. If Copy link was the click that left the box, it copies the link with the earlier title, and "The link is copied." shows beside the refusal. On a phone, those two toasts can cover Play and Copy link.
 4. **A damaged save looks like a new start.** With the last nine characters of the saved progress cut off, every game and tick was gone, and the page said nothing. The old text stays under "progress.unread", out of a player's reach. I found no way for the page to damage it.
 5. **A title can be invisible.** A lone zero-width space (U+200B) is taken as a title, so the friend sees a blank name beside the seabed and in Unfinished, in place of "Homemade".
+
+## 2027-01-08, a second look (baab4ec)
+
+**One bug found.** I looked where the review above didn't, again in the built site in Chromium.
+
+- **What the page says and draws.** In 8,000 positions on 199 seabeds, I compared the hints' reasons, refusals, rings, tallies, shells and order of legs with rules of my own. All agreed. 114 of the seabeds were homemade, with three legs or more through one ring. In the workshop, 236 random edits were undone and redone exactly, and the dashed circles were right.
+- **Two things at once.** I pressed Escape, Undo, Delete, H and Back during a drag. I also dragged with two fingers and while zoomed, ranked by keyboard, and left a seabed while it loaded.
+- **Other surroundings.** I tried blocked storage, a lost connection, plain http, a page that Back restores from memory, a browser that quits or crashes, high contrast, reduced motion, and a phone on its side. Today's Tide had the right date in four time zones.
+- **Older versions and more seeds.** I built the versions from before Unfinished and before the workshop, and 24 games saved by each came back as they were. Outside the browser, 3,700 wild seeds, including every day of 2027 to 2029, each gave a fair draft whose link opens.
+
+I tried no other browser, real phone or screen reader.
+
+### The bug
+
+**On a phone, tapping Undo or Redo once too often presses "Change this seabed", which replaces the maker's draft and loses the replay.**
+
+- **Input.** On a phone 390 wide, stand Pearl at B2 in the workshop, give it a leg to E5, and title the draft "High Tide". Finish seabed 1, Start over, and give D1 to Coral. Tap the middle of Undo three times, half a second apart, without moving the finger.
+- **The right answer.** The third tap undoes a move, as a third click does at 1280 wide, or at worst does nothing. Redo still leads back to the replay, and the draft is untouched. README.md says that playing never changes the draft, and an earlier ticket (763f2e4) asked that one Undo too many not lose a replay.
+- **What it did.** The second tap brought back the finished seabed, and "Change this seabed" appeared where Undo had been. The third opened the workshop, with seabed 1 saved in place of "High Tide". After the browser's Back, Redo was disabled in the game, Undo was disabled in the workshop, and "High Tide" was saved nowhere.
+
+It's the same at 360, 412 and 430 wide, and with Redo: finish seabed 1, Undo twice, and tap Redo three times. An Undo in the workshop, before leaving it, is the only way back to the draft. So question 1 above can cost a draft even though the maker never meant to choose "Change this seabed".
+
+### For the owner to decide
+
+The five questions above are still open. These are new, and the worst is first.
+
+1. **A browser that crashes forgets recent moves.** I placed 20 legs on seabed 12 in about 30 seconds, and crashed Chromium. In each of three tries, 4 came back, and the page said nothing. An ordinary quit kept all 20. `stet doc PAGES.saving` says that this kind of storage can lose a minute of saves. Is that acceptable?
+2. **A connection that stalls keeps wild seabeds from opening.** With the page loaded and the server no longer answering, the Reef still said "The crabs are piling in…" after 25 seconds, when I stopped waiting. When the connection fails outright, the seabed opens in under a second.
+3. **A finished seabed's ranking still seems to move.** On finished seabed 5, focus "Move Amber" and press Space, Down and Space. The ranking rightly stays, but the text for screen readers says "Dropped Amber, 2 of 4".
+4. **Two looks, at sizes that README.md doesn't promise.** At 844 by 390, the names under "Untangled!" on seabed 12 run into each other. At 320 wide, the row with Hint and Start over makes the page scroll sideways.
