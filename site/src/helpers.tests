@@ -59,6 +59,8 @@ pub fn the_pair() -> Sketch {
   sketch_of(7, "sky C5 E7 F5 C1 G1, coral D3 D1 A3 G3 D7", rings: "D6")
 }
 
+pub fn high_tide() -> Sketch { Sketch { ..sketch_of(9, "pearl B2 E5"), title: "High Tide" } }
+
 pub fn draft_of(drawn: Sketch) -> Draft { Draft.of(drawn) else panic("the sketch breaks a rule") }
 
 // Tries legs and rings at random, and keeps those that aren't refused.

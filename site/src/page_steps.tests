@@ -1,5 +1,6 @@
 // Steps and questions that the page tests share.
-import test_tabs { BrowserTab, css }
+import test_tabs { BrowserTab, css, open_blank_tab, wait }
+import ./point { Point }
 
 pub fn body(crab: Str) -> Text { css("#body-{crab}") }
 
@@ -27,4 +28,39 @@ pub fn ranking(tab: BrowserTab) -> List<Text> { tab.texts(css(".rank strong")) }
 pub fn place_first_seabed(tab: BrowserTab) {
   give(tab, "coral", "D1 A3 G3 D7")
   give(tab, "sky", "C1 G1 F5 E7")
+}
+
+pub fn finish_by_hints(tab: BrowserTab) {
+  while not tab.is_visible("Next seabed") { tab.press("h") }
+}
+
+pub fn open_phone(address: Str, width: Int = 390, height: Int = 760) -> BrowserTab {
+  tab = open_blank_tab()
+  tab.add_touch_screen()
+  tab.resize(width, height)
+  tab.set_frame_rate(4)
+  tab.visit(address)
+  tab
+}
+
+pub fn scrolled(tab: BrowserTab) -> F64 { -tab.bounding_box(css(".sea")).y }
+
+// Stops early at the page's foot.
+pub fn scroll_to(tab: BrowserTab, top: F64) {
+  tab.scroll_by(css(".sea"), 0.0, top - scrolled(tab))
+  wait(500ms)
+}
+
+pub fn middle_of(tab: BrowserTab, target: Str) -> Point {
+  box = tab.bounding_box(target)
+  Point { x: box.x + box.width / 2.0, y: box.y + box.height / 2.0 }
+}
+
+// Taps whatever is at a point of the window, every half second.
+pub fn tap_at(tab: BrowserTab, at: Point, times: Int = 1) {
+  for _ in 0..times {
+    tab.finger_down(css(".sea"), at.x, at.y + scrolled(tab))
+    tab.finger_up()
+    wait(500ms)
+  }
 }

@@ -1,15 +1,11 @@
 import json
 import test_tabs { BrowserTab, css, open_blank_tab, open_tab }
 import ./helpers { pair_code, sketch_of, the_pair }
-import ./page_steps { feet_tally, leg_count }
+import ./page_steps { feet_tally, finish_by_hints, leg_count }
 import ./place { Place }
 import ./workshop_steps { cell, draw, draw_pair, link_of, marked, saved_draft, verdict_of }
 
 with test_tabs
-
-fn finish_by_hints(tab: BrowserTab) {
-  while not tab.is_visible("Next seabed") { tab.press("h") }
-}
 
 fn go_to_level(tab: BrowserTab, title: Str) {
   tab.click("Seabeds")
