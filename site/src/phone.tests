@@ -1,12 +1,13 @@
 // A finger that stays on one spot of a phone goes on pressing the same tool.
 import json
+import random
 import test_tabs { BrowserTab, css }
 import ./helpers { high_tide }
 import ./page_steps {
   feet_tally, finish_by_hints, foot, give, middle_of, open_phone, scroll_to, scrolled, tap_at,
 }
 import ./point { Point }
-import ./workshop_steps { saved_draft }
+import ./workshop_steps { draw, saved_draft }
 
 with test_tabs
 
@@ -45,4 +46,75 @@ test "on a page that's scrolled, taps to spare on Redo and on Hint do nothing" {
   hint = tab.bounding_box("Hint")
   tap_at(tab, Point { x: hint.x + hint.width - 4.0, y: hint.y + 4.0 }, times: 30)
   expect is_on_first_seabed(tab) and tab.is_visible("See the tangle")
+}
+
+// Where the tools are in the window. For `foot` the window is so short that the page needn't
+// scroll.
+type Sight = unscrolled | head | foot
+
+const phones: List<(Int, Sight)> = [(360, :unscrolled), (360, :head), (430, :head), (390, :foot)]
+
+fn bring_tools_to(tab: BrowserTab, sight: Sight, width: Int) {
+  scroll_to(tab, 0.0)
+  top = tab.bounding_box(css(".tools")).y
+  match sight {
+    :unscrolled => {}
+    :head => scroll_to(tab, top + 8.0)
+    :foot => tab.resize(width, top.to_int_clamped(0, 760) + 40)
+  }
+}
+
+type Tool = hint | undo | redo
+
+// Each tap has to leave every tool just where it was.
+fn expect_tools_stay(tab: BrowserTab, tapped: [Tool]) {
+  boxes = tab.bounding_boxes(css(".tools button"))
+  for tool in tapped {
+    target = match tool {
+      :hint => css(".tools .primary")
+      :undo => "Undo"
+      :redo => "Redo"
+    }
+
+    tap_at(tab, middle_of(tab, target))
+    expect tab.bounding_boxes(css(".tools button")) == boxes
+  }
+}
+
+test "no tool moves as hints, a circle and the finished seabed come and go" {
+  set_time_limit(10m)
+  (width, sight) = each(phones)
+  tab = open_phone("/?seabed=4", width: width)
+  give(tab, "sky", "H3 A4 D1")
+  give(tab, "coral", "C2 G1 G5 A5")
+  give(tab, "kelp", "H1 A3 H5 F7")
+  expect tab.count(css(".circle")) == 1
+  bring_tools_to(tab, sight, width)
+
+  expect_tools_stay(tab, [:undo, :redo])
+  for _ in 0..30 {
+    if not tab.is_visible("Next seabed") { expect_tools_stay(tab, [:hint]) }
+  }
+
+  expect tab.is_visible("Next seabed")
+  var rng = random.new(width)
+  expect_tools_stay(tab, [:undo, :redo])
+  expect_tools_stay(tab, List.filled_by(8, _ => Tool.all[rng.below(3)]))
+}
+
+test "no tool moves in the workshop as a refusal, the link and the ranking come and go" {
+  set_time_limit(10m)
+  (width, sight) = each(phones)
+  tab = open_phone("/?workshop", width: width)
+  draw(tab, "Pearl", "B2 E5")
+  draw(tab, "Violet", "F2 C5")
+  draw(tab, "Ring", "D4")
+  draw(tab, "Violet", "B6")
+  expect tab.is_visible("Play") and tab.count(css(".notice")) == 1
+  bring_tools_to(tab, sight, width)
+
+  expect_tools_stay(tab, List.filled(5, Tool.undo))
+  expect tab.count(css(".body")) == 0
+  expect_tools_stay(tab, List.filled(5, Tool.redo))
+  expect tab.is_visible("Play")
 }
