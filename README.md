@@ -36,6 +36,8 @@ Where the brief is silent, the page decides as follows.
 - The address always names the seabed on the page, or the workshop. A visit that names neither, or a broken link, begins at the tour's first unsolved seabed.
 - Tabs on one seabed share its game. A tab that's behind catches up, and loses its Undo history. If it only finds out when a move is made, it drops that move.
 - Finishing a seabed starts the walk. Next seabed never takes the focus by itself, so the key that made the last move can't skip the walk.
+- On a phone, Hint, Undo and Redo stay under the finger, in play and in the workshop, however the page is scrolled. So in play they come between the seabed and its message, and the page can always be scrolled until they're out of sight.
+- The page scrolls up to the walk, unless one of those three buttons started it on a phone.
 - A leg can be followed past another crab's body, and never covers its numbers. It passes over a shorter crab's claws and eyes, and shows through a taller one's.
 - A circle's arrows have room to be read, and go round the other rings where there's a way.
 - On a phone 390 wide, the names of the rows and columns are at least 10 pixels. No body covers a name, at any size, even when it's chosen.
@@ -168,6 +170,7 @@ The proofs are about the rules behind the page. None says that the page always a
 - That the generator finishes, and that a seabed takes no guess, so that hints lead from a muddle to the answer. That heights settle some feet is tested for the tour, and the generator checks it on each seabed.
 - All that the page draws and says, including the order of legs in the SVG and the walk. Circles are tested alone and in pairs that are separate, share a ring or share a crossing.
 - Which move each click, drag, touch and key makes, and that a key does the same held as tapped. Undo and Redo are compared with a plain list over long random games.
+- That no tap on Hint, Undo or Redo moves a tool, on phones 360, 390 and 430 wide, with the tools at the window's head, middle and foot.
 - That a game is recorded only when it changes, so that opening it, under any title, doesn't move it in Unfinished. That a save from before that list still opens, and that its games keep a steady order. The list is also compared with a plain one over long random runs.
 - Addresses and saving, with one tab, with two, with a tab that misses another's saves, and with full storage. The page tests check after each event that the address and the saved game are those of the seabed on the page, and that the saved draft is the workshop's.
 - That a link is the same however its draft was drawn, and is broken wherever it's cut short, with a title or without. Verdicts on random drafts, and links that are mangled at random, are compared with the solver that tries everything.

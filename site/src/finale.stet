@@ -1,4 +1,5 @@
 // What a solved seabed shows: the crabs stilt apart, and then line up by height.
+import browser
 import ./art { Limb, Shell, Standing }
 import ./gait { Pose }
 import ./game
@@ -18,7 +19,7 @@ pub view Finale(attempt: Tangle) {
 
   task walk {
     // On a phone, the last move is made in the ranking, which is below the seabed.
-    Window.scroll_into_view("pool")
+    if not game.holds_still { Window.scroll_into_view("pool") }
     if Window.matches_media("(prefers-reduced-motion: reduce)") {
       @seconds = gait.duration(@walkers)
     }
@@ -81,7 +82,13 @@ view Lineup(ranking: [Crab]) {
 
 // The focus goes to the row and not to a button, which the key that made the last move would press.
 pub view WhatNext() {
-  <div class="row" role="group" aria-label="Solved" tabindex="-1" autofocus>
+  <div
+    class="row"
+    role="group"
+    aria-label="Solved"
+    tabindex="-1"
+    on.mount={element.focus(prevent_scroll: game.holds_still)}
+  >
     <button class="primary" on.click={game.go_on()}>"Next seabed"</button>
     <button class="ghost" on.click={game.toggle_finale()}>
       if game.shows_finale { "See the tangle" } else { "Watch them go" }

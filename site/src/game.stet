@@ -16,10 +16,14 @@ import ./titles { Title }
 import ./tour
 import ./workshop
 
+// The style sheets have the same query.
+const phone_layout = "(max-width: 50rem), (max-width: 64rem) and (orientation: portrait)"
+
 pub var here = Place.level(1)
 pub var title: Title? = none
 pub var is_loading = true  // It stays true while the workshop is open, so that no move is made.
 pub var shows_finale = false
+pub var holds_still = false  // The page mustn't scroll, since a finger is on the tools.
 pub var current = Play(Tangle(tour.levels[0].seabed))
 
 pub live attempt = @current.attempt
@@ -39,7 +43,7 @@ tested claim @is_loading or @saved.restore(@here, @attempt.seabed) == @attempt
 task follow_address {
   restart on @linked_id, workshop.is_open
 
-  (@is_loading, @shows_finale) = (true, false)
+  (@is_loading, @shows_finale, @holds_still) = (true, false, false)
   if workshop.is_open { return }
   (@here, @title) = place.parse_link(@linked_id else "") else return begin_at_first_unsolved()
   ground = await load(@here) else return begin_at_first_unsolved()
@@ -85,6 +89,7 @@ pub fn go_on() {
 
 pub fn make(move: Move) {
   if @is_loading { return }
+  @holds_still = false
   before = copy @attempt
 
   // This tab may not have heard of another's moves. If it catches up now, the move is dropped,
@@ -104,7 +109,13 @@ pub fn make_by_key(move: Move, key: KeyEvent) {
   if not key.repeat or move is :undo | :redo { make(move) }
 }
 
-pub fn toggle_finale() { @shows_finale = @is_solved and not @shows_finale }
+// If a phone scrolled to the walk, the next tap would land on something else.
+pub fn make_by_tool(move: Move) {
+  make(move)
+  @holds_still = Window.matches_media(phone_layout)
+}
+
+pub fn toggle_finale() { (@shows_finale, @holds_still) = (@is_solved and not @shows_finale, false) }
 
 fn save(at: Place, take latest: Tangle, take given: Title?) {
   @store.change(it => it.record(at, latest, title: given))

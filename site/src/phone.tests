@@ -48,8 +48,7 @@ test "on a page that's scrolled, taps to spare on Redo and on Hint do nothing" {
   expect is_on_first_seabed(tab) and tab.is_visible("See the tangle")
 }
 
-// Where the tools are in the window. For `foot` the window is so short that the page needn't
-// scroll.
+// Where the tools are in the window.
 type Sight = unscrolled | head | foot
 
 const phones: List<(Int, Sight)> = [(360, :unscrolled), (360, :head), (430, :head), (390, :foot)]

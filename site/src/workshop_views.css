@@ -30,4 +30,9 @@ h2 { margin: 0; color: var(--sand); font-size: 1.7rem; line-height: 1.15; }
 @media (max-width: 50rem), (max-width: 64rem) and (orientation: portrait) {
   h2, .palette { order: -2; }
   .title-box, aside > :global(.verdict-card) { order: -1; }
+
+  /* As in play, the tools stay under a finger. What's above them keeps its height, and there's
+     always a window's height below them. */
+  .message { align-content: safe center; height: 5rem; overflow-y: auto; }
+  aside { min-height: calc(11rem + 100lvh); }
 }
