@@ -1,9 +1,14 @@
 import json
-import test_tabs { BrowserTab, css, open_blank_tab, open_tab }
-import ./helpers { pair_code, sketch_of, the_pair }
-import ./page_steps { feet_tally, finish_by_hints, leg_count }
+import test_tabs { BrowserTab, css, open_blank_tab, open_tab, wait }
+import ./helpers { high_tide, pair_code, sketch_of, the_pair }
+import ./page_steps {
+  feet_tally, finish_by_hints, leg_count, middle_of, open_phone, scroll_to, scrolled, tap_at,
+}
 import ./place { Place }
-import ./workshop_steps { cell, draw, draw_pair, link_of, marked, saved_draft, verdict_of }
+import ./point { Point }
+import ./workshop_steps {
+  cell, draw, draw_pair, link_of, marked, saved_draft, set_title, verdict_of,
+}
 
 with test_tabs
 
@@ -58,6 +63,113 @@ test "a homemade seabed's title comes along when it's changed, and the tour's do
   expect tab.value("Title") == "" and leg_count(tab) == 16
   tab.click("Undo")
   expect tab.value("Title") == "Low Tide" and link_of(tab) == address
+}
+
+fn is_asking(tab: BrowserTab) -> Bool { tab.is_visible("Replace it") }
+
+// The draft is High Tide, and the tab is on the finished first seabed.
+fn finish_beside_high_tide(tab: BrowserTab) {
+  tab.store(:local, "draft", json.encode(high_tide()))
+  finish_by_hints(tab)
+}
+
+fn is_high_tide_kept(tab: BrowserTab) -> Bool {
+  tab.address() == "/?seabed=1" and saved_draft(tab) == json.encode(high_tide())
+}
+
+test "the draft is replaced only once that's agreed, and keeping it changes nothing" {
+  set_time_limit(120s)
+  tab = open_tab("/?seabed=1")
+  finish_beside_high_tide(tab)
+  for button in ["Start over", "Undo", "Change this seabed"] { tab.click(button) }
+  expect is_high_tide_kept(tab) and tab.texts(css("dialog bdi")) == ["High Tide"]
+  expect tab.is_focused("Keep my draft")
+  tab.press(each("escape", "enter"))
+  expect not is_asking(tab) and is_high_tide_kept(tab) and tab.is_focused("Change this seabed")
+  tab.click("Redo")
+  expect feet_tally(tab) == "0 of 8"
+  tab.click("Undo")
+
+  tab.double_click("Change this seabed")
+  expect is_high_tide_kept(tab)
+  tab.click("Replace it")
+  expect tab.value("Title") == "" and link_of(tab) == "/?seabed=made-{pair_code}"
+  tab.click("Undo")
+  expect tab.value("Title") == "High Tide" and saved_draft(tab) == json.encode(high_tide())
+}
+
+test "a key that's held on Change this seabed only asks" {
+  set_time_limit(120s)
+  (tab, key) = (open_tab("/?seabed=1"), each("enter", "space"))
+  finish_beside_high_tide(tab)
+  tab.focus("Change this seabed")
+  tab.key_down(key)
+  for _ in 0..3 { tab.key_repeat(key) }
+  tab.key_up(key)
+  expect is_asking(tab) and is_high_tide_kept(tab)
+}
+
+test "a double tap only asks, even if Replace it comes under the finger" {
+  set_time_limit(120s)
+  tab = open_phone("/?seabed=1")
+  finish_beside_high_tide(tab)
+  tab.tap("Change this seabed")
+  expect is_high_tide_kept(tab)
+  spot = Point { ..middle_of(tab, "Replace it"), x: tab.bounding_box("Replace it").x + 5.0 }
+  tab.press("escape")
+  scroll_to(tab, middle_of(tab, "Change this seabed").y + scrolled(tab) - spot.y)
+
+  tap_at(tab, spot, times: 2, apart: 150ms)
+  expect is_asking(tab) and is_high_tide_kept(tab)
+  wait(1s)
+  tap_at(tab, spot)
+  expect tab.address() == "/?workshop"
+}
+
+test "nothing is asked of an empty draft, or of the same seabed with the same title" {
+  set_time_limit(120s)
+  tab = open_tab("/?seabed=1")
+  finish_by_hints(tab)
+  tab.click("Change this seabed")
+  expect link_of(tab) == "/?seabed=made-{pair_code}"
+  set_title(tab, "Low Tide")
+  tab.click("Play")
+  finish_by_hints(tab)
+  tab.click("Change this seabed")
+  expect tab.value("Title") == "Low Tide"
+
+  go_to_level(tab, "1. After You")
+  tab.click("Change this seabed")
+  expect is_asking(tab)
+}
+
+test "the question goes by a draft that another tab made" {
+  set_time_limit(120s)
+  one = open_tab("/?seabed=1")
+  finish_by_hints(one)
+  other = open_tab("/?workshop")
+  draw(other, "Pearl", "B2")
+  one.click("Change this seabed")
+  expect is_asking(one) and one.count(css("dialog bdi")) == 0
+  one.click("Keep my draft")
+  for _ in 0..2 {
+    expect other.name_of(cell("B2")) == "Pearl at B2 has no legs"
+    other.reload()
+  }
+}
+
+test "agreeing to replace one draft doesn't replace another that has been saved since" {
+  set_time_limit(120s)
+  tab = open_tab("/?seabed=1")
+  finish_beside_high_tide(tab)
+  tab.click("Change this seabed")
+  unheard = json.encode(Sketch { title: "Ebb" })
+  tab.store(:local, "draft", unheard, is_heard: false)
+  tab.click("Replace it")
+  expect saved_draft(tab) == unheard and tab.texts(css("dialog bdi")) == ["Ebb"]
+  tab.click("Replace it")
+  tab.click("Undo")
+  expect saved_draft(tab) == unheard and tab.value("Title") == "Ebb"
 }
 
 // Each piece's name has its spot, and a body's has its list.
