@@ -3,7 +3,7 @@ import extra/undo { History }
 import ./draft { Change, Draft }
 import ./grid { Spot }
 import ./seabed { Crab }
-import ./sketch { Fault, Piece, Stand }
+import ./sketch { Fault, Piece, Sketch, Stand }
 
 // What choosing a spot puts there. A crab's tool stands it, and from then on stretches its legs.
 pub type Tool = nothing | crab(Crab) | ring
@@ -23,13 +23,14 @@ pub fn Bench.new(take made: Draft) -> Bench {
   Bench { made }
 }
 
+// `given_up` is the draft that the maker has agreed to lose, if any.
 pub type Move =
   | choose(Tool)
   | choose_spot(Spot)
   | drop_leg(Crab, foot: Spot)
   | erase(Spot)
   | change(Change)
-  | adopt(Draft)
+  | adopt(Draft, given_up: Draft?)
   | start_over
   | undo
   | redo
@@ -52,8 +53,12 @@ pub fn Bench.make(edit self, move: Move) {
   claim if move == :undo { @made == undone(old @history, start) }
   claim if move == :redo { @made == redone(old @history, start) }
   claim if move == :start_over { @made == Draft() }
-  claim if move is :adopt(other) { @made == other }
+  claim if move is :adopt(other, _) { @made == other }
   claim if move is :choose(tool) { @made == start and @tool == tool }
+
+  // Another seabed costs the maker no crab, leg, ring, rank or title, unless that was agreed to for
+  // this very draft.
+  claim if move is :adopt(_, given_up) and given_up != start { is_all_in(start.drawn, @made.drawn) }
 
   // An edit is made if it keeps the rules, and is otherwise refused with a rule that it breaks.
   claim if (old self).asked_for(move) is some(change) {
@@ -69,7 +74,7 @@ pub fn Bench.make(edit self, move: Move) {
     match move {
       :choose(tool) => @tool = tool
       :choose_spot(at) => if @made.drawn.piece_at(at) is some(:body(crab)) { @tool = :crab(crab) }
-      :adopt(other) => (@made, @tool) = (other, :nothing)
+      :adopt(other, _) => (@made, @tool) = (other, :nothing)
       :start_over => (@made, @tool) = (Draft(), :nothing)
       :undo => @history.undo(edit @made)
       :redo => @history.redo(edit @made)
@@ -78,6 +83,13 @@ pub fn Bench.make(edit self, move: Move) {
   }
 
   if move is not (:undo | :redo) and @made != before { @history.record(before) }
+}
+
+spec fn is_all_in(earlier: Sketch, later: Sketch) -> Bool {
+  (earlier.title == "" or earlier.title == later.title)
+    and (earlier.stands.is_empty() or earlier.stands == later.stands)
+    and (every leg in earlier.legs { later.legs.has(leg) })
+    and every ring in earlier.rings { later.rings.has(ring) }
 }
 
 spec fn undone(history: History<Draft>, made: Draft) -> Draft {

@@ -1,6 +1,5 @@
 import random
 import ./helpers { draft_of, sketch_of, spot, the_pair }
-import ./sketch { Sketch }
 
 fn use(edit bench: Bench, tool: Tool, spots: Str) {
   bench.make(:choose(tool))
@@ -55,7 +54,7 @@ test "Undo and Redo match a plain list of the edits" {
     (crab, at) = (Crab.all[rng.below(4)], Spot { x: rng.below(9), y: rng.below(9) })
     move: Move = match rng.below(100) {
       0 => :start_over
-      1 => :adopt(draft_of(the_pair()))
+      1 => :adopt(draft_of(the_pair()), bench.made)
       2..=4 => :change(:resize(6 + rng.below(8)))
       5..=8 => :change(:rank(crab, rng.below(4)))
       9..=16 => :undo

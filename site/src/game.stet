@@ -115,7 +115,9 @@ pub fn make_by_tool(move: Move) {
   @holds_still = Window.matches_media(phone_layout)
 }
 
-pub fn toggle_finale() { (@shows_finale, @holds_still) = (@is_solved and not @shows_finale, false) }
+pub fn toggle_finale() {
+  (@shows_finale, @holds_still) = (@is_solved and not @shows_finale, false)
+}
 
 fn save(at: Place, take latest: Tangle, take given: Title?) {
   @store.change(it => it.record(at, latest, title: given))

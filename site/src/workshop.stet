@@ -43,7 +43,7 @@ pub fn open() {
 pub fn start_from(solved: Tangle, given: Title?) {
   @store.read_again()
   adopted = answer.as_draft(solved, title: given)
-  make(:adopt(adopted else panic("an answer breaks the workshop's rules")))
+  make(:adopt(adopted else panic("an answer breaks the workshop's rules"), none))
   open()
 }
 
