@@ -68,6 +68,9 @@ Choose a crab and then a spot to stand it, and then spots for its feet, or drag 
 - There's one draft, which is saved and shared between tabs as a game is. Editing it changes no saved game and no link's seabed, and playing never changes it.
 - Undo, Redo and Start over work as in play, with one step for each edit. So Undo's history lasts until the maker reloads or leaves the workshop, and Start over goes back to an empty grid 9 wide, with no title.
 - Every finished seabed, and no other, offers "Change this seabed", which opens the workshop with that answer as the draft. A homemade seabed's title comes along, and any other leaves the box empty. One Undo brings back the earlier draft. A seabed that was solved and then started over isn't finished.
+- A draft is replaced by another seabed only if the maker agreed, or nothing is lost. So "Change this seabed" asks first, unless the latest saved draft, from any tab, has no crab and no title, or is already that seabed with the same title, however it was drawn.
+- The question gives the draft's title, if any, and offers "Keep my draft", which has the focus, and "Replace it". Keeping it, also by Escape, changes nothing. A double click, a double tap or a held key only asks.
+- The question follows another tab's edits. If this tab only finds out about one at "Replace it", it asks again.
 
 The box named Title is empty at first.
 
@@ -144,6 +147,7 @@ The proofs are about the rules behind the page. None says that the page always a
 - A title never has more than 20 characters. That every title within that limit is taken is only tested.
 - Setting the title keeps what was typed, less the spaces at its ends, and changes nothing else. No edit to the drawing changes the title.
 - A refused edit or title changes nothing, and leaves nothing to undo. One Undo takes back an edit that's just been made, Start over, or "Change this seabed".
+- "Change this seabed" costs the draft no crab, leg, ring, rank or title, unless it comes with an agreement to lose that very draft. With one, it always goes ahead. That the page asks just when it should, and that only "Replace it" agrees, are only tested.
 - What's drawn is an answer to the seabed that's made from it. So each list matches its legs, and each ring has the color of the tallest crab there.
 - The verdict asks for two crabs and their legs exactly when they're lacking. Two crabs that it says could go either way really could.
 - When it marks feet, they include every foot that could be another crab's. That it marks only those that hints can't settle is only tested.
@@ -202,4 +206,4 @@ Timed by hand in Chromium, an edit and its verdict took under a tenth of a secon
 
 Unfinished is worked out from the saved games alone, and generates no seabed. Timed by hand, the dialog opened in under a tenth of a second with 30,000 games saved, which nearly fills a browser's storage.
 
-The page uses Stet's look, sortable and its dragging, undo, dialog, toasts, shortcuts and icons. It leaves out extra/zoomable, whose drags and double clicks would compete with placing legs. The browser's own pinch zoom is left on. It also leaves out tooltips, since the line under the seabed explains things to touch users too. The workshop leaves out list_keys, which moves along one list, since its arrows move over a grid.
+The page uses Stet's look, sortable and its dragging, undo, dialog, toasts, shortcuts and icons. It leaves out extra/zoomable, whose drags and double clicks would compete with placing legs. The browser's own pinch zoom is left on. It asks about the draft in an AlertDialog, since `dialog.confirm` takes fixed, plain text, and the title needs its own direction and follows other tabs. It also leaves out tooltips, since the line under the seabed explains things to touch users too. The workshop leaves out list_keys, which moves along one list, since its arrows move over a grid.

@@ -53,7 +53,10 @@ pub fn Bench.make(edit self, move: Move) {
   claim if move == :undo { @made == undone(old @history, start) }
   claim if move == :redo { @made == redone(old @history, start) }
   claim if move == :start_over { @made == Draft() }
-  claim if move is :adopt(other, _) { @made == other }
+  claim if move is :adopt(other, given_up) {
+    @made == if given_up == start or not start.is_lost_to(other) { other } else { start }
+  }
+
   claim if move is :choose(tool) { @made == start and @tool == tool }
 
   // Another seabed costs the maker no crab, leg, ring, rank or title, unless that was agreed to for
@@ -74,7 +77,9 @@ pub fn Bench.make(edit self, move: Move) {
     match move {
       :choose(tool) => @tool = tool
       :choose_spot(at) => if @made.drawn.piece_at(at) is some(:body(crab)) { @tool = :crab(crab) }
-      :adopt(other, _) => (@made, @tool) = (other, :nothing)
+      :adopt(other, given_up) => {
+        if given_up == @made or not @made.is_lost_to(other) { (@made, @tool) = (other, :nothing) }
+      }
       :start_over => (@made, @tool) = (Draft(), :nothing)
       :undo => @history.undo(edit @made)
       :redo => @history.redo(edit @made)

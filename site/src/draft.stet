@@ -27,6 +27,21 @@ pub fn Draft.title(self) -> Title? {
   Title.of(@drawn.title)
 }
 
+// Whether it takes the maker's agreement to put `other` in this draft's place. The order in which
+// legs and rings were drawn makes no difference.
+pub fn Draft.is_lost_to(self, other: Draft) -> Bool {
+  (mine, theirs) = (@drawn, other.drawn)
+  is_blank = mine.stands.is_empty() and mine.title == ""
+  is_same = (mine.size, mine.stands, mine.title) == (theirs.size, theirs.stands, theirs.title)
+    and have_same_items(mine.legs, theirs.legs)
+    and have_same_items(mine.rings, theirs.rings)
+  not is_blank and not is_same
+}
+
+fn have_same_items<T: Equal>(one: [T], other: [T]) -> Bool {
+  one.all(it => other.has(it)) and other.all(it => one.has(it))
+}
+
 pub type Change =
   | stand(Stand)
   | remove(Crab)

@@ -80,3 +80,20 @@ test "whatever a box can hold is taken as a title, unless it's too long" (text: 
   made.apply(:retitle(typed)) catch _ { was_refused = true }
   expect was_refused == (unicode.trim(typed).char_count() > 20)
 }
+
+test "only a blank draft, or the same seabed and title however it was drawn, loses nothing" {
+  pair = the_pair()
+  (drawn, is_lost) = each(
+    (Sketch { size: 12 }, false),
+    (Sketch { ..pair, legs: pair.legs.reversed() }, false),
+    (Sketch { title: "Ebb" }, true),
+    (sketch_of(7, "sky C5"), true),
+    (Sketch { ..pair, title: "Ebb" }, true),
+    (Sketch { ..pair, size: 8 }, true),
+    (Sketch { ..pair, stands: pair.stands.reversed() }, true),
+    (Sketch { ..pair, legs: pair.legs[..2] + pair.legs[3..] }, true),
+    (Sketch { ..pair, rings: [] }, true),
+  )
+
+  expect draft_of(drawn).is_lost_to(draft_of(pair)) == is_lost
+}

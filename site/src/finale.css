@@ -22,6 +22,8 @@
 .lineup svg { display: block; width: 100%; height: auto; }
 
 .row { justify-content: center; row-gap: 0.25rem; }
+.question { display: grid; gap: 1rem; }
+:global(dialog):has(.raised) { margin-top: 1rem; }
 
 @keyframes surface {
   from { opacity: 0; }

@@ -56,11 +56,11 @@ pub fn middle_of(tab: BrowserTab, target: Str) -> Point {
   Point { x: box.x + box.width / 2.0, y: box.y + box.height / 2.0 }
 }
 
-// Taps whatever is at a point of the window.
-pub fn tap_at(tab: BrowserTab, at: Point, times: Int = 1, apart: Duration = 500ms) {
+// Taps whatever is at a point of the window, every half second.
+pub fn tap_at(tab: BrowserTab, at: Point, times: Int = 1) {
   for _ in 0..times {
     tab.finger_down(css(".sea"), at.x, at.y + scrolled(tab))
     tab.finger_up()
-    wait(apart)
+    wait(500ms)
   }
 }

@@ -39,12 +39,17 @@ pub fn open() {
   if not @is_open { router.push("?workshop") }
 }
 
-// Unlike a move, this doesn't depend on the draft that the tab last saw, so it's never dropped.
-pub fn start_from(solved: Tangle, given: Title?) {
+// Returns false, and changes nothing, if the maker has to be asked first. That goes by the latest
+// saved draft, and an agreement holds only for the one that this tab last saw.
+pub fn start_from(solved: Tangle, given: Title?, is_agreed: Bool) -> Bool {
+  given_up = if is_agreed { copy @made } else { none }
   @store.read_again()
-  adopted = answer.as_draft(solved, title: given)
-  make(:adopt(adopted else panic("an answer breaks the workshop's rules"), none))
+  adopted =
+    answer.as_draft(solved, title: given) else panic("an answer breaks the workshop's rules")
+  make(:adopt(adopted, given_up))
+  if @made != adopted { return false }
   open()
+  true
 }
 
 pub fn make(move: Move) {

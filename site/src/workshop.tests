@@ -1,11 +1,10 @@
 import json
-import test_tabs { BrowserTab, css, open_blank_tab, open_tab, wait }
+import test_tabs { BrowserTab, css, open_blank_tab, open_tab }
 import ./helpers { high_tide, pair_code, sketch_of, the_pair }
 import ./page_steps {
   feet_tally, finish_by_hints, leg_count, middle_of, open_phone, scroll_to, scrolled, tap_at,
 }
 import ./place { Place }
-import ./point { Point }
 import ./workshop_steps {
   cell, draw, draw_pair, link_of, marked, saved_draft, set_title, verdict_of,
 }
@@ -33,7 +32,7 @@ test "a finished seabed can be changed, and Undo brings back the earlier draft" 
   games = tab.stored(:local, "progress")
   expect saved_draft(tab) == pair
 
-  tab.click("Change this seabed")
+  for button in ["Change this seabed", "Replace it"] { tab.click(button) }
   expect verdict_of(tab) == "It's fair. One hint needs heights." and leg_count(tab) == 16
   draw(tab, "Ring", "B2")
   expect marked(tab) == "G1 I3 C9"
@@ -59,7 +58,7 @@ test "a homemade seabed's title comes along when it's changed, and the tour's do
 
   go_to_level(tab, "5. Rock, Paper, Pincers")
   finish_by_hints(tab)
-  tab.click("Change this seabed")
+  for button in ["Change this seabed", "Replace it"] { tab.click(button) }
   expect tab.value("Title") == "" and leg_count(tab) == 16
   tab.click("Undo")
   expect tab.value("Title") == "Low Tide" and link_of(tab) == address
@@ -109,21 +108,20 @@ test "a key that's held on Change this seabed only asks" {
   expect is_asking(tab) and is_high_tide_kept(tab)
 }
 
-test "a double tap only asks, even if Replace it comes under the finger" {
-  set_time_limit(120s)
+test "however a phone is Replace it never comes up where a second tap would land" {
+  set_time_limit(5m)
   tab = open_phone("/?seabed=1")
   finish_beside_high_tide(tab)
-  tab.tap("Change this seabed")
-  expect is_high_tide_kept(tab)
-  spot = Point { ..middle_of(tab, "Replace it"), x: tab.bounding_box("Replace it").x + 5.0 }
-  tab.press("escape")
-  scroll_to(tab, middle_of(tab, "Change this seabed").y + scrolled(tab) - spot.y)
+  for top in 0..=480 by 40 {
+    scroll_to(tab, F64(top))
+    pressed = tab.bounding_box("Change this seabed")
+    tap_at(tab, middle_of(tab, "Change this seabed"))
+    expect is_high_tide_kept(tab) and not tab.bounding_box("Replace it").overlaps(pressed)
+    tab.tap("Keep my draft")
+  }
 
-  tap_at(tab, spot, times: 2, apart: 150ms)
-  expect is_asking(tab) and is_high_tide_kept(tab)
-  wait(1s)
-  tap_at(tab, spot)
-  expect tab.address() == "/?workshop"
+  for button in ["Change this seabed", "Replace it"] { tab.tap(button) }
+  expect leg_count(tab) == 8 and scrolled(tab) == 0.0
 }
 
 test "nothing is asked of an empty draft, or of the same seabed with the same title" {
@@ -222,7 +220,7 @@ test "a draft that the tab never heard of is the one that Undo brings back" {
   finish_by_hints(tab)
   unheard = json.encode(sketch_of(8, "rose A1 A4"))
   tab.store(:local, "draft", unheard, is_heard: false)
-  tab.click("Change this seabed")
+  for button in ["Change this seabed", "Replace it"] { tab.click(button) }
   expect leg_count(tab) == 8
   tab.click("Undo")
   expect saved_draft(tab) == unheard
