@@ -1,8 +1,8 @@
 import json
 import test_tabs { BrowserTab, css, open_tab }
-import ./helpers { the_pair }
-import ./page_steps { leg_count, message }
-import ./workshop_steps { cell, draw, draw_pair, saved_draft, set_title, verdict_of }
+import ./helpers { pair_code, the_pair }
+import ./page_steps { leg_count, message, open_phone }
+import ./workshop_steps { cell, draw, draw_pair, link_of, saved_draft, set_title, verdict_of }
 
 with test_tabs
 
@@ -54,6 +54,37 @@ test "leaving the box sets the title, which alone is something to start over fro
   expect tab.value("Title") == "Low Tide"
   tab.click("Undo")
   expect tab.value("Title") == "" and tab.is_disabled("Undo")
+}
+
+test "a title that's still in the box is set by a reload, and by Back" {
+  set_time_limit(120s)
+  tab = open_tab("/?seabed=1")
+  for button in ["Seabeds", "Make a seabed"] { tab.click(button) }
+  draw_pair(tab)
+  tab.type("Title", "Low Tide")
+  tab.reload()
+  expect tab.value("Title") == "Low Tide"
+  expect link_of(tab) == "/?seabed=made-AABMAABvAAB3AAAgAABUAABpAABkAABl.{pair_code}"
+
+  tab.type("Title", "Ebb")
+  tab.back()
+  tab.forward()
+  expect tab.value("Title") == "Ebb"
+}
+
+test "a title that's still in the box is set before a leg that a finger drags" {
+  set_time_limit(120s)
+  tab = open_phone("/?workshop")
+  draw(tab, "Pearl", "B2")
+  tab.type("Title", "Drag")
+  tab.finger_down(cell("B2"), 19.0, 19.0)
+  tab.finger_move(cell("E5"), 19.0, 19.0)
+  tab.finger_up()
+  expect leg_count(tab) == 1
+  tab.tap("Undo")
+  expect leg_count(tab) == 0 and tab.value("Title") == "Drag"
+  tab.tap("Undo")
+  expect tab.value("Title") == "" and tab.count(css("#body-pearl")) == 1
 }
 
 test "a title that's refused as the box is left gives its reason, though the click is a move" {
