@@ -87,6 +87,53 @@ test "a title that's still in the box is set before a leg that a finger drags" {
   expect tab.value("Title") == "" and tab.count(css("#body-pearl")) == 1
 }
 
+// The pair is drawn, Sky is chosen, and there's a step to undo.
+fn open_pair() -> BrowserTab {
+  tab = open_tab("/?seabed=1")
+  tab.store(:local, "draft", json.encode(Sketch { ..the_pair(), size: 8 }))
+  for button in ["Seabeds", "Make a seabed", "Shrink the grid"] { tab.click(button) }
+  draw(tab, "Sky", "")
+  tab
+}
+
+// On some phones, a tap on a button leaves the focus where it was.
+fn press_from_box(tab: BrowserTab, target: Str) { tab.fire_event(target, "click") }
+
+fn pair_titled(title: Str) -> Text { json.encode(Sketch { ..the_pair(), title }) }
+
+test "whatever edit comes next, the title in the box is one step before it" {
+  set_time_limit(120s)
+  tab = open_pair()
+  tab.type("Title", " Ebb ")
+  press_from_box(
+    tab,
+    each(cell("A5"), cell("E7"), "Grow the grid", "Remove Sky", "Make Coral taller", "Start over"),
+  )
+
+  for title in ["Ebb", ""] {
+    tab.click("Undo")
+    expect saved_draft(tab) == pair_titled(title) and tab.value("Title") == title
+  }
+}
+
+type Exit = reload | back | other_address | close | hide | play
+
+test "however the workshop is left, the title in the box is saved" {
+  set_time_limit(120s)
+  tab = open_pair()
+  tab.type("Title", " Ebb ")
+  match each(Exit.all) {
+    :reload => tab.reload()
+    :back => tab.back()
+    :other_address => tab.visit("/?seabed=2")
+    :close => tab.close()
+    :hide => tab.hide()
+    :play => press_from_box(tab, "Play")
+  }
+
+  expect saved_draft(open_tab("/?workshop")) == pair_titled("Ebb")
+}
+
 test "a title that's refused as the box is left gives its reason, though the click is a move" {
   set_time_limit(120s)
   tab = open_tab("/?workshop")
