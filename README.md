@@ -76,7 +76,7 @@ The box named Title is empty at first.
 
 - A title is one line of up to 20 characters, in any language. Spaces of any kind at its ends are dropped before it's counted, and the rest is kept just as it was typed.
 - Characters are counted as Unicode code points. So W, ä, 蟹 and 🦀 are one each. An accent or a vowel sign that's a code point of its own counts too, a flag is two, and a joined emoji is several. What looks like one character can have any number of them, so counting by looks couldn't keep a link under 300 characters.
-- Enter, or leaving the box, sets the title. That's one edit, and has no bearing on the verdict. A longer title is refused with its reason, and the box goes back to the draft's. If the box was left, a toast repeats the reason, since the click that left it may clear the line under the draft.
+- Enter, or leaving the box, sets the title. So does a reload, hiding the tab, leaving the workshop, or any other move, which comes after it. That's one edit, and has no bearing on the verdict. A longer title is refused with its reason, and the box goes back to the draft's. If the box was left, a toast repeats the reason, since the click that left it may clear the line under the draft.
 - While the box has the focus, letters choose no tool, and the keys for Undo and Redo work on its text.
 - A title is shown as plain text, in its own direction and with all its inner spaces. It wraps to fit a phone 390 wide.
 

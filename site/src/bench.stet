@@ -1,4 +1,5 @@
 // What each of the maker's moves does.
+import unicode
 import extra/undo { History }
 import ./draft { Change, Draft }
 import ./grid { Spot }
@@ -8,11 +9,13 @@ import ./sketch { Fault, Piece, Sketch, Stand }
 // What choosing a spot puts there. A crab's tool stands it, and from then on stretches its legs.
 pub type Tool = nothing | crab(Crab) | ring
 
-// `refusal` is a reply to the last move, which lasts until the next.
+// `refusal` is a reply to the last move, which lasts until the next. `typed` is text in the title's
+// box that hasn't been set.
 pub type Bench {
   pub readonly made: Draft,
   pub readonly tool: Tool = :nothing,
   pub readonly refusal: Fault? = none,
+  pub readonly typed: Text? = none,
   pub readonly history: History<Draft> = History<Draft>.new(),
 }
   claim @history.max_steps > 0
@@ -23,6 +26,49 @@ pub fn Bench.new(take made: Draft) -> Bench {
   Bench { made }
 }
 
+pub fn Bench.box_text(self) -> Text { @typed else @made.drawn.title }
+
+pub fn Bench.type_title(edit self, take text: Text) {
+  claim identical(self, Bench { ..old self, typed: old text })
+
+  @typed = text
+}
+
+pub fn Bench.reset_box(edit self) { @typed = none }
+
+// Makes the text in the box the draft's title, if it fits.
+fn Bench.set_title(edit self) {
+  spec start = old @made
+  spec wanted = Sketch { ..start.drawn, title: unicode.trim((old self).box_text()) }
+
+  claim if wanted.is_lawful() {
+    @made.drawn == wanted and @typed is none and @tool == old @tool
+  } else {
+    identical(self, old self)
+  }
+
+  // That's one step for Undo.
+  claim if @made == start {
+    identical(@history, old @history)
+  } else {
+    undone(@history, @made) == start
+  }
+
+  text = copy @typed else return
+  before = copy @made
+  @made.apply(:retitle(text)) catch _ { return }
+  @typed = none
+  if @made != before { @history.record(before) }
+}
+
+// If another tab has edited the draft, Undo here would erase its edits, so the history goes. What's
+// being typed stays.
+pub fn Bench.catch_up(edit self, saved: Draft) {
+  claim @made == saved and @typed == old @typed
+
+  if saved != @made { self = Bench { made: saved, typed: @typed } }
+}
+
 // `given_up` is the draft that the maker has agreed to lose, if any.
 pub type Move =
   | choose(Tool)
@@ -30,13 +76,16 @@ pub type Move =
   | drop_leg(Crab, foot: Spot)
   | erase(Spot)
   | change(Change)
+  | set_title
   | adopt(Draft, given_up: Draft?)
   | start_over
   | undo
   | redo
 
+// Every move begins by setting the title, which is a step of its own.
 pub fn Bench.make(edit self, move: Move) {
-  spec start = old @made
+  spec ready = with_title_set(old self)
+  spec start = ready.made
 
   // A refused move leaves nothing new to undo.
   claim if @refusal is not none { @made == start and @tool == old @tool }
@@ -44,14 +93,14 @@ pub fn Bench.make(edit self, move: Move) {
   // Each edit is one step for Undo, and nothing else is.
   claim if move is not (:undo | :redo) {
     if @made == start {
-      identical(@history, old @history)
+      identical(@history, ready.history)
     } else {
       undone(@history, @made) == start
     }
   }
 
-  claim if move == :undo { @made == undone(old @history, start) }
-  claim if move == :redo { @made == redone(old @history, start) }
+  claim if move == :undo { @made == undone(ready.history, start) }
+  claim if move == :redo { @made == redone(ready.history, start) }
   claim if move == :start_over { @made == Draft() }
   claim if move is :adopt(other, given_up) {
     @made == if given_up == start or not start.is_lost_to(other) { other } else { start }
@@ -64,11 +113,13 @@ pub fn Bench.make(edit self, move: Move) {
   claim if move is :adopt(_, given_up) and given_up != start { is_all_in(start.drawn, @made.drawn) }
 
   // An edit is made if it keeps the rules, and is otherwise refused with a rule that it breaks.
-  claim if (old self).asked_for(move) is some(change) {
+  claim if ready.asked_for(move) is some(change) {
     @refusal == draft.changed(start.drawn, change).fault()
       and (@refusal is not none or @made.drawn == draft.changed(start.drawn, change))
   }
 
+  @set_title()
+  if move is :change(:retitle(_)) { @typed = none }
   before = copy @made
   @refusal = none
   if @asked_for(move) is some(change) {
@@ -83,11 +134,17 @@ pub fn Bench.make(edit self, move: Move) {
       :start_over => (@made, @tool) = (Draft(), :nothing)
       :undo => @history.undo(edit @made)
       :redo => @history.redo(edit @made)
-      :drop_leg(_, _) | :erase(_) | :change(_) => {}
+      :drop_leg(_, _) | :erase(_) | :change(_) | :set_title => {}
     }
   }
 
   if move is not (:undo | :redo) and @made != before { @history.record(before) }
+}
+
+spec fn with_title_set(bench: Bench) -> Bench {
+  var later = copy bench
+  later.set_title()
+  later
 }
 
 spec fn is_all_in(earlier: Sketch, later: Sketch) -> Bool {

@@ -32,7 +32,16 @@ tested claim @saved == @made
 task tidy_up {
   run while not @is_open
 
+  finish_typing()
   @current = Bench(@saved)
+}
+
+// The box hears nothing of a reload, and a phone may drop a hidden tab without a word.
+task finish_typing_in_time {
+  loop {
+    await Window.wait_for(["pagehide", "visibilitychange"])
+    finish_typing()
+  }
 }
 
 pub fn open() {
@@ -58,10 +67,16 @@ pub fn make(move: Move) {
   // This tab may not have heard of another's edits. If it catches up now, the move is dropped,
   // since it was meant for the draft that the maker saw.
   @store.read_again()
-  if @made != before { return }
+  if @made != before { return @current.reset_box() }
 
   @current.make(move)
   if @made != before { @store.set(@drawn) }
+}
+
+pub fn type_title(text: Str) { @current.type_title(text) }
+
+pub fn finish_typing() {
+  if @current.typed is not none { make(:set_title) }
 }
 
 // A key that's held counts as one press, unless it's for Undo or Redo.
@@ -69,7 +84,4 @@ pub fn make_by_key(move: Move, key: KeyEvent) {
   if not key.repeat or move is :undo | :redo { make(move) }
 }
 
-// If another tab has edited the draft, Undo here would erase its edits, so the history goes.
-fn catch_up() {
-  if @saved != @made { @current = Bench(@saved) }
-}
+fn catch_up() { @current.catch_up(@saved) }

@@ -112,7 +112,8 @@ view TitleBox() {
     <input
       dir="auto"
       autocomplete="off"
-      value={workshop.drawn.title}
+      value={workshop.current.box_text()}
+      on.input={workshop.type_title(value)}
       on.change={workshop.make(:change(:retitle(value)))}
       on.blur={keep_reason_in_sight()}
     />
