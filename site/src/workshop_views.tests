@@ -1,7 +1,7 @@
 import json
 import test_tabs { BrowserTab, css, open_tab }
 import ./helpers { pair_code, the_pair }
-import ./page_steps { leg_count, message, open_phone }
+import ./page_steps { heading, leg_count, message, middle_of, open_phone, scroll_to, tap_at }
 import ./workshop_steps { cell, draw, draw_pair, link_of, saved_draft, set_title, verdict_of }
 
 with test_tabs
@@ -141,6 +141,37 @@ test "a title that's refused as the box is left gives its reason, though the cli
   tab.type("Title", "Rock, Paper, Pincers!")
   tab.click(cell("A3"))
   expect leg_count(tab) == 1 and tab.value("Title") == "" and tab.is_visible(too_long)
+}
+
+fn reason_by_box(tab: BrowserTab) -> List<Text> { tab.texts(css(".title-box small")) }
+
+fn expect_too_long(tab: BrowserTab) {
+  expect tab.value("Title") == "Rock, Paper, Pincers!" and reason_by_box(tab) == [too_long]
+  expect tab.is_disabled("Play") and tab.is_disabled("Copy link")
+  expect not tab.is_visible("The link") and tab.count(css(".toast")) == 0
+}
+
+test "a title that's too long stays to be shortened, and until then there's no link" {
+  set_time_limit(120s)
+  tab = open_phone("/?workshop")
+  tab.store(:local, "draft", pair_titled("Low Tide"))
+  scroll_to(tab, 200.0)
+  tab.type("Title", "Rock, Paper, Pincers!")
+  tap_at(tab, middle_of(tab, "Copy link"))
+  expect tab.copied() is none
+  expect_too_long(tab)
+  tab.tap("Grow the grid")
+  expect_too_long(tab)
+
+  for key in ["end", "backspace"] { tab.press_in("Title", key) }
+  expect reason_by_box(tab).is_empty() and tab.is_visible("The link")
+  friend = open_tab(link_of(tab) else panic("it has a link"), browser: "friend")
+  expect heading(friend)[1] == "Rock, Paper, Pincers"
+  tab.tap("Undo")
+  expect tab.value("Title") == "Low Tide" and tab.is_visible("8 wide")
+  tab.type("Title", "Rock, Paper, Pincers!")
+  tab.reload()
+  expect tab.value("Title") == "Low Tide"
 }
 
 test "two tabs share the title, and one that missed the other's edit drops its own" {
