@@ -2,6 +2,8 @@ import json
 import test_tabs { BrowserTab, css, open_tab }
 import ./helpers { pair_code, the_pair }
 import ./page_steps { heading, leg_count, message, middle_of, open_phone, scroll_to, tap_at }
+import ./place { Place }
+import ./titles { Title }
 import ./workshop_steps { cell, draw, draw_pair, link_of, saved_draft, set_title, verdict_of }
 
 with test_tabs
@@ -172,6 +174,64 @@ test "a title that's too long stays to be shortened, and until then there's no l
   tab.type("Title", "Rock, Paper, Pincers!")
   tab.reload()
   expect tab.value("Title") == "Low Tide"
+}
+
+test "text that's too long outlasts all but Undo, Redo, Start over and leaving" {
+  set_time_limit(5m)
+  tab = open_pair()
+  for title in ["Low Tide", "Ebb"] { set_title(tab, title) }
+  tab.click("Undo")
+  tab.type("Title", "Rock, Paper, Pincers!")
+  (step, box) = each<(Text, Text?)>(
+    ("enter", none),
+    ("tab", none),
+    ("hide", none),
+    ("another tab", none),
+    ("Make Coral taller", none),
+    ("Shrink the grid", none),
+    (css(".palette button", text: "Ring"), none),
+    ("Undo", ""),
+    ("Redo", "Ebb"),
+    ("Start over", ""),
+    ("back", "Low Tide"),
+  )
+  match step {
+    "enter" | "tab" => tab.press(step)
+    "hide" => {
+      tab.hide()
+      tab.show()
+    }
+    "back" => {
+      tab.back()
+      tab.forward()
+    }
+    "another tab" => open_tab("/?workshop").click("Grow the grid")
+    else => tab.click(step)
+  }
+
+  if box is some(title) {
+    expect tab.value("Title") == title and reason_by_box(tab).is_empty()
+  } else {
+    expect_too_long(tab)
+    expect open_tab("/?workshop").value("Title") == "Low Tide"
+  }
+}
+
+test "at any length, the link has the title that's in the box, or there's no link" {
+  set_time_limit(5m)
+  (letter, length) = (each("W", "🦀"), each(0, 1, 20, 21, 40))
+  tab = open_pair()
+  set_title(tab, "Low Tide")
+  tab.type("Title", " {letter.repeat(length)} ")
+  expect tab.is_enabled("Play") == (length <= 20) and tab.is_enabled("Copy link") == (length <= 20)
+  expect tab.is_visible("The link") == (length <= 20)
+  if length > 20 { return }
+
+  id = Place.homemade(pair_code).link_id(Title.of(letter.repeat(length)))
+  press_from_box(tab, "Copy link")
+  expect tab.copied() == tab.value("The link") and tab.value("The link").ends_with("?seabed={id}")
+  press_from_box(tab, "Play")
+  expect tab.address() == "/?seabed={id}"
 }
 
 test "two tabs share the title, and one that missed the other's edit drops its own" {
