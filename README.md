@@ -76,7 +76,9 @@ The box named Title is empty at first.
 
 - A title is one line of up to 20 characters, in any language. Spaces of any kind at its ends are dropped before it's counted, and the rest is kept just as it was typed.
 - Characters are counted as Unicode code points. So W, ä, 蟹 and 🦀 are one each. An accent or a vowel sign that's a code point of its own counts too, a flag is two, and a joined emoji is several. What looks like one character can have any number of them, so counting by looks couldn't keep a link under 300 characters.
-- Enter, or leaving the box, sets the title. So does a reload, hiding the tab, leaving the workshop, or any other move, which comes after it. That's one edit, and has no bearing on the verdict. A longer title is refused with its reason, and the box goes back to the draft's. If the box was left, a toast repeats the reason, since the click that left it may clear the line under the draft.
+- Enter, or leaving the box, sets the title. So does a reload, hiding the tab, leaving the workshop, or any other move, which comes after it. That's one edit, and has no bearing on the verdict.
+- Text that's too long stays in the box, with the reason beside it. Meanwhile Play and Copy link are disabled, no link is shown, the draft keeps its title, and drawing goes on. Undo, Redo, Start over, a reload and leaving the workshop do their usual work, and put the draft's title back in the box.
+- Another tab's edit leaves what's being typed in the box. If this tab only finds out about that edit as it sets the title, the title is dropped, like any move.
 - While the box has the focus, letters choose no tool, and the keys for Undo and Redo work on its text.
 - A title is shown as plain text, in its own direction and with all its inner spaces. It wraps to fit a phone 390 wide.
 
@@ -89,6 +91,7 @@ After each edit, without a wait, the workshop says the first of these that appli
 
 Only a fair draft offers Play and Copy link.
 
+- Their link has the title that's in the box.
 - The link holds the whole seabed and its title, in under 300 characters after the site's address, and needs nothing saved.
 - It holds only what a player sees. Drafts with the same grid, bodies, lists, feet, rings and title have the same link, however they were drawn. A draft with no title has the link that it had before there were titles.
 - It opens with its title, under a caption such as "Homemade, 2 crabs", or with no title as "Homemade", under "2 crabs". The title is always the link's own, whatever is saved.

@@ -5,6 +5,7 @@ import ./draft { Change, Draft }
 import ./grid { Spot }
 import ./seabed { Crab }
 import ./sketch { Fault, Piece, Sketch, Stand }
+import ./titles { Title }
 
 // What choosing a spot puts there. A crab's tool stands it, and from then on stretches its legs.
 pub type Tool = nothing | crab(Crab) | ring
@@ -27,6 +28,16 @@ pub fn Bench.new(take made: Draft) -> Bench {
 }
 
 pub fn Bench.box_text(self) -> Text { @typed else @made.drawn.title }
+
+// Why the text in the box can't be the title.
+pub fn Bench.box_fault(self) -> Fault? { draft.changed(@made.drawn, :retitle(try @typed)).fault() }
+
+// The title for a link, which is the box's even before it's set.
+pub fn Bench.box_title(self) -> Title? {
+  claim if @box_fault() is none { (result else "") == unicode.trim(@box_text()) }
+
+  Title.of(unicode.trim(@box_text()))
+}
 
 pub fn Bench.type_title(edit self, take text: Text) {
   claim identical(self, Bench { ..old self, typed: old text })
@@ -112,6 +123,17 @@ pub fn Bench.make(edit self, move: Move) {
   // this very draft.
   claim if move is :adopt(_, given_up) and given_up != start { is_all_in(start.drawn, @made.drawn) }
 
+  // No move but these loses what's in the box, or sets a title that doesn't fit.
+  claim if move is :undo | :redo | :start_over {
+    @box_text() == @made.drawn.title
+  } else if move is not (:adopt(_, _) | :change(:retitle(_))) {
+    if (old self).box_fault() is none {
+      @made.drawn.title == unicode.trim((old self).box_text())
+    } else {
+      @typed == old @typed and @made.drawn.title == old @made.drawn.title
+    }
+  }
+
   // An edit is made if it keeps the rules, and is otherwise refused with a rule that it breaks.
   claim if ready.asked_for(move) is some(change) {
     @refusal == draft.changed(start.drawn, change).fault()
@@ -119,7 +141,7 @@ pub fn Bench.make(edit self, move: Move) {
   }
 
   @set_title()
-  if move is :change(:retitle(_)) { @typed = none }
+  if move is :undo | :redo | :start_over { @reset_box() }
   before = copy @made
   @refusal = none
   if @asked_for(move) is some(change) {

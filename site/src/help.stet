@@ -75,7 +75,7 @@ view WorkshopHelp() {
   </ol>
   <p>
     "To name your seabed, type up to 20 characters in the Title box, and press Enter or leave the "
-    "box. Whoever opens your link sees that title."
+    "box. Whoever opens your link sees that title. There's no link while it's too long."
   </p>
   <p class="wide-only">
     "On the grid, the arrow keys move, Enter or Space chooses the spot, and Delete removes what's there."

@@ -19,9 +19,11 @@ pub view VerdictCard() {
 }
 
 view Sharing(at: Place) {
+  live title = workshop.current.box_title()
+  live is_too_long = workshop.box_fault is not none
+
   // The site may be served from any folder.
-  live address =
-    "{window.origin}{router.url.cut('?').0}{game.address_of(at, given: workshop.title)}"
+  live address = "{window.origin}{router.url.cut('?').0}{game.address_of(at, given: @title)}"
 
   action copy_link() {
     skip if running
@@ -37,10 +39,12 @@ view Sharing(at: Place) {
   }
 
   <div class="sharing">
-    <button class="primary" on.click={game.go_to(at, given: workshop.title)}>
+    <button class="primary" disabled={@is_too_long} on.click={game.go_to(at, given: @title)}>
       <Icon name={icons.play}/>"Play"
     </button>
-    <button on.click={copy_link()}><Icon name={icons.link}/>"Copy link"</button>
-    <input readonly aria-label="The link" value={@address}/>
+    <button disabled={@is_too_long} on.click={copy_link()}>
+      <Icon name={icons.link}/>"Copy link"
+    </button>
+    if not @is_too_long { <input readonly aria-label="The link" value={@address}/> }
   </div>
 }

@@ -18,6 +18,7 @@ pub var current = Bench(@saved)
 live made = @current.made
 pub live drawn = @made.drawn
 pub live title = @made.title()
+pub live box_fault = @current.box_fault()
 pub live tangle = answer.of(@made)
 pub live fairness = verdict.on(answer.of(@made))
 pub live unsettled: List<Spot> = if @fairness is :unsettled(feet) { feet } else { [] }
@@ -36,10 +37,19 @@ task tidy_up {
   @current = Bench(@saved)
 }
 
-// The box hears nothing of a reload, and a phone may drop a hidden tab without a word.
-task finish_typing_in_time {
+// The box hears nothing of a reload, or of a visit to another site, from which Back may return.
+task leave_with_the_page {
   loop {
-    await Window.wait_for(["pagehide", "visibilitychange"])
+    await Window.wait_for(["pagehide"])
+    finish_typing()
+    @current.reset_box()
+  }
+}
+
+// A phone may drop a hidden tab without a word.
+task save_when_hidden {
+  loop {
+    await Window.wait_for(["visibilitychange"])
     finish_typing()
   }
 }
@@ -65,9 +75,12 @@ pub fn make(move: Move) {
   before = copy @made
 
   // This tab may not have heard of another's edits. If it catches up now, the move is dropped,
-  // since it was meant for the draft that the maker saw.
+  // since it was meant for the draft that the maker saw. So is the title that it would have set.
   @store.read_again()
-  if @made != before { return @current.reset_box() }
+  if @made != before {
+    if @box_fault is none { @current.reset_box() }
+    return
+  }
 
   @current.make(move)
   if @made != before { @store.set(@drawn) }

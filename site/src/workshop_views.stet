@@ -1,6 +1,5 @@
 // The workshop's screen, and everything that's beside the draft.
 import icons { Icon }
-import widgets/toasts
 import ./art { Shell }
 import ./bench { Tool }
 import ./drawing_board { DrawingBoard }
@@ -100,22 +99,22 @@ view RemoveButton() {
 }
 
 view TitleBox() {
-  // The click that leaves the box may be a move, which would clear the reason before it's read.
-  fn keep_reason_in_sight() {
-    if workshop.current.refusal is some(:wrong_title(_)) {
-      toasts.show(workshop_words.status(workshop.current))
+  <div class="title-box">
+    <label>
+      "Title"
+      <input
+        dir="auto"
+        autocomplete="off"
+        aria-invalid={workshop.box_fault is not none}
+        aria-describedby={if workshop.box_fault is not none { "title-reason" }}
+        value={workshop.current.box_text()}
+        on.input={workshop.type_title(value)}
+        on.keydown={if event.key == "Enter" { workshop.finish_typing() }}
+        on.blur={workshop.finish_typing()}
+      />
+    </label>
+    if workshop.box_fault is some(fault) {
+      <small id="title-reason" role="alert">{workshop_words.refusal(fault, workshop.drawn)}</small>
     }
-  }
-
-  <label class="title-box">
-    "Title"
-    <input
-      dir="auto"
-      autocomplete="off"
-      value={workshop.current.box_text()}
-      on.input={workshop.type_title(value)}
-      on.change={workshop.make(:change(:retitle(value)))}
-      on.blur={keep_reason_in_sight()}
-    />
-  </label>
+  </div>
 }

@@ -1,7 +1,7 @@
 import json
 import test_tabs { BrowserTab, css, open_tab }
 import ./helpers { pair_code, the_pair }
-import ./page_steps { heading, leg_count, message, middle_of, open_phone, scroll_to, tap_at }
+import ./page_steps { heading, leg_count, middle_of, open_phone, scroll_to, tap_at }
 import ./place { Place }
 import ./titles { Title }
 import ./workshop_steps { cell, draw, draw_pair, link_of, saved_draft, set_title, verdict_of }
@@ -30,7 +30,7 @@ test "each title is one step for Undo, a refused one is none, and Start over cle
   draw_pair(tab)
   set_title(tab, "Low Tide")
   set_title(tab, "Rock, Paper, Pincers!")
-  expect message(tab) == too_long and tab.value("Title") == "Low Tide"
+  expect_too_long(tab)
   set_title(tab, "Rock, Paper, Pincers")
   expect tab.value("Title") == "Rock, Paper, Pincers" and chosen_tool(tab) == ["Ring"]
   expect tab.count(css(".notice")) == 0
@@ -136,13 +136,14 @@ test "however the workshop is left, the title in the box is saved" {
   expect saved_draft(open_tab("/?workshop")) == pair_titled("Ebb")
 }
 
-test "a title that's refused as the box is left gives its reason, though the click is a move" {
+test "drawing goes on while the title is too long, and the reason stays by the box" {
   set_time_limit(120s)
   tab = open_tab("/?workshop")
   draw(tab, "Coral", "A1")
   tab.type("Title", "Rock, Paper, Pincers!")
   tab.click(cell("A3"))
-  expect leg_count(tab) == 1 and tab.value("Title") == "" and tab.is_visible(too_long)
+  expect leg_count(tab) == 1 and tab.value("Title") == "Rock, Paper, Pincers!"
+  expect reason_by_box(tab) == [too_long] and open_tab("/?workshop").value("Title") == ""
 }
 
 fn reason_by_box(tab: BrowserTab) -> List<Text> { tab.texts(css(".title-box small")) }

@@ -32,7 +32,7 @@ pub fn sum_up(fairness: Verdict) -> Text {
 }
 
 // `drawn` is the draft as it still is, without the edit that was refused.
-fn refusal(fault: Fault, drawn: Sketch) -> Text {
+pub fn refusal(fault: Fault, drawn: Sketch) -> Text {
   match fault {
     :wrong_size => "The grid has to be {min_size} to {max_size} wide."
     :wrong_title(characters) =>
