@@ -1,5 +1,5 @@
-import test_tabs { css, open_tab }
-import ./page_steps { give, message, place_first_seabed, ranking }
+import test_tabs { BrowserTab, css, open_tab }
+import ./page_steps { finish_by_hints, give, message, place_first_seabed, ranking }
 
 with test_tabs
 
@@ -47,4 +47,30 @@ test "two rings that say the same thing are listed once" {
   give(tab, "rose", "K8 H12")
   expect tab.texts(css(".fact")) == ["over Rose"]
   expect tab.texts(css(".tally strong")) == ["4 of 34", "2 of 7"]
+}
+
+fn announced(tab: BrowserTab) -> Text { tab.texts(css(".heights [aria-live]")).join("") }
+
+fn drag_row(tab: BrowserTab, crab: Str, to: Str) {
+  tab.point_at(css(".rank.crab-{crab}"), 100.0, 20.0)
+  tab.pointer_down()
+  for y in [15.0, 25.0] { tab.point_at(css(".rank.crab-{to}"), 100.0, y) }
+}
+
+test "Amber can't be lifted on the finished fifth seabed, and can after an Undo" {
+  set_time_limit(120s)
+  tab = open_tab("/?seabed=5")
+  finish_by_hints(tab)
+  expect ranking(tab) == ["Amber", "Sky", "Kelp", "Coral"] and not tab.is_visible("Move Amber")
+
+  tab.click("Undo")
+  expect ranking(tab) == ["Sky", "Kelp", "Coral", "Amber"]
+  tab.focus("Move Amber")
+  for key in ["space", "up", "space"] { tab.press(key) }
+  expect ranking(tab) == ["Sky", "Kelp", "Amber", "Coral"]
+  expect announced(tab).starts_with("Dropped Amber, 3 of 4")
+  drag_row(tab, "amber", to: "kelp")
+  tab.pointer_up()
+  expect ranking(tab) == ["Sky", "Amber", "Kelp", "Coral"]
+  expect announced(tab).starts_with("Dropped Amber, 2 of 4")
 }
