@@ -1,4 +1,4 @@
-import test_tabs { BrowserTab, css, open_tab }
+import test_tabs { BrowserTab, css, open_tab, wait }
 import ./page_steps { finish_by_hints, give, message, place_first_seabed, ranking }
 
 with test_tabs
@@ -73,4 +73,29 @@ test "Amber can't be lifted on the finished fifth seabed, and can after an Undo"
   tab.pointer_up()
   expect ranking(tab) == ["Sky", "Amber", "Kelp", "Coral"]
   expect announced(tab).starts_with("Dropped Amber, 2 of 4")
+}
+
+test "no part of a finished ranking takes a key, a drag or a finger, or announces anything" {
+  set_time_limit(120s)
+  tab = open_tab("/?seabed=1")
+  tab.set_frame_rate(4)
+  finish_by_hints(tab)
+  if each(false, true) { tab.reload() }
+  before = tab.bounding_boxes(css(".rank"))
+
+  for (crab, other) in [("sky", "coral"), ("coral", "sky")] {
+    drag_row(tab, crab, to: other)
+    expect tab.bounding_boxes(css(".rank")) == before and announced(tab) == ""
+    tab.pointer_up()
+    for x in [20.0, 150.0, 335.0] {
+      tab.finger_down(css(".ranking > li:has(.crab-{crab})"), x, 20.0)
+      wait(1s)
+      tab.finger_up()
+      expect tab.bounding_boxes(css(".rank")) == before and announced(tab) == ""
+    }
+  }
+
+  tab.focus("Change this seabed")
+  tab.press("tab")
+  expect tab.is_focused("Undo") and ranking(tab) == ["Sky", "Coral"]
 }
