@@ -29,6 +29,7 @@ Where the brief is silent, the page decides as follows.
 - While a crab is chosen, choosing a foot never costs another crab a leg unless the chosen crab gets that foot. A refused leg changes no leg and no rank.
 - Choosing one of the chosen crab's own feet lifts that leg. With no crab chosen, choosing any owned foot lifts its leg.
 - A hint is always true, and no move changes the seabed. A finished seabed takes no move but Undo, Redo and Start over.
+- A finished seabed's ranking offers no way to lift a crab, and announces no move. It works again once the seabed is unfinished.
 - Redo works whenever there's something to redo, by button and by key.
 - Start over doesn't ask first. Undo takes it back until the player reloads or leaves the seabed.
 - A key that's held counts as one press: H, a crab's letter, and Enter or Space on Hint, a crab or a foot. Two separate presses of H show a hint and then make its move, however quickly they come. The keys for Undo and Redo repeat.

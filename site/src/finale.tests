@@ -30,7 +30,7 @@ test "a finished tangle can be looked at, but not spoiled" {
   solve_first_seabed(tab)
   tab.click("See the tangle")
   tab.click(foot("A3"))
-  tab.click("Make Coral taller")
+  expect not tab.is_visible("Make Coral taller")
   expect leg_count(tab) == 8 and ranking(tab) == ["Sky", "Coral"]
   tab.click("Watch them go")
   expect tab.count(css(".walker")) == 2

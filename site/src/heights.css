@@ -11,6 +11,10 @@ h3 small { color: var(--mist); font: 0.8rem var(--font-sans); }
   background: #17505c;
 }
 
+/* It leaves room for the handle and the arrow, so that nothing shifts as they go. */
+.fixed { margin: 0; padding: 0; list-style: none; }
+.heights .fixed > li { padding-inline: 2.6rem 2.95rem; }
+
 .rank { display: flex; flex: 1; align-items: center; gap: 0.6rem; }
 .rank > svg { flex: none; width: 3.1rem; height: 2.65rem; }
 .about { display: flex; flex: 1; flex-wrap: wrap; align-items: center; gap: 0 0.5rem; }

@@ -6,6 +6,8 @@ import ./judge { Crossing }
 import ./seabed { Crab }
 import ./tangle { Tangle }
 
+const label = "The crabs, tallest first"
+
 pub view Heights(attempt: Tangle, is_fixed: Bool = false, on.rank: (Crab, Int)) {
   live crossings = judge.crossings(attempt.legs, attempt.seabed.marks)
 
@@ -14,28 +16,39 @@ pub view Heights(attempt: Tangle, is_fixed: Bool = false, on.rank: (Crab, Int)) 
       "Tallest first "
       if not is_fixed { <small>"Drag them into order"</small> }
     </h3>
-    <Sortable
-      class="ranking"
-      items={attempt.ranking}
-      id={crab => crab}
-      name={crab => crab.label}
-      label="The crabs, tallest first"
-      on.move={on.rank((value.id, value.to.index))}
-    >
-      view row(crab) {
-        <Row
-          crab={crab}
-          attempt={attempt}
-          crossings={@crossings}
-          is_fixed={is_fixed}
-          on.rank={on.rank((crab, value))}
-        />
-      }
-    </Sortable>
+    if is_fixed {
+      <ol class="ranking fixed" aria-label={label}>
+        for crab in attempt.ranking key crab {
+          <li><Row crab={crab} attempt={attempt} crossings={@crossings}></Row></li>
+        }
+      </ol>
+    } else {
+      <Sortable
+        class="ranking"
+        items={attempt.ranking}
+        id={crab => crab}
+        name={crab => crab.label}
+        label={label}
+        on.move={on.rank((value.id, value.to.index))}
+      >
+        view row(crab) {
+          <Row crab={crab} attempt={attempt} crossings={@crossings}>
+            <button
+              class="ghost icon"
+              aria-label="Make {crab.label} taller"
+              aria-disabled={attempt.rank_of(crab) == 0}
+              on.click={on.rank((crab, attempt.rank_of(crab) - 1))}
+            >
+              <Icon name={icons.chevron_up}/>
+            </button>
+          </Row>
+        }
+      </Sortable>
+    }
   </section>
 }
 
-view Row(crab: Crab, attempt: Tangle, crossings: [Crossing], is_fixed: Bool, on.rank: Int) {
+view Row(crab: Crab, attempt: Tangle, crossings: [Crossing], children: view()) {
   live place = attempt.rank_of(crab)
 
   <div class="rank crab-{crab.name}">
@@ -55,13 +68,6 @@ view Row(crab: Crab, attempt: Tangle, crossings: [Crossing], is_fixed: Bool, on.
         </small>
       }
     </div>
-    <button
-      class="ghost icon"
-      aria-label="Make {crab.label} taller"
-      aria-disabled={@place == 0 or is_fixed}
-      on.click={on.rank(@place - 1)}
-    >
-      <Icon name={icons.chevron_up}/>
-    </button>
+    children()
   </div>
 }

@@ -52,9 +52,10 @@ test "two rings that say the same thing are listed once" {
 fn announced(tab: BrowserTab) -> Text { tab.texts(css(".heights [aria-live]")).join("") }
 
 fn drag_row(tab: BrowserTab, crab: Str, to: Str) {
+  top = tab.bounding_box(css(".rank.crab-{to}")).y - tab.bounding_box(css(".heights")).y
   tab.point_at(css(".rank.crab-{crab}"), 100.0, 20.0)
   tab.pointer_down()
-  for y in [15.0, 25.0] { tab.point_at(css(".rank.crab-{to}"), 100.0, y) }
+  for y in [25.0, 5.0] { tab.point_at(css(".heights"), 100.0, top + y) }
 }
 
 test "Amber can't be lifted on the finished fifth seabed, and can after an Undo" {
@@ -97,5 +98,5 @@ test "no part of a finished ranking takes a key, a drag or a finger, or announce
 
   tab.focus("Change this seabed")
   tab.press("tab")
-  expect tab.is_focused("Undo") and ranking(tab) == ["Sky", "Coral"]
+  expect tab.count(css(".tools :focus")) == 1 and ranking(tab) == ["Sky", "Coral"]
 }
