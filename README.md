@@ -70,7 +70,7 @@ Choose a crab and then a spot to stand it, and then spots for its feet, or drag 
 - Undo, Redo and Start over work as in play, with one step for each edit. So Undo's history lasts until the maker reloads or leaves the workshop, and Start over goes back to an empty grid 9 wide, with no title.
 - Every finished seabed, and no other, offers "Change this seabed", which opens the workshop with that answer as the draft. A homemade seabed's title comes along, and any other leaves the box empty. One Undo brings back the earlier draft. A seabed that was solved and then started over isn't finished.
 - A draft is replaced by another seabed only if the maker agreed, or nothing is lost. So "Change this seabed" asks first, unless the latest saved draft, from any tab, has no crab and no title, or is already that seabed with the same title, however it was drawn.
-- The question gives the draft's title, if any, and offers "Keep my draft", which has the focus, and "Replace it". Keeping it, also by Escape, changes nothing. A double click, a double tap or a held key only asks.
+- The question gives the draft's title, if any, and offers "Keep my draft", which has the focus, and "Replace it". Keeping it, also by Escape, changes nothing. A double click, a double tap or a held key only asks. If the press was in the window's lower half, the question opens at the top, so that "Replace it" isn't under the finger.
 - The question follows another tab's edits. If this tab only finds out about one at "Replace it", it asks again.
 
 The box named Title is empty at first.
@@ -99,6 +99,14 @@ Only a fair draft offers Play and Copy link.
 - It has no leg placed at first, and plays like any seabed. Next seabed leads to the Reef.
 - Whatever a link holds, a seabed that opens has exactly one answer. For a link from the workshop, it's the one that the maker drew.
 - A link that's cut short, breaks the limits or holds an unfair seabed is a broken link. So is one that spells a seabed in any way but the workshop's, so that no seabed has two saved games. The same goes for its title, so a link that's cut short never opens with part of one.
+
+## Limits
+
+- A crash may lose the last minute's moves.
+- A damaged save starts afresh.
+- A stalled connection can hold up a wild seabed.
+- A title can be invisible.
+- Phones are laid out for upright use, from 360 wide.
 
 ## What's proved
 
@@ -150,7 +158,9 @@ The proofs are about the rules behind the page. None says that the page always a
 - An edit to the drawing is refused exactly when it would break one of those rules, and the reason is one that it would break. Otherwise it does what it says. A new crab is shortest, a removed one takes its legs along, and lifting or removing takes only the rings whose crossings went.
 - A title never has more than 20 characters. That every title within that limit is taken is only tested.
 - Setting the title keeps what was typed, less the spaces at its ends, and changes nothing else. No edit to the drawing changes the title.
-- A refused edit or title changes nothing, and leaves nothing to undo. One Undo takes back an edit that's just been made, Start over, or "Change this seabed".
+- Every move first sets a title in the box that fits, as a step of its own for Undo. Text that doesn't fit is never set, and no edit to the drawing takes it from the box. Undo, Redo and Start over leave the draft's title there.
+- While the box's text fits, it's the title that Play and Copy link are handed, less the spaces at its ends. That they use it, and are disabled otherwise, is only tested.
+- Beyond setting that title, a refused edit changes nothing, and leaves nothing to undo. One Undo takes back an edit that's just been made, Start over, or "Change this seabed".
 - "Change this seabed" costs the draft no crab, leg, ring, rank or title, unless it comes with an agreement to lose that very draft. With one, it always goes ahead. That the page asks just when it should, and that only "Replace it" agrees, are only tested.
 - What's drawn is an answer to the seabed that's made from it. So each list matches its legs, and each ring has the color of the tallest crab there.
 - The verdict asks for two crabs and their legs exactly when they're lacking. Two crabs that it says could go either way really could.
@@ -183,6 +193,8 @@ The proofs are about the rules behind the page. None says that the page always a
 - Addresses and saving, with one tab, with two, with a tab that misses another's saves, and with full storage. The page tests check after each event that the address and the saved game are those of the seabed on the page, and that the saved draft is the workshop's.
 - That a link is the same however its draft was drawn, and is broken wherever it's cut short, with a title or without. Verdicts on random drafts, and links that are mangled at random, are compared with the solver that tries everything.
 - That a title has no bearing on the verdict, that only its length can get one from the box refused, and that a draft and a game from before titles still open.
+- That the title in the box is set by Enter, by leaving the box, by a reload, and by leaving or hiding the page.
+- That a double click, a double tap or a held key can't answer the question about the draft, and that a finished ranking can't be lifted.
 - That editing changes no saved game, and playing no draft. Each is saved under its own key, by the one file that can write it.
 - That the answers of the tour, and of a sample of wild seabeds, keep the rules of drawing, so that they can be changed.
 - That the arrows keep clear of other rings, for every two rings of the tour. Where a homemade seabed's rings leave no clear arc, the least cluttered is drawn.
@@ -210,4 +222,4 @@ Timed by hand in Chromium, an edit and its verdict took under a tenth of a secon
 
 Unfinished is worked out from the saved games alone, and generates no seabed. Timed by hand, the dialog opened in under a tenth of a second with 30,000 games saved, which nearly fills a browser's storage.
 
-The page uses Stet's look, sortable and its dragging, undo, dialog, toasts, shortcuts and icons. It leaves out extra/zoomable, whose drags and double clicks would compete with placing legs. The browser's own pinch zoom is left on. It asks about the draft in an AlertDialog, since `dialog.confirm` takes fixed, plain text, and the title needs its own direction and follows other tabs. It also leaves out tooltips, since the line under the seabed explains things to touch users too. The workshop leaves out list_keys, which moves along one list, since its arrows move over a grid.
+The page uses Stet's look, sortable and its dragging, undo, dialog, toasts, shortcuts and icons. It leaves out extra/zoomable, whose drags and double clicks would compete with placing legs. The browser's own pinch zoom is left on. It also leaves out tooltips, since the line under the seabed explains things to touch users too. The workshop leaves out list_keys, which moves along one list, since its arrows move over a grid. A finished ranking is a plain list, since sortable can't be turned off. The question about the draft is an AlertDialog and not `dialog.confirm`, whose text couldn't give the title its own direction or follow another tab.
