@@ -1,6 +1,6 @@
-import json
 import test_tabs { BoundingBox, css, open_tab }
 import ./helpers { sketch_of }
+import ./workshop_steps { store_draft }
 
 with test_tabs
 
@@ -9,7 +9,7 @@ fn middle(box: BoundingBox) -> (F64, F64) { (box.x + box.width / 2.0, box.y + bo
 test "a one-legged crab's number is in the middle of its shell, in the workshop and in play" {
   set_time_limit(120s)
   tab = open_tab("/?workshop")
-  tab.store(:local, "draft", json.encode(sketch_of(9, "coral A1 E5, kelp A7 F2", rings: "D4")))
+  store_draft(tab, sketch_of(9, "coral A1 E5, kelp A7 F2", rings: "D4"))
   if each(false, true) { tab.click("Play") }
   for crab in ["coral", "kelp"] {
     number = middle(tab.bounding_box(css("#body-{crab} .reach")))

@@ -1,6 +1,6 @@
 // On the first seabed, Coral is at D3 with 2 3 3 4, and Sky is at C5 with 2 3 4 4.
 import test_tabs { BrowserTab, css, open_blank_tab, open_tab }
-import ./page_steps { body, feet_tally, foot, give, leg_count, message }
+import ./page_steps { body, feet_tally, foot, give, leg_count, message, open_phone }
 
 with test_tabs
 
@@ -146,10 +146,7 @@ test "a drag that ends off the seabed, or by Escape, places nothing" {
 }
 
 test "a finger can drag or tap, and an interrupted touch places nothing" {
-  tab = open_blank_tab()
-  tab.add_touch_screen()
-  tab.resize(390, 600)
-  tab.visit("/")
+  tab = open_phone("/", height: 600)
   for label in ["D1", "G3"] {
     tab.finger_down(body("coral"), 45.0, 45.0)
     tab.finger_move(foot(label), 24.0, 24.0)

@@ -1,5 +1,5 @@
-import test_tabs { BrowserTab, css, open_tab, wait }
-import ./page_steps { foot, give, message }
+import test_tabs { BrowserTab, css, open_tab }
+import ./page_steps { foot, give, message, open_seabed }
 import ./point { Point }
 
 with test_tabs
@@ -69,8 +69,7 @@ fn numbers(tab: BrowserTab, selector: Str, attribute: Str) -> List<F64> {
 
 test "two separate circles are both shown, and mending one leaves the other" {
   set_time_limit(120s)
-  tab = open_tab("/?seabed=trench-3")
-  wait(1s)
+  tab = open_seabed("trench-3")
   give(tab, "coral", "F1 C8")
   give(tab, "rose", "G1 E9")
   give(tab, "sky", "I2 L7")

@@ -1,16 +1,15 @@
 import json
-import test_tabs { BrowserTab, css, open_blank_tab, open_tab }
+import test_tabs { BrowserTab, css, open_tab }
 import ./helpers { sketch_of, the_pair }
-import ./page_steps { leg_count, message, ranking }
-import ./workshop_steps { cell, draw, draw_pair, list_of, saved_draft }
+import ./page_steps { hold, leg_count, message, open_phone, press_all, ranking }
+import ./workshop_steps { cell, draw, draw_pair, go_to_workshop, list_of, saved_draft, store_draft }
 
 with test_tabs
 
 test "the pair is drawn by mouse, and is the same after a reload" {
   set_time_limit(120s)
   tab = open_tab("/")
-  tab.click("Seabeds")
-  tab.click("Make a seabed")
+  go_to_workshop(tab)
   expect tab.address() == "/?workshop" and tab.count(css(".spot")) == 81
   draw_pair(tab)
   for _ in 0..2 {
@@ -33,7 +32,7 @@ fn expect_refused(tab: BrowserTab, tool: Str, label: Str, reason: Str) {
 test "an edit that breaks a rule is refused with its reason, and leaves nothing to undo" {
   set_time_limit(120s)
   tab = open_tab("/?workshop")
-  tab.store(:local, "draft", json.encode(the_pair()))
+  store_draft(tab, the_pair())
   blocked = ", and no leg may pass over a body or a foot."
   for (tool, label, reason) in [
     ("Coral", "E5", "Legs are straight, and E5 isn't on a row, column or diagonal of Coral's."),
@@ -62,10 +61,6 @@ test "an edit that breaks a rule is refused with its reason, and leaves nothing 
   expect tab.is_visible("8 wide")
 }
 
-fn press_all(tab: BrowserTab, keys: Str) {
-  for key in keys.words() { tab.press(key) }
-}
-
 test "the keyboard alone stands, stretches, rings and removes" {
   set_time_limit(120s)
   tab = open_tab("/?workshop")
@@ -84,9 +79,7 @@ test "Enter that's held on a spot counts once" {
   tab = open_tab("/?workshop")
   draw(tab, "Coral", "A1")
   tab.focus(cell("A3"))
-  tab.key_down("enter")
-  for _ in 0..each(1, 2) { tab.key_repeat("enter") }
-  tab.key_up("enter")
+  hold(tab, "enter", each(1, 2))
   tab.click("Undo")
   expect leg_count(tab) == 0 and tab.name_of(cell("A1")) == "Coral at A1 has no legs"
 }
@@ -100,10 +93,7 @@ test "Tab still reaches the grid once the spot that had the focus is cut off" {
 
 test "a finger taps and drags on a phone, which has room for it all" {
   set_time_limit(120s)
-  tab = open_blank_tab()
-  tab.add_touch_screen()
-  tab.resize(390, 700)
-  tab.visit("/?workshop")
+  tab = open_phone("/?workshop", height: 700)
   for target in [css(".palette button", text: "Kelp"), cell("C3"), cell("C6")] { tab.tap(target) }
   tab.finger_down(cell("C3"), 19.0, 19.0)
   tab.finger_move(cell("G7"), 19.0, 19.0)

@@ -1,13 +1,10 @@
 import test_tabs { BrowserTab, css, open_tab, wait }
-import ./page_steps { body, foot, give, leg_count, place_first_seabed, ranking }
+import ./page_steps {
+  body, foot, give, hold, leg_count, place_first_seabed, ranking, solve_first_seabed, take_hints,
+  wait_for_crabs,
+}
 
 with test_tabs
-
-fn solve_first_seabed(tab: BrowserTab) {
-  place_first_seabed(tab)
-  expect tab.count(css(".finale")) == 0
-  tab.click("Make Sky taller")
-}
 
 test "the tallest crab leaves first, and then they line up by height" {
   tab = open_tab("/")
@@ -89,9 +86,7 @@ test "whichever key finishes a seabed, and however long it's held, the crabs wal
   (control, key) = (each(LastControl.all), each("enter", "space"))
   tab = open_tab("/")
   focus_last_move(tab, control, key)
-  tab.key_down(key)
-  for _ in 0..each(0, 2) { tab.key_repeat(key) }
-  tab.key_up(key)
+  hold(tab, key, each(0, 2))
   expect tab.address() == "/?seabed=1" and tab.count(css(".walker")) == 2
 }
 
@@ -114,9 +109,9 @@ test "a phone has room for the page, and scrolls back up for the walk" {
 test "hints finish the last seabed, and the tour leads on into the wild" {
   set_time_limit(120s)
   tab = open_tab("/?seabed=12")
-  for _ in 0..2 * (34 + 7) { tab.press("h") }
+  take_hints(tab, 34 + 7)
   expect ranking(tab) == ["Pearl", "Sky", "Violet", "Kelp", "Coral", "Amber", "Rose"]
   tab.click("Next seabed")
-  wait(1s)
+  wait_for_crabs(tab)
   expect tab.texts(css("h2")) == ["The Reef"]
 }

@@ -1,8 +1,11 @@
 import json
 import random
-import test_tabs { BrowserTab, css, open_tab, wait }
+import test_tabs { BrowserTab, css, open_tab }
 import ./helpers { tangle_of }
-import ./page_steps { body, foot, give, leg_count, place_first_seabed, ranking }
+import ./page_steps {
+  body, choose_tile, foot, give, leg_count, open_seabed, ranking, saved_games, solve_first_seabed,
+  take_hints, wait_for_crabs,
+}
 
 with test_tabs
 
@@ -20,8 +23,7 @@ test "each seabed keeps its own legs and ranking through a reload" {
 
 test "a solved seabed stays ticked, and the next visit begins after it" {
   tab = open_tab("/")
-  place_first_seabed(tab)
-  tab.click("Make Sky taller")
+  solve_first_seabed(tab)
   tab.click("Start over")
   later = open_tab("/")
   expect later.texts(css("h2")) == ["Three's a Crowd"]
@@ -39,7 +41,7 @@ test "two tabs on one seabed don't erase each other's moves" {
 }
 
 fn stored_progress(tab: BrowserTab) -> Progress {
-  text = tab.stored(:local, "progress") else return Progress()
+  text = saved_games(tab) else return Progress()
   json.try_decode<Progress>(text) else panic("the page saved something that can't be read")
 }
 
@@ -134,8 +136,7 @@ test "moves that couldn't be saved are kept, and are saved once there's room" {
   give(tab, "coral", "D1")
   tab.set_storage_full(true)
   tab.click(foot("G3"))
-  tab.click("Seabeds")
-  tab.click("4. Over and Under")
+  choose_tile(tab, "4. Over and Under")
   give(tab, "kelp", "H5")
   tab.set_storage_full(false)
   tab.click(foot("B7"))
@@ -147,8 +148,7 @@ test "the page shows the very seabed that was generated for its address" {
   set_time_limit(120s)
   depth = each(Depth.all)
   ground = generator.generate(depth.recipe, 2)
-  tab = open_tab("/?seabed={depth.name}-2")
-  wait(1s)
+  tab = open_seabed("{depth.name}-2")
   expect tab.count(css(".body")) == ground.bodies.size
   expect tab.count(css(".foot")) == ground.feet.size
   expect tab.count(css(".mark")) == ground.marks.size
@@ -167,13 +167,12 @@ test "the page shows the very seabed that was generated for its address" {
 
 test "a wild seabed's game comes back, and isn't given to another seed" {
   ground = generator.generate(Depth.shallows.recipe, 2)
-  tab = open_tab("/?seabed=shallows-2")
-  wait(1s)
-  for _ in 0..2 * ground.feet.size { tab.press("h") }
+  tab = open_seabed("shallows-2")
+  take_hints(tab, ground.feet.size)
   for (seed, legs) in [(3, 0), (2, ground.feet.size)] {
     tab.visit("/?seabed=shallows-{seed}")
     tab.reload()
-    wait(1s)
+    wait_for_crabs(tab)
     expect tab.count(css(".body")) == 4 and leg_count(tab) == legs
   }
 }

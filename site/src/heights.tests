@@ -1,5 +1,5 @@
 import test_tabs { BrowserTab, css, open_tab, wait }
-import ./page_steps { finish_by_hints, give, message, place_first_seabed, ranking }
+import ./page_steps { finish_by_hints, give, message, place_first_seabed, press_all, ranking }
 
 with test_tabs
 
@@ -67,7 +67,7 @@ test "Amber can't be lifted on the finished fifth seabed, and can after an Undo"
   tab.click("Undo")
   expect ranking(tab) == ["Sky", "Kelp", "Coral", "Amber"]
   tab.focus("Move Amber")
-  for key in ["space", "up", "space"] { tab.press(key) }
+  press_all(tab, "space up space")
   expect ranking(tab) == ["Sky", "Kelp", "Amber", "Coral"]
   expect announced(tab).starts_with("Dropped Amber, 3 of 4")
   drag_row(tab, "amber", to: "kelp")

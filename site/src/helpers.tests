@@ -2,9 +2,11 @@ import random
 import ./chart
 import ./draft { Draft }
 import ./grid { Spot }
+import ./place { Place }
 import ./seabed { Crab, Seabed }
 import ./sketch { Sketch, Stand }
 import ./tangle { Tangle }
+import ./titles { Title }
 
 // The spot that has a name such as "C4".
 pub fn spot(label: Str) -> Spot {
@@ -59,6 +61,8 @@ pub fn the_pair() -> Sketch {
   sketch_of(7, "sky C5 E7 F5 C1 G1, coral D3 D1 A3 G3 D7", rings: "D6")
 }
 
+pub fn titled_pair(title: Str) -> Sketch { Sketch { ..the_pair(), title } }
+
 pub fn high_tide() -> Sketch { Sketch { ..sketch_of(9, "pearl B2 E5"), title: "High Tide" } }
 
 pub fn draft_of(drawn: Sketch) -> Draft { Draft.of(drawn) else panic("the sketch breaks a rule") }
@@ -88,6 +92,9 @@ pub fn random_draft(seed: Int) -> Draft {
 }
 
 pub const pair_code = "00110010000000100C001000000000S0010000s0000001100-2334-2344"
+
+// What follows "?seabed=" in the pair's link.
+pub fn pair_link_id(title: Title?) -> Text { Place.homemade(pair_code).link_id(title) }
 
 // Coral at B2 and Sky at D4 could each have D2 or B4.
 pub const swappable_code = "00000000C010000000000010S000000000000000000000000-2-2"

@@ -1,13 +1,7 @@
 import test_tabs { BrowserTab, css, open_tab }
-import ./page_steps { body, feet_tally, foot, give, leg_count }
+import ./page_steps { body, feet_tally, foot, give, hold, leg_count, saved_games }
 
 with test_tabs
-
-fn hold(tab: BrowserTab, key: Str, repeats: Int) {
-  tab.key_down(key)
-  for _ in 0..repeats { tab.key_repeat(key) }
-  tab.key_up(key)
-}
 
 test "holding H, or Enter on Hint, shows one hint, and holding it again makes just that move" {
   set_time_limit(120s)
@@ -36,21 +30,13 @@ fn open_begun_game(browser: Str) -> BrowserTab {
   tab
 }
 
-// Holds the last key of a chord such as "shift+enter", with the others down too.
-fn hold_chord(tab: BrowserTab, chord: Str, repeats: Int) {
-  (first, some(rest)) = chord.cut('+') else return hold(tab, chord, repeats)
-  tab.key_down(first)
-  hold_chord(tab, rest, repeats)
-  tab.key_up(first)
-}
-
 fn expect_held_as_tapped(chord: Str, focused: Str, repeats: Int) {
   (tapped, held) = (open_begun_game("tapped"), open_begun_game("held"))
   for tab in [tapped, held] { tab.focus(focused) }
   tapped.press(chord)
-  hold_chord(held, chord, repeats)
+  hold(held, chord, repeats)
   expect held.screen() == tapped.screen()
-  expect held.stored(:local, "progress") == tapped.stored(:local, "progress")
+  expect saved_games(held) == saved_games(tapped)
 }
 
 test "every shortcut but Undo and Redo does the same held as tapped" {
@@ -67,8 +53,8 @@ test "a key on a crab, a foot or Hint does the same held as tapped" {
 test "the keys for Undo and Redo repeat" {
   tab = open_tab("/?seabed=1")
   give(tab, "coral", "D1 A3 G3 D7")
-  hold_chord(tab, "ctrl+z", 2)
+  hold(tab, "ctrl+z", 2)
   expect leg_count(tab) == 1
-  hold_chord(tab, "ctrl+shift+z", 1)
+  hold(tab, "ctrl+shift+z", 1)
   expect leg_count(tab) == 3
 }

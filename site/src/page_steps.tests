@@ -1,5 +1,5 @@
 // Steps and questions that the page tests share.
-import test_tabs { BrowserTab, css, open_blank_tab, wait }
+import test_tabs { BrowserTab, becomes_true, css, open_blank_tab, open_tab, wait }
 import ./point { Point }
 
 pub fn body(crab: Str) -> Text { css("#body-{crab}") }
@@ -24,10 +24,63 @@ pub fn feet_tally(tab: BrowserTab) -> Text { tab.texts(css(".tally strong"))[0] 
 
 pub fn ranking(tab: BrowserTab) -> List<Text> { tab.texts(css(".rank strong")) }
 
+pub fn saved_games(tab: BrowserTab) -> Text? { tab.stored(:local, "progress") }
+
+// A wild seabed takes a while to generate.
+pub fn wait_for_crabs(tab: BrowserTab) {
+  expect becomes_true(10s, () => tab.count(css(".board")) == 1)
+}
+
+pub fn open_seabed(id: Str) -> BrowserTab {
+  tab = open_tab("/?seabed={id}")
+  wait_for_crabs(tab)
+  tab
+}
+
+pub fn visit_seabed(tab: BrowserTab, id: Str) {
+  tab.visit("/?seabed={id}")
+  wait_for_crabs(tab)
+}
+
+// Chooses a tile in the Seabeds dialog, such as "1. After You" or "The Reef".
+pub fn choose_tile(tab: BrowserTab, tile: Str) {
+  tab.click("Seabeds")
+  tab.click(css(".tile > span, .tile > strong", text: tile))
+}
+
+// Presses each of some keys, such as "tab ctrl+z".
+pub fn press_all(tab: BrowserTab, keys: Str) {
+  for key in keys.words() { tab.press(key) }
+}
+
+// Holds a key, or the last key of a chord such as "shift+enter" with the others down too.
+pub fn hold(tab: BrowserTab, chord: Str, repeats: Int) {
+  (key, rest) = chord.cut('+')
+  tab.key_down(key)
+  if rest is some(later) {
+    hold(tab, later, repeats)
+  } else {
+    for _ in 0..repeats { tab.key_repeat(key) }
+  }
+
+  tab.key_up(key)
+}
+
 // Leaves only the ranking to do, in which Sky belongs over Coral.
 pub fn place_first_seabed(tab: BrowserTab) {
   give(tab, "coral", "D1 A3 G3 D7")
   give(tab, "sky", "C1 G1 F5 E7")
+}
+
+pub fn solve_first_seabed(tab: BrowserTab) {
+  place_first_seabed(tab)
+  expect tab.count(css(".finale")) == 0
+  tab.click("Make Sky taller")
+}
+
+// A hint is shown by one press, and followed by another.
+pub fn take_hints(tab: BrowserTab, count: Int) {
+  for _ in 0..2 * count { tab.press("h") }
 }
 
 pub fn finish_by_hints(tab: BrowserTab) {

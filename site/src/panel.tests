@@ -1,5 +1,5 @@
 import test_tabs { css, open_tab }
-import ./page_steps { feet_tally, foot, give, leg_count, message, place_first_seabed, ranking }
+import ./page_steps { feet_tally, foot, give, leg_count, message, ranking, solve_first_seabed }
 
 with test_tabs
 
@@ -27,8 +27,7 @@ test "Start over clears the legs and the ranking, and can be undone" {
 test "Redo brings back a replay that was undone onto the finished seabed" {
   is_by_key = each(false, true)
   tab = open_tab("/?seabed=1")
-  place_first_seabed(tab)
-  tab.click("Make Sky taller")
+  solve_first_seabed(tab)
   expect tab.is_disabled("Redo")
   tab.click("Start over")
   give(tab, "coral", "D1")

@@ -7,7 +7,7 @@ import ./page_steps {
   feet_tally, finish_by_hints, foot, give, middle_of, open_phone, scroll_to, scrolled, tap_at,
 }
 import ./point { Point }
-import ./workshop_steps { draw, saved_draft }
+import ./workshop_steps { draw, saved_draft, store_draft }
 
 with test_tabs
 
@@ -18,7 +18,7 @@ fn is_on_first_seabed(tab: BrowserTab) -> Bool {
 test "three taps on Undo go back through a finished seabed, and three on Redo return" {
   set_time_limit(5m)
   tab = open_phone("/?seabed=1", width: each(360, 390, 430))
-  tab.store(:local, "draft", json.encode(high_tide()))
+  store_draft(tab, high_tide())
   finish_by_hints(tab)
   tab.tap("Start over")
   give(tab, "coral", "D1")

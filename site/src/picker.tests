@@ -1,17 +1,17 @@
-import test_tabs { BrowserTab, becomes_true, css, open_blank_tab, open_tab, wait }
-import ./helpers { pair_code, swappable_code }
-import ./page_steps { feet_tally, foot, give, heading, leg_count, place_first_seabed }
-import ./place { Place }
-import ./titles { Title }
-import ./workshop_steps { draw, draw_pair, set_title }
+import test_tabs { BrowserTab, css, open_tab, wait }
+import ./helpers { pair_code, pair_link_id, swappable_code }
+import ./page_steps {
+  choose_tile, feet_tally, foot, give, heading, leg_count, open_phone, press_all, saved_games,
+  solve_first_seabed, take_hints, visit_seabed, wait_for_crabs,
+}
+import ./workshop_steps { draw, draw_pair, go_to_workshop, set_title }
 
 with test_tabs
 
 test "choosing a seabed opens it, and Back returns to the last" {
   tab = open_tab("/")
   give(tab, "coral", "D1")
-  tab.click("Seabeds")
-  tab.click("4. Over and Under")
+  choose_tile(tab, "4. Over and Under")
   expect tab.address() == "/?seabed=4"
   expect tab.texts(css("h2")) == ["Over and Under"]
   expect tab.count(css(".foot")) == 12 and leg_count(tab) == 0
@@ -21,10 +21,9 @@ test "choosing a seabed opens it, and Back returns to the last" {
 
 test "a wild seabed's address gives a friend the same crabs" {
   tab = open_tab("/")
-  tab.click("Seabeds")
-  tab.click(css(".tile strong", text: "The Shallows"))
+  choose_tile(tab, "The Shallows")
   friend = open_tab(tab.address(), browser: "friend")
-  wait(1s)
+  for it in [tab, friend] { wait_for_crabs(it) }
   expect tab.count(css(".body")) == 4
   expect friend.texts(css(".reach")) == tab.texts(css(".reach"))
 }
@@ -34,8 +33,7 @@ test "today's tide changes overnight" {
   var addresses = List<Text>()
   for pause in [0s, 1s, 24h] {
     wait(pause)
-    tab.click("Seabeds")
-    tab.click(css(".tile strong", text: "Today's Tide"))
+    choose_tile(tab, "Today's Tide")
     addresses.push(tab.address())
   }
 
@@ -45,9 +43,8 @@ test "today's tide changes overnight" {
 test "a wild seabed that's left while it loads doesn't turn up later" {
   tab = open_tab("/?seabed=shallows-1")
   expect tab.is_visible("The crabs are piling in…")
-  tab.click("Seabeds")
-  tab.click("1. After You")
-  wait(1s)
+  choose_tile(tab, "1. After You")
+  wait(1s)  // The wild one would have loaded by now.
   expect tab.count(css(".body")) == 2
 }
 
@@ -59,8 +56,7 @@ test "a broken link says so, and opens a seabed anyway" {
 
 test "Back returns to the seabed that a visit began on, even once it's solved" {
   tab = open_tab(each("/", "/?seabed=99"))
-  place_first_seabed(tab)
-  tab.click("Make Sky taller")
+  solve_first_seabed(tab)
   tab.click("Next seabed")
   tab.back()
   expect tab.texts(css("h2")) == ["After You"] and leg_count(tab) == 8
@@ -68,8 +64,7 @@ test "Back returns to the seabed that a visit began on, even once it's solved" {
 
 test "a reload stays on the seabed that a visit began on, even once it's solved" {
   tab = open_tab("/")
-  place_first_seabed(tab)
-  tab.click("Make Sky taller")
+  solve_first_seabed(tab)
   tab.click("Start over")
   give(tab, "coral", "D1")
   tab.reload()
@@ -80,28 +75,14 @@ test "choosing the seabed that's already open keeps its Undo history" {
   tab = open_tab("/")
   give(tab, "coral", "D1 G3")
   tab.click("Start over")
-  tab.click("Seabeds")
-  tab.click("1. After You")
+  choose_tile(tab, "1. After You")
   tab.click("Undo")
   expect leg_count(tab) == 2
 }
 
-fn visit_seabed(tab: BrowserTab, id: Str) {
-  tab.visit("/?seabed={id}")
-  wait_for_crabs(tab)
-}
-
-fn wait_for_crabs(tab: BrowserTab) {
-  expect becomes_true(10s, () => tab.count(css(".board")) == 1)
-}
-
-fn take_hint(tab: BrowserTab) {
-  for _ in 0..2 { tab.press("h") }
-}
-
 fn place_a_leg_on(tab: BrowserTab, id: Str) {
   visit_seabed(tab, id)
-  take_hint(tab)
+  take_hints(tab, 1)
 }
 
 // The lines of each entry in the open dialog.
@@ -158,10 +139,10 @@ test "six are listed, and a seventh comes in when one is cleared or solved" {
   tab.click("Undo")
   expect listed(tab) == shallows([7, 6, 5, 4, 3, 2])
 
-  for _ in 0..16 + 4 { take_hint(tab) }
+  take_hints(tab, 16 + 4)
   expect tab.is_visible("Next seabed")
   tab.click("Start over")
-  take_hint(tab)
+  take_hints(tab, 1)
   expect leg_count(tab) == 1 and listed(tab) == shallows([6, 5, 4, 3, 2, 1])
 }
 
@@ -169,7 +150,7 @@ test "a change of rank moves a game up the list, but a hint or a choice doesn't"
   tab = open_tab("/")
   for seed in [1, 2] { place_a_leg_on(tab, "shallows-{seed}") }
   visit_seabed(tab, "shallows-1")
-  for key in ["h", "s"] { tab.press(key) }
+  press_all(tab, "h s")
   expect listed(tab) == shallows([2, 1])
   tab.click("Make Sky taller")
   expect listed(tab) == shallows([1, 2])
@@ -178,10 +159,9 @@ test "a change of rank moves a game up the list, but a hint or a choice doesn't"
 test "a day's tide can be found again the next day" {
   set_time_limit(120s)
   tab = open_tab("/")
-  tab.click("Seabeds")
-  tab.click(css(".tile strong", text: "Today's Tide"))
+  choose_tile(tab, "Today's Tide")
   wait_for_crabs(tab)
-  take_hint(tab)
+  take_hints(tab, 1)
   seed = tab.address().strip_prefix("/?seabed=reef-")?.to_int() else panic("a tide is on the Reef")
   wait(24h)
   expect listed(open_tab("/")) == [one_leg_on("The Reef", seed)]
@@ -249,7 +229,7 @@ test "a homemade seabed's link needs nothing saved, and plays like any other" {
   tab = open_tab("/?seabed=made-{pair_code}")
   expect tab.texts(css("hgroup .caption, h2")) == ["2 crabs", "Homemade"]
   expect feet_tally(tab) == "0 of 8"
-  take_hint(tab)
+  take_hints(tab, 1)
   tab.reload()
   expect feet_tally(tab) == "1 of 8"
 
@@ -275,7 +255,7 @@ test "a homemade seabed is one of the same six, until it's solved" {
   for seed in 1..=6 { place_a_leg_on(tab, "shallows-{seed}") }
   place_a_leg_on(tab, "made-{pair_code}")
   expect listed(tab) == ["Homemade, 2 crabs, 1 leg placed"] + shallows([6, 5, 4, 3, 2])
-  for _ in 0..8 { take_hint(tab) }
+  take_hints(tab, 8)
   expect tab.count(css(".walker")) == 2 and listed(tab) == shallows([6, 5, 4, 3, 2, 1])
   tab.click("Next seabed")
   expect tab.address().starts_with("/?seabed=reef-")
@@ -288,7 +268,8 @@ test "homemade seabeds are listed by their titles, and open with them" {
   set_title(tab, "Low Tide")
   tab.click("Play")
   give(tab, "coral", "D1")
-  for button in ["Seabeds", "Make a seabed", "Start over"] { tab.click(button) }
+  go_to_workshop(tab)
+  tab.click("Start over")
   draw(tab, "Pearl", "B2 E5")
   draw(tab, "Kelp", "F2 C5")
   draw(tab, "Ring", "D4")
@@ -304,31 +285,29 @@ test "homemade seabeds are listed by their titles, and open with them" {
   expect tab.name_of(foot("D1")) == "Coral's foot at D1"
 }
 
-fn pair_titled(title: Title?) -> Text { Place.homemade(pair_code).link_id(title) }
-
 test "a seabed has one game under any title, and opening it renames its entry without moving it" {
   set_time_limit(120s)
   tab = open_tab("/")
-  visit_seabed(tab, pair_titled("Unplayed"))
-  expect tab.stored(:local, "progress") is none
-  for id in [pair_titled("Low Tide"), "shallows-1"] { place_a_leg_on(tab, id) }
+  visit_seabed(tab, pair_link_id("Unplayed"))
+  expect saved_games(tab) is none
+  for id in [pair_link_id("Low Tide"), "shallows-1"] { place_a_leg_on(tab, id) }
 
-  visit_seabed(tab, pair_titled("High Tide"))
+  visit_seabed(tab, pair_link_id("High Tide"))
   expect heading(tab) == ["Homemade, 2 crabs", "High Tide"] and feet_tally(tab) == "1 of 8"
   expect listed(tab) == shallows([1]) + ["High Tide, Homemade, 2 crabs, 1 leg placed"]
 
-  visit_seabed(tab, pair_titled(none))
+  visit_seabed(tab, pair_link_id(none))
   expect heading(tab) == ["2 crabs", "Homemade"] and feet_tally(tab) == "1 of 8"
   expect listed(tab) == shallows([1]) + ["Homemade, 2 crabs, 1 leg placed"]
 }
 
 test "two tabs share a game under two titles, and each goes on showing its own" {
   set_time_limit(120s)
-  low = open_tab("/?seabed={pair_titled("Low Tide")}")
-  take_hint(low)
-  high = open_tab("/?seabed={pair_titled("High Tide")}")
+  low = open_tab("/?seabed={pair_link_id("Low Tide")}")
+  take_hints(low, 1)
+  high = open_tab("/?seabed={pair_link_id("High Tide")}")
   expect low.is_enabled("Undo") and listed(low) == ["High Tide, Homemade, 2 crabs, 1 leg placed"]
-  take_hint(low)
+  take_hints(low, 1)
   expect listed(high) == ["Low Tide, Homemade, 2 crabs, 2 legs placed"]
   expect heading(low)[1] == "Low Tide" and heading(high)[1] == "High Tide"
 }
@@ -363,7 +342,7 @@ test "a draft and a homemade game from before there were titles work as they did
   tab.click("Seabeds")
   tab.click(css(".unfinished strong", text: "Homemade"))
   expect heading(tab) == ["2 crabs", "Homemade"] and tab.name_of(foot("D1")) == "Coral's foot at D1"
-  expect tab.stored(:local, "progress") == untitled_game
+  expect saved_games(tab) == untitled_game
 }
 
 // All of the title's text is inside the box, and that's inside a phone's screen.
@@ -378,10 +357,7 @@ fn expect_whole(tab: BrowserTab, box: Str, title: Str) {
 test "on a phone, twenty Ws can be read beside the seabed and in Unfinished" {
   set_time_limit(120s)
   title = "W".repeat(20)
-  tab = open_blank_tab()
-  tab.add_touch_screen()
-  tab.resize(390, 800)
-  tab.visit("/?workshop")
+  tab = open_phone("/?workshop", height: 800)
   tab.store(:local, "draft", untitled_draft)
   tab.type("Title", title)
   expect not tab.overflows_horizontally(css("html"))
@@ -396,7 +372,7 @@ test "on a phone, twenty Ws can be read beside the seabed and in Unfinished" {
 test "a title's inner spaces are all shown" {
   set_time_limit(120s)
   widths = ["a b", "a    b"].map(title => {
-    open_tab("/?seabed={pair_titled(title)}").bounding_box(css("h2 bdi")).width
+    open_tab("/?seabed={pair_link_id(title)}").bounding_box(css("h2 bdi")).width
   })
 
   expect widths[1] > widths[0] + 10.0

@@ -1,6 +1,6 @@
-import json
 import test_tabs { BrowserTab, css, open_tab }
 import ./helpers { sketch_of }
+import ./workshop_steps { store_draft }
 
 with test_tabs
 
@@ -24,7 +24,7 @@ test "no body in column A or row 1, nor its halo, covers a name, in the workshop
 
   tab = open_tab("/?workshop")
   tab.set_reduced_motion(true)
-  tab.store(:local, "draft", json.encode(sketch_of(size, crabs, rings: ring)))
+  store_draft(tab, sketch_of(size, crabs, rings: ring))
   tab.press(each("c", "k"))
   expect_clear_names(tab, size)
   if size == 9 {

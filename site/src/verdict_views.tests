@@ -1,8 +1,9 @@
 import test_tabs { css, open_tab }
 import ./helpers { pair_code }
-import ./page_steps { feet_tally, foot, give, heading, leg_count, ranking }
+import ./page_steps { feet_tally, foot, give, heading, leg_count, open_seabed, ranking, take_hints }
 import ./workshop_steps {
-  cell, draw, draw_pair, link_of, list_of, marked, set_title, shrink_to_seven, verdict_of,
+  cell, draw, draw_pair, link_of, list_of, marked, send_to_friend, set_title, shrink_to_seven,
+  verdict_of,
 }
 
 with test_tabs
@@ -73,16 +74,15 @@ test "a ring passes to the next tallest, and a friend's hints find the answer th
   tab.click("Remove Pearl")
   expect tab.name_of(cell("D4")) == "Kelp's ring at D4" and verdict_of(tab) == plainly_fair
 
-  friend = open_tab(link_of(tab) else panic("it has a link"), browser: "friend")
+  friend = send_to_friend(tab)
   expect friend.count(css("#body-kelp, #body-rose")) == 2 and feet_tally(friend) == "0 of 2"
-  for _ in 0..4 { friend.press("h") }
+  take_hints(friend, 2)
   expect friend.is_visible("Next seabed") and ranking(friend) == ["Kelp", "Rose"]
 }
 
 test "a homemade game and the draft that it came from each go their own way" {
   set_time_limit(120s)
-  tab = open_tab("/?seabed=reef-5")
-  expect test_tabs.becomes_true(10s, () => tab.count(css(".board")) == 1)
+  tab = open_seabed("reef-5")
   give(tab, "kelp", "E1")
   tab.visit("/?workshop")
   draw_pair(tab)
@@ -115,7 +115,7 @@ test "a friend sees the title in place of Homemade, and again after a reload" {
   tab = open_tab("/?workshop")
   draw_pair(tab)
   set_title(tab, "  Low Tide ")
-  friend = open_tab(link_of(tab) else panic("it has a link"), browser: "friend")
+  friend = send_to_friend(tab)
   for _ in 0..2 {
     expect heading(friend) == ["Homemade, 2 crabs", "Low Tide"] and feet_tally(friend) == "0 of 8"
     friend.reload()
@@ -131,7 +131,7 @@ test "Copy link and Play carry a title that's still being typed, as plain text" 
   tab = open_tab("/?workshop")
   draw_pair(tab)
   tab.type("Title", typed)
-  friend = open_tab(link_of(tab) else panic("it has a link"), browser: "friend")
+  friend = send_to_friend(tab)
   expect heading(friend) == ["Homemade, 2 crabs", typed] and friend.count(css("h2 b")) == 0
 
   tab.type("Title", "🦀 1+1=2 %41")

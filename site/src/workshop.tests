@@ -1,35 +1,26 @@
 import json
-import test_tabs { BrowserTab, css, open_blank_tab, open_tab }
-import ./helpers { high_tide, pair_code, sketch_of, the_pair }
+import test_tabs { BrowserTab, css, open_tab }
+import ./helpers { high_tide, pair_code, pair_link_id, sketch_of, the_pair }
 import ./page_steps {
-  feet_tally, finish_by_hints, leg_count, middle_of, open_phone, scroll_to, scrolled, tap_at,
+  choose_tile, feet_tally, finish_by_hints, hold, leg_count, middle_of, open_phone, press_all,
+  saved_games, scroll_to, scrolled, take_hints, tap_at,
 }
-import ./place { Place }
 import ./workshop_steps {
-  cell, draw, draw_pair, link_of, marked, saved_draft, set_title, verdict_of,
+  cell, draw, draw_pair, go_to_workshop, link_of, marked, saved_draft, set_title, store_draft,
+  verdict_of,
 }
 
 with test_tabs
-
-fn go_to_level(tab: BrowserTab, title: Str) {
-  tab.click("Seabeds")
-  tab.click(css(".tile span", text: title))
-}
-
-fn go_to_workshop(tab: BrowserTab) {
-  tab.click("Seabeds")
-  tab.click("Make a seabed")
-}
 
 test "a finished seabed can be changed, and Undo brings back the earlier draft" {
   set_time_limit(120s)
   tab = open_tab("/?workshop")
   draw_pair(tab)
   pair = saved_draft(tab)
-  go_to_level(tab, "5. Rock, Paper, Pincers")
+  choose_tile(tab, "5. Rock, Paper, Pincers")
   expect not tab.is_visible("Change this seabed")
   finish_by_hints(tab)
-  games = tab.stored(:local, "progress")
+  games = saved_games(tab)
   expect saved_draft(tab) == pair
 
   for button in ["Change this seabed", "Replace it"] { tab.click(button) }
@@ -39,7 +30,7 @@ test "a finished seabed can be changed, and Undo brings back the earlier draft" 
   for _ in 0..2 { tab.click("Undo") }
   expect saved_draft(tab) == pair and leg_count(tab) == 8 and tab.is_disabled("Undo")
 
-  expect tab.stored(:local, "progress") == games
+  expect saved_games(tab) == games
   tab.back()
   expect tab.is_visible("Every leg is accounted for.")
   tab.click("Start over")
@@ -50,13 +41,13 @@ test "a finished seabed can be changed, and Undo brings back the earlier draft" 
 
 test "a homemade seabed's title comes along when it's changed, and the tour's doesn't" {
   set_time_limit(120s)
-  address = "/?seabed={Place.homemade(pair_code).link_id("Low Tide")}"
+  address = "/?seabed={pair_link_id("Low Tide")}"
   tab = open_tab(address)
   finish_by_hints(tab)
   tab.click("Change this seabed")
   expect tab.value("Title") == "Low Tide" and link_of(tab) == address
 
-  go_to_level(tab, "5. Rock, Paper, Pincers")
+  choose_tile(tab, "5. Rock, Paper, Pincers")
   finish_by_hints(tab)
   for button in ["Change this seabed", "Replace it"] { tab.click(button) }
   expect tab.value("Title") == "" and leg_count(tab) == 16
@@ -68,7 +59,7 @@ fn is_asking(tab: BrowserTab) -> Bool { tab.is_visible("Replace it") }
 
 // The draft is High Tide, and the tab is on the finished first seabed.
 fn finish_beside_high_tide(tab: BrowserTab) {
-  tab.store(:local, "draft", json.encode(high_tide()))
+  store_draft(tab, high_tide())
   finish_by_hints(tab)
 }
 
@@ -102,9 +93,7 @@ test "a key that's held on Change this seabed only asks" {
   (tab, key) = (open_tab("/?seabed=1"), each("enter", "space"))
   finish_beside_high_tide(tab)
   tab.focus("Change this seabed")
-  tab.key_down(key)
-  for _ in 0..3 { tab.key_repeat(key) }
-  tab.key_up(key)
+  hold(tab, key, 3)
   expect is_asking(tab) and is_high_tide_kept(tab)
 }
 
@@ -136,7 +125,7 @@ test "nothing is asked of an empty draft, or of the same seabed with the same ti
   tab.click("Change this seabed")
   expect tab.value("Title") == "Low Tide"
 
-  go_to_level(tab, "1. After You")
+  choose_tile(tab, "1. After You")
   tab.click("Change this seabed")
   expect is_asking(tab)
 }
@@ -161,13 +150,13 @@ test "agreeing to replace one draft doesn't replace another that has been saved 
   tab = open_tab("/?seabed=1")
   finish_beside_high_tide(tab)
   tab.click("Change this seabed")
-  unheard = json.encode(Sketch { title: "Ebb" })
-  tab.store(:local, "draft", unheard, is_heard: false)
+  unheard = Sketch { title: "Ebb" }
+  store_draft(tab, unheard, is_heard: false)
   tab.click("Replace it")
-  expect saved_draft(tab) == unheard and tab.texts(css("dialog bdi")) == ["Ebb"]
+  expect saved_draft(tab) == json.encode(unheard) and tab.texts(css("dialog bdi")) == ["Ebb"]
   tab.click("Replace it")
   tab.click("Undo")
-  expect saved_draft(tab) == unheard and tab.value("Title") == "Ebb"
+  expect saved_draft(tab) == json.encode(unheard) and tab.value("Title") == "Ebb"
 }
 
 // Each piece's name has its spot, and a body's has its list.
@@ -179,10 +168,7 @@ fn pieces(tab: BrowserTab) -> List<Text> {
 
 test "the last seabed is changed on a phone, and its link opens the same pieces elsewhere" {
   set_time_limit(5m)
-  tab = open_blank_tab()
-  tab.add_touch_screen()
-  tab.resize(390, 800)
-  tab.visit("/?seabed=12")
+  tab = open_phone("/?seabed=12", height: 800)
   original = pieces(tab)
   finish_by_hints(tab)
   tab.tap("Change this seabed")
@@ -209,7 +195,7 @@ test "two tabs share the draft, and the one that's behind loses its history" {
 test "a tab that missed another's edit catches up, and drops its own" {
   tab = open_tab("/?workshop")
   draw(tab, "Kelp", "I9")
-  tab.store(:local, "draft", json.encode(the_pair()), is_heard: false)
+  store_draft(tab, the_pair(), is_heard: false)
   tab.click("Grow the grid")
   expect saved_draft(tab) == json.encode(the_pair()) and leg_count(tab) == 8
   expect tab.is_disabled("Undo")
@@ -218,23 +204,23 @@ test "a tab that missed another's edit catches up, and drops its own" {
 test "a draft that the tab never heard of is the one that Undo brings back" {
   tab = open_tab("/?seabed=1")
   finish_by_hints(tab)
-  unheard = json.encode(sketch_of(8, "rose A1 A4"))
-  tab.store(:local, "draft", unheard, is_heard: false)
+  unheard = sketch_of(8, "rose A1 A4")
+  store_draft(tab, unheard, is_heard: false)
   for button in ["Change this seabed", "Replace it"] { tab.click(button) }
   expect leg_count(tab) == 8
   tab.click("Undo")
-  expect saved_draft(tab) == unheard
+  expect saved_draft(tab) == json.encode(unheard)
 }
 
 test "the keys reach just the screen that's open, and leaving the workshop ends its history" {
   tab = open_tab("/?seabed=1")
-  for key in ["h", "h"] { tab.press(key) }
-  games = tab.stored(:local, "progress")
+  take_hints(tab, 1)
+  games = saved_games(tab)
   go_to_workshop(tab)
   tab.click("Grow the grid")
   go_to_workshop(tab)
-  for key in ["h", "h", "ctrl+z", "ctrl+z", "ctrl+shift+z"] { tab.press(key) }
-  expect tab.is_visible("10 wide") and tab.stored(:local, "progress") == games
+  press_all(tab, "h h ctrl+z ctrl+z ctrl+shift+z")
+  expect tab.is_visible("10 wide") and saved_games(tab) == games
 
   tab.back()
   tab.press("ctrl+z")
@@ -267,6 +253,6 @@ test "an address that names a seabed never opens the workshop" {
 test "random editing never breaks the page" {
   set_time_limit(5m)
   tab = open_tab("/?workshop")
-  tab.store(:local, "draft", json.encode(the_pair()))
+  store_draft(tab, the_pair())
   tab.run_random_steps(150)
 }

@@ -1,7 +1,12 @@
 // Steps and questions that the workshop's page tests share.
-import test_tabs { BrowserTab, css }
+import json
+import test_tabs { BrowserTab, css, open_tab }
+import ./page_steps { choose_tile }
+import ./sketch { Sketch }
 
 pub fn cell(label: Str) -> Text { css("#spot-{label}") }
+
+pub fn go_to_workshop(tab: BrowserTab) { choose_tile(tab, "Make a seabed") }
 
 // Chooses a crab or Ring, and then each of some spots, such as "D3 D1".
 pub fn draw(tab: BrowserTab, tool: Str, spots: Str) {
@@ -32,6 +37,11 @@ pub fn list_of(tab: BrowserTab, crab: Str) -> Text {
 
 pub fn saved_draft(tab: BrowserTab) -> Text? { tab.stored(:local, "draft") }
 
+// Saves a draft as another tab would.
+pub fn store_draft(tab: BrowserTab, drawn: Sketch, is_heard: Bool = true) {
+  tab.store(:local, "draft", json.encode(drawn), is_heard: is_heard)
+}
+
 pub fn verdict_of(tab: BrowserTab) -> Text { tab.texts(css(".verdict-card p")).join("") }
 
 // The feet that are marked as unsettled, in reading order.
@@ -51,4 +61,9 @@ pub fn link_of(tab: BrowserTab) -> Text? {
   whole = tab.copied() else panic("nothing was copied")
   expect whole.starts_with("http") and tab.value("The link") == whole
   "/?{whole.cut('?').1 else panic("the link names no seabed")}"
+}
+
+// Opens the draft's link in another browser.
+pub fn send_to_friend(tab: BrowserTab) -> BrowserTab {
+  open_tab(link_of(tab) else panic("it has a link"), browser: "friend")
 }

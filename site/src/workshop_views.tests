@@ -1,10 +1,12 @@
 import json
 import test_tabs { BrowserTab, css, open_tab }
-import ./helpers { pair_code, the_pair }
+import ./helpers { pair_code, pair_link_id, the_pair, titled_pair }
 import ./page_steps { heading, leg_count, middle_of, open_phone, scroll_to, tap_at }
-import ./place { Place }
 import ./titles { Title }
-import ./workshop_steps { cell, draw, draw_pair, link_of, saved_draft, set_title, verdict_of }
+import ./workshop_steps {
+  cell, draw, draw_pair, go_to_workshop, link_of, saved_draft, send_to_friend, set_title,
+  store_draft, verdict_of,
+}
 
 with test_tabs
 
@@ -61,7 +63,7 @@ test "leaving the box sets the title, which alone is something to start over fro
 test "a title that's still in the box is set by a reload, and by Back" {
   set_time_limit(120s)
   tab = open_tab("/?seabed=1")
-  for button in ["Seabeds", "Make a seabed"] { tab.click(button) }
+  go_to_workshop(tab)
   draw_pair(tab)
   tab.type("Title", "Low Tide")
   tab.reload()
@@ -92,16 +94,15 @@ test "a title that's still in the box is set before a leg that a finger drags" {
 // The pair is drawn, Sky is chosen, and there's a step to undo.
 fn open_pair() -> BrowserTab {
   tab = open_tab("/?seabed=1")
-  tab.store(:local, "draft", json.encode(Sketch { ..the_pair(), size: 8 }))
-  for button in ["Seabeds", "Make a seabed", "Shrink the grid"] { tab.click(button) }
+  store_draft(tab, Sketch { ..the_pair(), size: 8 })
+  go_to_workshop(tab)
+  tab.click("Shrink the grid")
   draw(tab, "Sky", "")
   tab
 }
 
 // On some phones, a tap on a button leaves the focus where it was.
 fn press_from_box(tab: BrowserTab, target: Str) { tab.fire_event(target, "click") }
-
-fn pair_titled(title: Str) -> Text { json.encode(Sketch { ..the_pair(), title }) }
 
 test "whatever edit comes next, the title in the box is one step before it" {
   set_time_limit(120s)
@@ -114,7 +115,7 @@ test "whatever edit comes next, the title in the box is one step before it" {
 
   for title in ["Ebb", ""] {
     tab.click("Undo")
-    expect saved_draft(tab) == pair_titled(title) and tab.value("Title") == title
+    expect saved_draft(tab) == json.encode(titled_pair(title)) and tab.value("Title") == title
   }
 }
 
@@ -133,7 +134,7 @@ test "however the workshop is left, the title in the box is saved" {
     :play => press_from_box(tab, "Play")
   }
 
-  expect saved_draft(open_tab("/?workshop")) == pair_titled("Ebb")
+  expect saved_draft(open_tab("/?workshop")) == json.encode(titled_pair("Ebb"))
 }
 
 test "drawing goes on while the title is too long, and the reason stays by the box" {
@@ -157,7 +158,7 @@ fn expect_too_long(tab: BrowserTab) {
 test "a title that's too long stays to be shortened, and until then there's no link" {
   set_time_limit(120s)
   tab = open_phone("/?workshop")
-  tab.store(:local, "draft", pair_titled("Low Tide"))
+  store_draft(tab, titled_pair("Low Tide"))
   scroll_to(tab, 200.0)
   tab.type("Title", "Rock, Paper, Pincers!")
   tap_at(tab, middle_of(tab, "Copy link"))
@@ -168,7 +169,7 @@ test "a title that's too long stays to be shortened, and until then there's no l
 
   for key in ["end", "backspace"] { tab.press_in("Title", key) }
   expect reason_by_box(tab).is_empty() and tab.is_visible("The link")
-  friend = open_tab(link_of(tab) else panic("it has a link"), browser: "friend")
+  friend = send_to_friend(tab)
   expect heading(friend)[1] == "Rock, Paper, Pincers"
   tab.tap("Undo")
   expect tab.value("Title") == "Low Tide" and tab.is_visible("8 wide")
@@ -228,7 +229,7 @@ test "at any length, the link has the title that's in the box, or there's no lin
   expect tab.is_visible("The link") == (length <= 20)
   if length > 20 { return }
 
-  id = Place.homemade(pair_code).link_id(Title.of(letter.repeat(length)))
+  id = pair_link_id(Title.of(letter.repeat(length)))
   press_from_box(tab, "Copy link")
   expect tab.copied() == tab.value("The link") and tab.value("The link").ends_with("?seabed={id}")
   press_from_box(tab, "Play")
@@ -240,10 +241,10 @@ test "two tabs share the title, and one that missed the other's edit drops its o
   set_title(one, "Low Tide")
   expect other.value("Title") == "Low Tide"
 
-  unheard = json.encode(Sketch { ..the_pair(), title: "High Tide" })
-  one.store(:local, "draft", unheard, is_heard: false)
+  unheard = titled_pair("High Tide")
+  store_draft(one, unheard, is_heard: false)
   set_title(one, "Ebb")
-  expect one.value("Title") == "High Tide" and saved_draft(one) == unheard
+  expect one.value("Title") == "High Tide" and saved_draft(one) == json.encode(unheard)
 }
 
 test "on a phone, the heading comes before the tools, the title and the verdict" {
