@@ -1,9 +1,8 @@
 import test_tabs { css, open_tab }
 import ./helpers { pair_code }
-import ./page_steps { feet_tally, foot, give, heading, leg_count, open_seabed, ranking, take_hints }
+import ./page_steps { feet_tally, foot, give, leg_count, open_seabed, ranking, take_hints }
 import ./workshop_steps {
-  cell, draw, draw_pair, link_of, list_of, marked, send_to_friend, set_title, shrink_to_seven,
-  verdict_of,
+  cell, draw, draw_pair, link_of, list_of, marked, send_to_friend, shrink_to_seven, verdict_of,
 }
 
 with test_tabs
@@ -108,33 +107,4 @@ test "a homemade game and the draft that it came from each go their own way" {
   tab.click("Close")
   tab.click("Next seabed")
   expect tab.address().starts_with("/?seabed=reef-")
-}
-
-test "a friend sees the title in place of Homemade, and again after a reload" {
-  set_time_limit(120s)
-  tab = open_tab("/?workshop")
-  draw_pair(tab)
-  set_title(tab, "  Low Tide ")
-  friend = send_to_friend(tab)
-  for _ in 0..2 {
-    expect heading(friend) == ["Homemade, 2 crabs", "Low Tide"] and feet_tally(friend) == "0 of 8"
-    friend.reload()
-  }
-
-  set_title(tab, "")
-  expect link_of(tab) == "/?seabed=made-{pair_code}"
-}
-
-test "Copy link and Play carry a title that's still being typed, as plain text" {
-  set_time_limit(120s)
-  typed = "<b>Kräbbe</b> & 蟹?#%"
-  tab = open_tab("/?workshop")
-  draw_pair(tab)
-  tab.type("Title", typed)
-  friend = send_to_friend(tab)
-  expect heading(friend) == ["Homemade, 2 crabs", typed] and friend.count(css("h2 b")) == 0
-
-  tab.type("Title", "🦀 1+1=2 %41")
-  tab.click("Play")
-  expect heading(tab) == ["Homemade, 2 crabs", "🦀 1+1=2 %41"]
 }

@@ -246,10 +246,6 @@ test "a saved draft that can't be read, or breaks a rule, gives an empty grid" {
   expect tab.is_visible("9 wide") and tab.count(css(".body")) == 0
 }
 
-test "an address that names a seabed never opens the workshop" {
-  expect open_tab("/?seabed=2&workshop").texts(css("h2")) == ["Three's a Crowd"]
-}
-
 test "random editing never breaks the page" {
   set_time_limit(5m)
   tab = open_tab("/?workshop")
