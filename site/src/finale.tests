@@ -97,15 +97,6 @@ test "someone who asks for less motion goes straight to the lineup" {
   expect tab.is_visible("Untangled!")
 }
 
-test "a phone has room for the page, and scrolls back up for the walk" {
-  tab = open_tab("/")
-  tab.resize(340, 600)
-  expect not tab.overflows_horizontally(css("html"))
-  solve_first_seabed(tab)
-  wait(500ms)
-  expect tab.bounding_box(css(".finale")).y > -1.0
-}
-
 test "hints finish the last seabed, and the tour leads on into the wild" {
   set_time_limit(120s)
   tab = open_tab("/?seabed=12")

@@ -1,15 +1,35 @@
-// A finger that stays on one spot of a phone goes on pressing the same tool.
+// A phone's layout, in which a finger that stays on one spot goes on pressing the same tool.
 import json
 import random
-import test_tabs { BrowserTab, css }
+import test_tabs { BrowserTab, css, open_tab, wait }
 import ./helpers { high_tide }
 import ./page_steps {
-  feet_tally, finish_by_hints, foot, give, middle_of, open_phone, scroll_to, scrolled, tap_at,
+  feet_tally, finish_by_hints, foot, give, middle_of, open_phone, scroll_to, scrolled,
+  solve_first_seabed, tap_at,
 }
 import ./point { Point }
 import ./workshop_steps { draw, saved_draft, store_draft }
 
 with test_tabs
+
+test "a phone has room for the page, and scrolls back up for the walk" {
+  tab = open_tab("/")
+  tab.resize(340, 600)
+  expect not tab.overflows_horizontally(css("html"))
+  solve_first_seabed(tab)
+  wait(500ms)
+  expect tab.bounding_box(css(".finale")).y > -1.0
+}
+
+test "on a phone, the heading comes before the tools, the title and the verdict" {
+  set_time_limit(120s)
+  tab = open_tab("/?workshop")
+  tab.resize(390, 800)
+  tops = [".pool", "h2", ".palette", ".tools", ".title-box", ".verdict-card"].map(
+    it => tab.bounding_box(css(it)).y
+  )
+  for i in 1..tops.size { expect tops[i - 1] < tops[i] }
+}
 
 fn is_on_first_seabed(tab: BrowserTab) -> Bool {
   tab.address() == "/?seabed=1" and tab.count(css("dialog")) == 0

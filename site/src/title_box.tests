@@ -1,7 +1,9 @@
+// When the text in the workshop's box becomes the draft's title, and when it stays or goes.
 import json
 import test_tabs { BrowserTab, css, open_tab }
 import ./helpers { pair_code, pair_link_id, the_pair, titled_pair }
 import ./page_steps { heading, leg_count, middle_of, open_phone, scroll_to, tap_at }
+import ./sketch { Sketch }
 import ./titles { Title }
 import ./workshop_steps {
   cell, draw, draw_pair, go_to_workshop, link_of, saved_draft, send_to_friend, set_title,
@@ -13,6 +15,14 @@ with test_tabs
 const too_long = "A title has up to 20 characters, and that one has 21."
 
 fn chosen_tool(tab: BrowserTab) -> List<Text> { tab.texts(css(".palette [aria-pressed='true']")) }
+
+fn reason_by_box(tab: BrowserTab) -> List<Text> { tab.texts(css(".title-box small")) }
+
+fn expect_too_long(tab: BrowserTab) {
+  expect tab.value("Title") == "Rock, Paper, Pincers!" and reason_by_box(tab) == [too_long]
+  expect tab.is_disabled("Play") and tab.is_disabled("Copy link")
+  expect not tab.is_visible("The link") and tab.count(css(".toast")) == 0
+}
 
 test "a title loses the spaces at its ends, leaves the draft fair, and is the same after a reload" {
   set_time_limit(120s)
@@ -147,14 +157,6 @@ test "drawing goes on while the title is too long, and the reason stays by the b
   expect reason_by_box(tab) == [too_long] and open_tab("/?workshop").value("Title") == ""
 }
 
-fn reason_by_box(tab: BrowserTab) -> List<Text> { tab.texts(css(".title-box small")) }
-
-fn expect_too_long(tab: BrowserTab) {
-  expect tab.value("Title") == "Rock, Paper, Pincers!" and reason_by_box(tab) == [too_long]
-  expect tab.is_disabled("Play") and tab.is_disabled("Copy link")
-  expect not tab.is_visible("The link") and tab.count(css(".toast")) == 0
-}
-
 test "a title that's too long stays to be shortened, and until then there's no link" {
   set_time_limit(120s)
   tab = open_phone("/?workshop")
@@ -245,14 +247,4 @@ test "two tabs share the title, and one that missed the other's edit drops its o
   store_draft(one, unheard, is_heard: false)
   set_title(one, "Ebb")
   expect one.value("Title") == "High Tide" and saved_draft(one) == json.encode(unheard)
-}
-
-test "on a phone, the heading comes before the tools, the title and the verdict" {
-  set_time_limit(120s)
-  tab = open_tab("/?workshop")
-  tab.resize(390, 800)
-  tops = [".pool", "h2", ".palette", ".tools", ".title-box", ".verdict-card"].map(
-    it => tab.bounding_box(css(it)).y
-  )
-  for i in 1..tops.size { expect tops[i - 1] < tops[i] }
 }
