@@ -1,8 +1,9 @@
 // Where an address leads, and what Back and a reload return to.
-import test_tabs { css, open_tab }
+import test_tabs { becomes_true, css, open_tab }
 import ./helpers { pair_code, swappable_code }
 import ./page_steps {
-  choose_tile, feet_tally, give, leg_count, solve_first_seabed, take_hints, wait_for_crabs,
+  choose_tile, feet_tally, finish_by_hints, give, heading, leg_count, message, open_seabed,
+  solve_first_seabed, take_hints, visit_seabed, wait_for_crabs,
 }
 
 with test_tabs
@@ -63,4 +64,32 @@ test "a reload stays on the seabed that a visit began on, even once it's solved"
   give(tab, "coral", "D1")
   tab.reload()
   expect tab.texts(css("h2")) == ["After You"] and leg_count(tab) == 1
+}
+
+test "a wild seabed leads on at its own depth, and Back returns to it finished, with no walk" {
+  set_time_limit(120s)
+  tab = open_seabed("shallows-3")
+  finish_by_hints(tab)
+  tab.click("Next seabed")
+  wait_for_crabs(tab)
+  expect tab.address().starts_with("/?seabed=shallows-") and tab.address() != "/?seabed=shallows-3"
+  expect heading(tab)[1] == "The Shallows"
+
+  tab.back()
+  expect becomes_true(10s, () => tab.is_visible("Watch them go"))
+  expect tab.address() == "/?seabed=shallows-3" and feet_tally(tab) == "16 of 16"
+  expect tab.count(css(".finale")) == 0
+}
+
+test "once the whole tour is solved, a visit that names no seabed begins at the first" {
+  set_time_limit(5m)
+  tab = open_tab("/")
+  for number in 1..=12 {
+    visit_seabed(tab, "{number}")
+    finish_by_hints(tab)
+  }
+
+  tab.visit("/")
+  expect tab.address() == "/?seabed=1" and message(tab) == "Every leg is accounted for."
+  expect tab.count(css(".toast")) == 0
 }

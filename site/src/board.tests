@@ -94,6 +94,26 @@ test "a number on the list can't be used twice" {
   expect leg_count(tab) == 1
 }
 
+test "a length that isn't on the list is refused, and leaves the crab chosen and nothing to undo" {
+  tab = open_tab("/?seabed=12")
+  give(tab, "violet", "B8")
+  expect message(tab) == "B8 is 5 steps away, and Violet has no leg of that length."
+  expect tab.attribute(body("violet"), "aria-pressed") == "true" and tab.is_disabled("Undo")
+}
+
+test "the message says what to do with whatever is chosen" {
+  tab = open_tab("/?seabed=1")
+  tab.click(foot("F5"))
+  expect message(tab) == "Whose foot is that at F5? Choose a crab."
+  tab.press("escape")
+  expect message(tab) == "Choose a crab, and then the feet that you think are its own."
+  tab.click(body("coral"))
+  expect message(tab) == "Coral could reach any of the numbered feet. Which are its own?"
+  for label in ["D1", "A3", "G3", "D7"] { tab.click(foot(label)) }
+  tab.click(body("coral"))
+  expect message(tab) == "Coral can't take another foot. Choose one of its own to lift that leg."
+}
+
 test "a crab is let go once it has all its feet" {
   tab = open_tab("/")
   give(tab, "coral", "D1 A3 G3")

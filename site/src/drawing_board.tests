@@ -61,6 +61,15 @@ test "an edit that breaks a rule is refused with its reason, and leaves nothing 
   expect tab.is_visible("8 wide")
 }
 
+test "a seventh leg is refused, and isn't a step for Undo" {
+  set_time_limit(120s)
+  tab = open_tab("/?workshop")
+  draw(tab, "Coral", "C3 A1 C1 E1 A3 E3 A5 C5")
+  expect message(tab) == "Coral already has 6 legs. Lift one first." and leg_count(tab) == 6
+  tab.click("Undo")
+  expect leg_count(tab) == 5
+}
+
 test "the keyboard alone stands, stretches, rings and removes" {
   set_time_limit(120s)
   tab = open_tab("/?workshop")

@@ -1,5 +1,7 @@
 import test_tabs { css, open_tab }
-import ./page_steps { feet_tally, foot, give, leg_count, message, ranking, solve_first_seabed }
+import ./page_steps {
+  feet_tally, foot, give, leg_count, message, press_all, ranking, solve_first_seabed,
+}
 
 with test_tabs
 
@@ -58,6 +60,14 @@ test "a move puts a hint away, and the next hint points out a wrong leg" {
   expect message(tab) == "The foot at A3 isn't Sky's."
   tab.click("Do it")
   expect leg_count(tab) == 0
+}
+
+test "a hint says when a crab has only just enough feet for its legs of one length" {
+  tab = open_tab("/?seabed=1")
+  press_all(tab, "h h h")
+  expect tab.name_of(foot("E7")) == "Sky's foot at E7"
+  expect message(tab)
+    == "Coral has only just enough free feet for its legs of 3, and A3 is one of them."
 }
 
 test "a hint that rests on heights names the circle" {

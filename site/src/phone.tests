@@ -12,6 +12,29 @@ import ./workshop_steps { draw, saved_draft, store_draft }
 
 with test_tabs
 
+test "the tools are under the seabed in a narrow or upright window, and otherwise beside it" {
+  set_time_limit(120s)
+  (width, height, is_phone) = each(
+    (800, 600, true),
+    (1024, 1366, true),
+    (801, 600, false),
+    (1024, 768, false),
+    (1025, 1366, false),
+  )
+
+  tab = open_tab("/?seabed=1")
+  tab.resize(width, height)
+  (pool, line) = (tab.bounding_box(css(".pool")), tab.bounding_box(css(".message")))
+  for tool in ["Hint", "Undo", "Redo"] {
+    box = tab.bounding_box(tool)
+    if is_phone {
+      expect pool.y + pool.height <= box.y and box.y + box.height <= line.y
+    } else {
+      expect pool.x + pool.width <= box.x
+    }
+  }
+}
+
 test "a phone has room for the page, and scrolls back up for the walk" {
   tab = open_tab("/")
   tab.resize(340, 600)

@@ -157,6 +157,13 @@ test "drawing goes on while the title is too long, and the reason stays by the b
   expect reason_by_box(tab) == [too_long] and open_tab("/?workshop").value("Title") == ""
 }
 
+test "text that's too long in an empty workshop leaves nothing to undo, start over from or save" {
+  tab = open_tab("/?workshop")
+  set_title(tab, "Rock, Paper, Pincers!")
+  expect reason_by_box(tab) == [too_long]
+  expect tab.is_disabled("Undo") and tab.is_disabled("Start over") and saved_draft(tab) is none
+}
+
 test "a title that's too long stays to be shortened, and until then there's no link" {
   set_time_limit(120s)
   tab = open_phone("/?workshop")

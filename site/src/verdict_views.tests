@@ -1,6 +1,8 @@
 import test_tabs { css, open_tab }
 import ./helpers { pair_code }
-import ./page_steps { feet_tally, foot, give, leg_count, open_seabed, ranking, take_hints }
+import ./page_steps {
+  feet_tally, finish_by_hints, foot, give, leg_count, open_seabed, ranking, take_hints,
+}
 import ./workshop_steps {
   cell, draw, draw_pair, link_of, list_of, marked, send_to_friend, shrink_to_seven, verdict_of,
 }
@@ -77,6 +79,16 @@ test "a ring passes to the next tallest, and a friend's hints find the answer th
   expect friend.count(css("#body-kelp, #body-rose")) == 2 and feet_tally(friend) == "0 of 2"
   take_hints(friend, 2)
   expect friend.is_visible("Next seabed") and ranking(friend) == ["Kelp", "Rose"]
+}
+
+test "the verdict counts the hints that need heights, and Copy link says that it worked" {
+  set_time_limit(120s)
+  tab = open_tab("/?seabed=9")
+  finish_by_hints(tab)
+  tab.click("Change this seabed")
+  expect verdict_of(tab) == "It's fair. 2 hints need heights."
+  tab.click("Copy link")
+  expect tab.has_text(css(".toast"), "The link is copied.")
 }
 
 test "a homemade game and the draft that it came from each go their own way" {
