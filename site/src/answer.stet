@@ -2,7 +2,7 @@
 import ./draft { Draft }
 import ./grid { Spot }
 import ./judge
-import ./seabed { Body, Crab, Mark, Seabed }
+import ./seabed { Body, Crab, Ring, Seabed }
 import ./sketch { Sketch, Stand }
 import ./tangle { Tangle }
 import ./titles { Title }
@@ -37,7 +37,7 @@ pub spec fn is_drawn_by(attempt: Tangle, drawn: Sketch) -> Bool {
     and attempt.ranking == drawn.stands.map(it => it.crab)
     and attempt.seabed.bodies.all(it => drawn.stands.has(Stand { crab: it.crab, at: it.at }))
     and every at: Spot {
-      attempt.seabed.marks.any(it => it.at == at) == drawn.rings.has(at)
+      attempt.seabed.rings.any(it => it.at == at) == drawn.rings.has(at)
     }
 }
 
@@ -48,8 +48,8 @@ spec fn is_seen_of(ground: Seabed, drawn: Sketch) -> Bool {
     and is_permutation(drawn.stands.map(it => it.crab), ground.crabs())
     and (every body in ground.bodies { is_body_of(body, drawn) })
     and (every foot in ground.feet { drawn.legs.any(leg => leg.foot == foot) })
-    and (every at: Spot { ground.marks.any(it => it.at == at) == drawn.rings.has(at) })
-    and every mark in ground.marks { is_on_top(mark.top, mark.at, drawn) }
+    and (every at: Spot { ground.rings.any(it => it.at == at) == drawn.rings.has(at) })
+    and every ring in ground.rings { is_on_top(ring.top, ring.at, drawn) }
 }
 
 spec fn is_body_of(body: Body, drawn: Sketch) -> Bool {
@@ -72,7 +72,7 @@ fn hide_legs(made: Draft) -> Seabed {
 
   drawn = made.drawn
   feet = drawn.legs.map(leg => leg.foot).sorted_by(foot => (foot.y, foot.x))
-  Seabed.of(drawn.size, bodies_of(drawn), feet, marks_of(drawn))
+  Seabed.of(drawn.size, bodies_of(drawn), feet, rings_of(drawn))
     else panic("a draft isn't a seabed")
 }
 
@@ -85,11 +85,11 @@ fn bodies_of(drawn: Sketch) -> List<Body> {
   bodies.sorted_by(body => Int(body.crab))
 }
 
-fn marks_of(drawn: Sketch) -> List<Mark> {
+fn rings_of(drawn: Sketch) -> List<Ring> {
   claim every at: Spot { result.any(it => it.at == at) == drawn.rings.has(at) }
-  claim every mark in result { is_on_top(mark.top, mark.at, drawn) }
+  claim every ring in result { is_on_top(ring.top, ring.at, drawn) }
 
-  drawn.rings.sorted_by(at => (at.y, at.x)).map(at => Mark { at, top: tallest_at(drawn, at) })
+  drawn.rings.sorted_by(at => (at.y, at.x)).map(at => Ring { at, top: tallest_at(drawn, at) })
 }
 
 fn body_for(stand: Stand, drawn: Sketch) -> Body {
@@ -123,7 +123,7 @@ pub fn as_draft(solved: Tangle, title: Title? = none) -> Draft? {
     size: ground.size,
     stands,
     legs: solved.legs,
-    rings: ground.marks.map(it => it.at),
+    rings: ground.rings.map(it => it.at),
     title: title else "",
   })
 }

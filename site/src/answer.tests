@@ -12,9 +12,9 @@ test "the pair is the first seabed's answer" {
 test "a ring has the color of the tallest crab that's there" {
   crabs = "sky G7, pearl B2 E5, kelp F2 C5, rose D1 D6"
   var made = draft_of(sketch_of(7, crabs, rings: "D4"))
-  expect of(made).seabed.marks.map(it => it.top) == [:pearl]
+  expect of(made).seabed.rings.map(it => it.top) == [:pearl]
   made.apply(:rank(:pearl, 3))
-  expect of(made).seabed.marks.map(it => it.top) == [:kelp]
+  expect of(made).seabed.rings.map(it => it.top) == [:kelp]
 }
 
 test "whatever is drawn is an answer, and leads back to its draft" {

@@ -10,7 +10,7 @@ test "the first seabed shows its bodies, feet and ring where the chart has them"
   expect tab.attribute(css("#body-coral"), "transform") == "translate(180 120)"
   expect tab.count(css(".foot")) == 8
   expect tab.attribute(css("#foot-F5"), "transform") == "translate(300 240)"
-  expect tab.attribute(css(".mark.crab-sky"), "transform") == "translate(180 300)"
+  expect tab.attribute(css(".ring.crab-sky"), "transform") == "translate(180 300)"
 }
 
 test "the shortcuts do what the help says" {

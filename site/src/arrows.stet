@@ -72,8 +72,8 @@ fn clutter(arrow: Arrow, ends: (Spot, Spot), ground: Seabed, taken: [Point]) -> 
     return Int.max_value()
   }
 
-  rings = ground.marks.filter(it => it.at != ends.0 and it.at != ends.1).map(it => point.of(it.at))
-  200 * arrow.touches(rings, ring_room)
+  others = ground.rings.filter(it => it.at != ends.0 and it.at != ends.1).map(it => point.of(it.at))
+  200 * arrow.touches(others, ring_room)
     + 8 * arrow.touches(ground.bodies.map(it => point.of(it.at)), body_room)
     + 8 * arrow.touches(taken, arrow_room)
     + 3 * arrow.touches(ground.feet.map(point.of), foot_room)

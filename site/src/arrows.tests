@@ -11,15 +11,15 @@ fn expect_clear(arrow: Arrow, from: Spot, to: Spot, ground: Seabed) {
   expect arrow.trail.all(it => -56.0 < min(it.x, it.y) and max(it.x, it.y) < far_side)
 
   // A blamed ring is circled at 29, and the arrow is 4.5 wide.
-  for mark in ground.marks.filter(it => it.at != from and it.at != to) {
-    expect arrow.trail.all(it => it.distance_to(point.of(mark.at)) > 35.0)
+  for ring in ground.rings.filter(it => it.at != from and it.at != to) {
+    expect arrow.trail.all(it => it.distance_to(point.of(ring.at)) > 35.0)
   }
 }
 
 test "on the fifth seabed, the three arrows keep clear of the other rings and of each other" {
   ground = tour.levels[4].seabed
   attempt = tangle_of(ground, "kelp:I5 sky:I6 sky:A2 amber:A1 amber:I3")
-  laid = lay_out(circles.find_all(judge.crossings(attempt.legs, ground.marks)), ground)
+  laid = lay_out(circles.find_all(judge.crossings(attempt.legs, ground.rings)), ground)
   expect laid.size == 3
   for ends, arrow in laid {
     expect_clear(arrow, ends.0, ends.1, ground)
@@ -32,8 +32,8 @@ test "on the fifth seabed, the three arrows keep clear of the other rings and of
 test "there and back between any two rings of the tour, the arrows keep clear of the rest" {
   set_time_limit(120s)
   ground = each(tour.levels).seabed
-  for i, one in ground.marks {
-    for other in ground.marks[..i] {
+  for i, one in ground.rings {
+    for other in ground.rings[..i] {
       circle = [one, other].map(it => Crossing { at: it.at, over: it.top, under: it.top })
       for ends, arrow in lay_out([circle], ground) { expect_clear(arrow, ends.0, ends.1, ground) }
     }

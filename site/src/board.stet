@@ -3,7 +3,7 @@ import ./art { Limb }
 import ./circle_views { CircleArrows }
 import ./game
 import ./judge { Crossing }
-import ./pieces { CrabBody, Foot, Ring }
+import ./pieces { CrabBody, Foot, RingPiece }
 import ./point
 import ./pulling { PulledLeg }
 import ./sand { Sand }
@@ -32,7 +32,7 @@ pub view Board() {
     }
     if game.current.shown_hint()?.leg() is some(leg) { <path class="hinted" d={line_of(leg)}/> }
     <Legs attempt={game.attempt} blamed={game.found_circles.flatten()}/>
-    for mark in @ground.marks key mark { <Ring mark={mark}/> }
+    for ring in @ground.rings key ring { <RingPiece ring={ring}/> }
     <PulledLeg pull={@pull}/>
     for body in @ground.bodies {
       <CrabBody body={body} on.press={if not game.is_solved { @pull.begin(body, value) }}/>

@@ -1,5 +1,5 @@
 // Seabeds are written in the source as charts. A capital is the body of the crab that has that
-// initial, a small letter is a mark with that crab on top, and `*` is a foot. A body's reaches
+// initial, a small letter is a ring with that crab on top, and `*` is a foot. A body's reaches
 // follow a `|` on its row, with a list for each body from left to right.
 //
 //     . S . .  | 2
@@ -7,12 +7,12 @@
 //     . * . .
 //     . . . .
 import ./grid { Spot }
-import ./seabed { Body, Crab, Mark, Seabed }
+import ./seabed { Body, Crab, Ring, Seabed }
 
 // Charts never come from a player, so a faulty one panics.
 pub fn parse(chart: Str) -> Seabed {
   rows = chart.lines()
-  var bodies = List<Body>(), feet = List<Spot>(), marks = List<Mark>()
+  var bodies = List<Body>(), feet = List<Spot>(), rings = List<Ring>()
   for y, row in rows {
     var parts = row.split('|').list()
     cells = parts.remove(0)
@@ -21,14 +21,14 @@ pub fn parse(chart: Str) -> Seabed {
       match cell[0] {
         '.' => {}
         '*' => feet.push(at)
-        'a'..='z' => marks.push(Mark { at, top: crab_named(cell) })
+        'a'..='z' => rings.push(Ring { at, top: crab_named(cell) })
         else => bodies.push(Body { crab: crab_named(cell), at, reaches: numbers(parts.remove(0)) })
       }
     }
   }
 
   bodies.sort_by(body => Int(body.crab))
-  Seabed.of(rows.size, bodies, feet, marks) else panic("the chart isn't a seabed")
+  Seabed.of(rows.size, bodies, feet, rings) else panic("the chart isn't a seabed")
 }
 
 // The way to add a seabed to the source is to generate one and print it with this.
@@ -45,7 +45,7 @@ pub fn format(ground: Seabed) -> Text {
 
 fn cell_at(ground: Seabed, at: Spot) -> Text {
   if ground.bodies.first_where(it => it.at == at) is some(body) { return body.crab.label[..1] }
-  if ground.marks.first_where(it => it.at == at) is some(mark) { return mark.top.name[..1] }
+  if ground.rings.first_where(it => it.at == at) is some(ring) { return ring.top.name[..1] }
   if ground.feet.has(at) { "*" } else { "." }
 }
 

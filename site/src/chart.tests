@@ -1,6 +1,6 @@
 import ./helpers { spot }
 
-test "a chart gives its bodies, feet and marks" {
+test "a chart gives its bodies, feet and rings" {
   parsed = parse("""
     . S . K  | 2 | 2 3
     C c . *  | 3
@@ -14,5 +14,5 @@ test "a chart gives its bodies, feet and marks" {
     Body { crab: :kelp, at: spot("D1"), reaches: [2, 3] },
   ]
   expect parsed.feet == [spot("D2"), spot("B3"), spot("A4"), spot("D4")]
-  expect parsed.marks == [Mark { at: spot("B2"), top: :coral }]
+  expect parsed.rings == [Ring { at: spot("B2"), top: :coral }]
 }

@@ -87,7 +87,7 @@ test "two separate circles are both shown, and mending one leaves the other" {
   expect reported(tab) == [second] and arrows(tab) == "I5>K7 K7>I5"
   expect tab.count(css(".innocent")) == 3
   expect tab.count(css(".innocent.crab-sky, .innocent.crab-kelp")) == 0
-  expect tab.count(css("#mark-E6 .verdict")) == 1
+  expect tab.count(css("#ring-E6 .verdict")) == 1
   expect message(tab).starts_with("No ranking can satisfy")
 }
 

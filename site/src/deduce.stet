@@ -3,13 +3,13 @@
 import ./circles
 import ./grid { Spot }
 import ./judge { Crossing, completes, is_answer }
-import ./seabed { Body, Crab, Leg, Mark, Seabed }
+import ./seabed { Body, Crab, Leg, Ring, Seabed }
 import ./tangle { Tangle, count_legs }
 
 part proofs/deduce
 
 // Something that only a leg can give.
-pub type Need = over(Mark) | under(Mark) | owner(foot: Spot) | reach(crab: Crab, steps: Int)
+pub type Need = over(Ring) | under(Ring) | owner(foot: Spot) | reach(crab: Crab, steps: Int)
 
 // A leg that would fit, but for the circle that it would close.
 pub data Rival { leg: Leg, circle: List<Crossing> }
@@ -62,7 +62,7 @@ fn ranked(take attempt: Tangle) -> Tangle? {
       and is_ranked_down_to(it.ranking.size, it)
   }
 
-  crossings = judge.crossings(attempt.legs, attempt.seabed.marks)
+  crossings = judge.crossings(attempt.legs, attempt.seabed.rings)
   spec start = attempt
   prove every answer: Tangle {
     if completes(answer, start) { judge.fits(answer.ranking, crossings) }
@@ -179,7 +179,7 @@ fn as_rival(attempt: Tangle, leg: Leg) -> Rival? {
   claim if result is some(rival) { rival.leg == leg and is_ruled_out(leg, attempt) }
 
   legs = attempt.legs + [leg]
-  crossings = judge.crossings(legs, attempt.seabed.marks)
+  crossings = judge.crossings(legs, attempt.seabed.rings)
   circle = try circles.find_all(crossings).first()
   prove every answer: Tangle {
     if completes(answer, attempt) { not answer.legs.has(leg) }
@@ -216,15 +216,15 @@ fn forced(attempt: Tangle, open: [Leg], rivals: [Rival]) -> Step? {
 fn needs(ground: Seabed) -> List<Need> {
   claim every need in result { need.arises_on(ground) }
 
-  ground.marks.map(mark => Need.over(mark))
+  ground.rings.map(ring => Need.over(ring))
     + ground.bodies.flat_map(body => body.reaches.map(reach => Need.reach(body.crab, reach)))
-    + ground.marks.map(mark => Need.under(mark))
+    + ground.rings.map(ring => Need.under(ring))
     + ground.feet.map(foot => Need.owner(foot))
 }
 
 spec fn Need.arises_on(self, ground: Seabed) -> Bool {
   match self {
-    :over(mark) | :under(mark) => ground.marks.has(mark)
+    :over(ring) | :under(ring) => ground.rings.has(ring)
     :owner(foot) => ground.feet.has(foot)
     :reach(_, _) => true
   }
@@ -232,8 +232,8 @@ spec fn Need.arises_on(self, ground: Seabed) -> Bool {
 
 fn Need.is_met_by(self, leg: Leg) -> Bool {
   match self {
-    :over(mark) => leg.goes_over(mark)
-    :under(mark) => leg.goes_under(mark)
+    :over(ring) => leg.goes_over(ring)
+    :under(ring) => leg.goes_under(ring)
     :owner(foot) => leg.foot == foot
     :reach(crab, steps) => leg.crab == crab and leg.reach() == steps
   }

@@ -1,12 +1,12 @@
 import ./chart
 import ./exhaustive { count_answers }
-import ./helpers { two_crabs, without_marks }
+import ./helpers { two_crabs, without_rings }
 import ./tour
 
 test "each step names what forces it" {
   solution = solve(two_crabs()) else panic("it has an answer")
   expect solution.steps.map(step => (step.leg.foot.label(), step.need)) == [
-    ("C5", Need.over(two_crabs().marks[0])),
+    ("C5", Need.over(two_crabs().rings[0])),
     ("A5", Need.reach(:coral, 2)),
     ("D3", Need.reach(:coral, 3)),
     ("E3", Need.reach(:sky, 2)),
@@ -14,8 +14,8 @@ test "each step names what forces it" {
   expect solution.solved.ranking == [:sky, :coral]
 }
 
-test "a seabed whose marks leave the ranking open has no solution" {
-  expect solve(without_marks(two_crabs())) is none
+test "a seabed whose rings leave the ranking open has no solution" {
+  expect solve(without_rings(two_crabs())) is none
 }
 
 test "a foot that nobody can reach leaves no solution" {
@@ -39,15 +39,15 @@ test "nothing is forced where two feet could be swapped" {
 }
 
 // The claims take the judge's word for what an answer is. The slow solver has its own rules.
-test "with a mark dropped or recolored, a seabed is solved only if it still has one answer" {
+test "with a ring dropped or recolored, a seabed is solved only if it still has one answer" {
   set_time_limit(120s)
   var seen = Set<Int>()
   for level in tour.levels[..8] {
     ground = level.seabed
-    for mark in ground.marks {
-      others = ground.marks.filter(it => it != mark)
-      for marks in ground.crabs().map(top => others + [Mark { ..mark, top }]) + [others] {
-        changed = try Seabed.of(ground.size, ground.bodies, ground.feet, marks)
+    for ring in ground.rings {
+      others = ground.rings.filter(it => it != ring)
+      for rings in ground.crabs().map(top => others + [Ring { ..ring, top }]) + [others] {
+        changed = try Seabed.of(ground.size, ground.bodies, ground.feet, rings)
         answers = count_answers(changed)
         expect answers == 1 or solve(changed) is none
         seen.add(min(answers, 2))

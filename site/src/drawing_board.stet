@@ -69,11 +69,11 @@ view Pieces() {
   live attempt = workshop.tangle
 
   <Legs attempt={@attempt}/>
-  for mark in @attempt.seabed.marks key mark {
+  for ring in @attempt.seabed.rings key ring {
     <g
-      class="mark crab-{mark.top.name}"
-      id="mark-{mark.at.label()}"
-      transform={point.of(mark.at).translation()}
+      class="ring crab-{ring.top.name}"
+      id="ring-{ring.at.label()}"
+      transform={point.of(ring.at).translation()}
     >
       <Band/>
     </g>

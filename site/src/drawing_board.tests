@@ -15,7 +15,7 @@ test "the pair is drawn by mouse, and is the same after a reload" {
   for _ in 0..2 {
     expect list_of(tab, "coral") == "2 3 3 4" and list_of(tab, "sky") == "2 3 4 4"
     expect tab.name_of(cell("D6")) == "Sky's ring at D6"
-      and tab.count(css("#mark-D6.crab-sky")) == 1
+      and tab.count(css("#ring-D6.crab-sky")) == 1
     expect tab.name_of(cell("C5")) == "Sky at C5 lists 2, 3, 4, 4"
     expect ranking(tab) == ["Sky", "Coral"] and leg_count(tab) == 8
     expect tab.count(css(".spot")) == 49

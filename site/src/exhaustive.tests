@@ -1,5 +1,5 @@
 // A slow solver that tries everything, to check the one that reasons. It shares no rule with the
-// page: it has its own geometry, and its own idea of what a mark asks for.
+// page: it has its own geometry, and its own idea of what a ring asks for.
 import ./grid { Spot }
 import ./seabed { Body, Crab, Seabed }
 
@@ -24,7 +24,7 @@ fn stroke(ground: Seabed, body: Body, foot: Spot) -> Stroke? {
 }
 
 fn count_assignments(ground: Seabed, choices: [List<Stroke>], chosen: [Stroke]) -> Int {
-  if choices.is_empty() { return count_if_marks_fit(ground, chosen) }
+  if choices.is_empty() { return count_if_rings_fit(ground, chosen) }
   choices[0].sum(next => {
     listed = ground.bodies.sum(
       body => body.reaches.count(it => body.crab == next.crab and it == next.reach)
@@ -34,12 +34,12 @@ fn count_assignments(ground: Seabed, choices: [List<Stroke>], chosen: [Stroke]) 
   })
 }
 
-fn count_if_marks_fit(ground: Seabed, strokes: [Stroke]) -> Int {
+fn count_if_rings_fit(ground: Seabed, strokes: [Stroke]) -> Int {
   var pairs = List<(Crab, Crab)>()
-  for mark in ground.marks {
-    here = strokes.filter(it => it.path.has(mark.at)).map(it => it.crab)
-    if here.size < 2 or not here.has(mark.top) { return 0 }
-    pairs.extend(here.filter(crab => crab != mark.top).map(crab => (mark.top, crab)))
+  for ring in ground.rings {
+    here = strokes.filter(it => it.path.has(ring.at)).map(it => it.crab)
+    if here.size < 2 or not here.has(ring.top) { return 0 }
+    pairs.extend(here.filter(crab => crab != ring.top).map(crab => (ring.top, crab)))
   }
 
   count_rankings(ground.bodies.map(body => body.crab), pairs)

@@ -28,7 +28,7 @@ pub var current = Play(Tangle(tour.levels[0].seabed))
 
 pub live attempt = @current.attempt
 pub live is_solved = judge.is_solved(@attempt)
-live crossings = judge.crossings(@attempt.legs, @attempt.seabed.marks)
+live crossings = judge.crossings(@attempt.legs, @attempt.seabed.rings)
 pub live found_circles = circles.find_all(@crossings)
 
 live store = storage.slot("progress", Progress(), on.outside_change: catch_up())

@@ -151,7 +151,7 @@ test "the page shows the very seabed that was generated for its address" {
   tab = open_seabed("{depth.name}-2")
   expect tab.count(css(".body")) == ground.bodies.size
   expect tab.count(css(".foot")) == ground.feet.size
-  expect tab.count(css(".mark")) == ground.marks.size
+  expect tab.count(css(".ring")) == ground.rings.size
   for it in ground.bodies {
     needs = it.reaches.map(reach => "{reach}")
     expect tab.name_of(body(it.crab.name))
@@ -160,8 +160,8 @@ test "the page shows the very seabed that was generated for its address" {
   }
 
   for it in ground.feet { expect tab.count(foot(it.label())) == 1 }
-  for it in ground.marks {
-    expect tab.count(css("#mark-{it.at.label()}.crab-{it.top.name}")) == 1
+  for it in ground.rings {
+    expect tab.count(css("#ring-{it.at.label()}.crab-{it.top.name}")) == 1
   }
 }
 

@@ -6,7 +6,7 @@ import ./judge
 import ./pile { Pile }
 import ./seabed { Body, Crab, Leg, Seabed }
 
-// A trap is a set of feet that could change owners and still fit every list and every mark, if it
+// A trap is a set of feet that could change owners and still fit every list and every ring, if it
 // weren't for the circle that this would make.
 pub data Recipe { size: Int, crabs: Size, max_legs: Int, traps: Int }
   where 2 <= crabs <= Crab.all.size
@@ -86,10 +86,10 @@ fn fills_same_slot(leg: Leg, other: Leg) -> Bool {
   leg.crab == other.crab and leg.reach() == other.reach()
 }
 
-// Each crab has to cross the next one down at a mark, or the ranking couldn't be known.
+// Each crab has to cross the next one down at a ring, or the ranking couldn't be known.
 fn with_link(heap: Pile, over: Body, under: Body, edit rng: Rng) -> Pile? {
-  for mark in heap.marks.filter(it => it.top == over.crab) {
-    if heap.legs.any(leg => leg.crab == under.crab and leg.goes_under(mark)) { return heap }
+  for ring in heap.rings.filter(it => it.top == over.crab) {
+    if heap.legs.any(leg => leg.crab == under.crab and leg.goes_under(ring)) { return heap }
   }
 
   var spots = grid.all_spots(heap.size)

@@ -1,12 +1,12 @@
 import ./chart
 import ./exhaustive { count_answers }
-import ./helpers { two_crabs, without_marks }
+import ./helpers { two_crabs, without_rings }
 
 const small = Recipe { size: 9, crabs: 4, max_legs: 4, traps: 0 }
 
 test "the slow solver can count more answers than one" {
   expect count_answers(two_crabs()) == 1
-  expect count_answers(without_marks(two_crabs())) == 2
+  expect count_answers(without_rings(two_crabs())) == 2
 }
 
 test "a generated seabed has exactly one answer" {

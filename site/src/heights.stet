@@ -9,7 +9,7 @@ import ./tangle { Tangle }
 const label = "The crabs, tallest first"
 
 pub view Heights(attempt: Tangle, is_fixed: Bool = false, on.rank: (Crab, Int)) {
-  live crossings = judge.crossings(attempt.legs, attempt.seabed.marks)
+  live crossings = judge.crossings(attempt.legs, attempt.seabed.rings)
 
   <section class="heights">
     <h3>

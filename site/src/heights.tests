@@ -6,10 +6,10 @@ with test_tabs
 test "the taller crab is drawn on top, and the ring says whether that's right" {
   tab = open_tab("/")
   give(tab, "coral", "D7")
-  expect tab.name_of(css("#mark-D6")) == "Sky's ring at D6, not crossed yet"
+  expect tab.name_of(css("#ring-D6")) == "Sky's ring at D6, not crossed yet"
   give(tab, "sky", "E7")
   expect tab.count(css(".leg.crab-sky ~ .leg.crab-coral")) == 1
-  expect tab.name_of(css("#mark-D6")) == "Sky's ring at D6, with the wrong crab on top"
+  expect tab.name_of(css("#ring-D6")) == "Sky's ring at D6, with the wrong crab on top"
   expect tab.count(css(".tick")) == 0 and tab.count(css(".swap")) == 1
   expect tab.texts(css(".crab-sky .fact")) == ["belongs over Coral"]
   expect tab.texts(css(".tally strong")) == ["2 of 8", "0 of 1"]
@@ -17,7 +17,7 @@ test "the taller crab is drawn on top, and the ring says whether that's right" {
   tab.click("Make Sky taller")
   expect ranking(tab) == ["Sky", "Coral"]
   expect tab.count(css(".leg.crab-coral ~ .leg.crab-sky")) == 1
-  expect tab.name_of(css("#mark-D6")) == "Sky's ring at D6, crossed"
+  expect tab.name_of(css("#ring-D6")) == "Sky's ring at D6, crossed"
   expect tab.count(css(".tick")) == 1 and tab.count(css(".swap")) == 0
   expect tab.texts(css(".fact")) == ["over Coral"]
   expect tab.texts(css(".tally strong")) == ["2 of 8", "1 of 1"]

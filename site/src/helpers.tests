@@ -25,8 +25,8 @@ pub fn two_crabs() -> Seabed {
     """)
 }
 
-pub fn without_marks(ground: Seabed) -> Seabed {
-  Seabed.of(ground.size, ground.bodies, ground.feet, []) else panic("a seabed needs no marks")
+pub fn without_rings(ground: Seabed) -> Seabed {
+  Seabed.of(ground.size, ground.bodies, ground.feet, []) else panic("a seabed needs no rings")
 }
 
 // A tangle with legs that are written as in "coral:D3 sky:C5".

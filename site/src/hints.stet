@@ -55,7 +55,7 @@ pub fn find(attempt: Tangle) -> Hint? {
 
   if deduce.next_step(attempt) is some(step) { return :place(step) }
 
-  crossings = judge.crossings(attempt.legs, attempt.seabed.marks)
+  crossings = judge.crossings(attempt.legs, attempt.seabed.rings)
   proof judge.answer_fits_crossings(answer, attempt.legs, crossings)
   prove every it in crossings {
     it.over != it.under and attempt.ranking.has(it.over) and attempt.ranking.has(it.under)

@@ -1,9 +1,9 @@
-// What the marks make of a tangle, and whether it's solved.
+// What the rings make of a tangle, and whether it's solved.
 import ./grid { Spot }
-import ./seabed { Crab, Leg, Mark, Seabed }
+import ./seabed { Crab, Leg, Ring, Seabed }
 import ./tangle { Tangle, count_legs }
 
-// Two legs that meet at a mark, which says that `over` has to be taller than `under`.
+// Two legs that meet at a ring, which says that `over` has to be taller than `under`.
 pub data Crossing { at: Spot, over: Crab, under: Crab }
 
 pub fn Crossing.describe(self) -> Text { "{@over.label} over {@under.label} at {@at.label()}" }
@@ -12,12 +12,12 @@ pub fn Crossing.involves(self, leg: Leg) -> Bool {
   leg.passes(@at) and (leg.crab == @over or leg.crab == @under)
 }
 
-pub fn crossings(legs: [Leg], marks: [Mark]) -> List<Crossing> {
+pub fn crossings(legs: [Leg], rings: [Ring]) -> List<Crossing> {
   claim every it: Crossing {
-    result.has(it) == (marks.has(Mark { at: it.at, top: it.over }) and is_made(it, legs))
+    result.has(it) == (rings.has(Ring { at: it.at, top: it.over }) and is_made(it, legs))
   }
 
-  marks.flat_map(mark => crossings_at(legs, mark))
+  rings.flat_map(ring => crossings_at(legs, ring))
 }
 
 spec fn is_made(crossing: Crossing, legs: [Leg]) -> Bool {
@@ -26,15 +26,15 @@ spec fn is_made(crossing: Crossing, legs: [Leg]) -> Bool {
     and legs.any(leg => leg.crab == crossing.under and leg.passes(crossing.at))
 }
 
-fn crossings_at(legs: [Leg], mark: Mark) -> List<Crossing> {
+fn crossings_at(legs: [Leg], ring: Ring) -> List<Crossing> {
   claim every it: Crossing {
-    result.has(it) == (it.at == mark.at and it.over == mark.top and is_made(it, legs))
+    result.has(it) == (it.at == ring.at and it.over == ring.top and is_made(it, legs))
   }
 
-  if not legs.any(leg => leg.goes_over(mark)) { return [] }
+  if not legs.any(leg => leg.goes_over(ring)) { return [] }
   legs
-    .filter(leg => leg.goes_under(mark))
-    .map(leg => Crossing { at: mark.at, over: mark.top, under: leg.crab })
+    .filter(leg => leg.goes_under(ring))
+    .map(leg => Crossing { at: ring.at, over: ring.top, under: leg.crab })
 }
 
 pub fn is_taller(ranking: [Crab], crab: Crab, other: Crab) -> Bool {
@@ -65,31 +65,31 @@ pub proof fn taller_is_drawn_later(attempt: Tangle) {
   }
 }
 
-// A mark is `upside_down` if its legs cross, but the ranking puts the wrong one on top.
-pub type MarkState = uncrossed | upside_down | right
+// A ring is `upside_down` if its legs cross, but the ranking puts the wrong one on top.
+pub type RingState = uncrossed | upside_down | right
 
-pub fn mark_state(attempt: Tangle, mark: Mark) -> MarkState {
-  claim (result == :right) == is_kept(attempt, mark)
-  claim (result == :uncrossed) == not is_crossed(attempt.legs, mark)
+pub fn ring_state(attempt: Tangle, ring: Ring) -> RingState {
+  claim (result == :right) == is_kept(attempt, ring)
+  claim (result == :uncrossed) == not is_crossed(attempt.legs, ring)
   claim if result == :upside_down {
     any leg in attempt.legs {
-      leg.passes(mark.at) and is_taller(attempt.ranking, leg.crab, mark.top)
+      leg.passes(ring.at) and is_taller(attempt.ranking, leg.crab, ring.top)
     }
   }
 
   prove every leg in attempt.legs { attempt.ranking.has(leg.crab) }
-  under = attempt.legs.filter(leg => leg.goes_under(mark))
-  if under.is_empty() or not attempt.legs.any(leg => leg.goes_over(mark)) { return :uncrossed }
-  if under.all(leg => is_taller(attempt.ranking, mark.top, leg.crab)) {
+  under = attempt.legs.filter(leg => leg.goes_under(ring))
+  if under.is_empty() or not attempt.legs.any(leg => leg.goes_over(ring)) { return :uncrossed }
+  if under.all(leg => is_taller(attempt.ranking, ring.top, leg.crab)) {
     :right
   } else {
     :upside_down
   }
 }
 
-spec fn is_crossed(legs: [Leg], mark: Mark) -> Bool {
-  legs.any(leg => leg.crab == mark.top and leg.passes(mark.at))
-    and legs.any(leg => leg.crab != mark.top and leg.passes(mark.at))
+spec fn is_crossed(legs: [Leg], ring: Ring) -> Bool {
+  legs.any(leg => leg.crab == ring.top and leg.passes(ring.at))
+    and legs.any(leg => leg.crab != ring.top and leg.passes(ring.at))
 }
 
 pub fn is_solved(attempt: Tangle) -> Bool {
@@ -98,14 +98,14 @@ pub fn is_solved(attempt: Tangle) -> Bool {
   ground = attempt.seabed
   ground.feet.all(foot => attempt.owner(foot) is not none)
     and ground.bodies.all(body => body.reaches.all(reach => attempt.spare(body.crab, reach) == 0))
-    and ground.marks.all(mark => mark_state(attempt, mark) == :right)
+    and ground.rings.all(ring => ring_state(attempt, ring) == :right)
 }
 
 pub spec fn is_answer(attempt: Tangle, ground: Seabed) -> Bool {
   attempt.seabed == ground
     and feet_are_owned(attempt)
     and lists_match(attempt)
-    and every mark in ground.marks { is_kept(attempt, mark) }
+    and every ring in ground.rings { is_kept(attempt, ring) }
 }
 
 // Any other answer differs only in the order in which its legs were placed.
@@ -132,7 +132,7 @@ pub spec fn completes(answer: Tangle, attempt: Tangle) -> Bool {
 pub proof fn answer_fits_crossings(answer: Tangle, legs: [Leg], made: [Crossing]) {
   require is_answer(answer, answer.seabed), every leg in legs { answer.legs.has(leg) }
   require every it in made {
-    answer.seabed.marks.has(Mark { at: it.at, top: it.over }) and is_made(it, legs)
+    answer.seabed.rings.has(Ring { at: it.at, top: it.over }) and is_made(it, legs)
   }
 
   claim fits(answer.ranking, made)
@@ -154,11 +154,11 @@ spec fn lists_match(attempt: Tangle) -> Bool {
   }
 }
 
-// The mark's own crab crosses at least one other there, and is taller than all that it crosses.
-spec fn is_kept(attempt: Tangle, mark: Mark) -> Bool {
-  attempt.legs.any(leg => leg.goes_over(mark))
-    and attempt.legs.any(leg => leg.goes_under(mark))
+// The ring's own crab crosses at least one other there, and is taller than all that it crosses.
+spec fn is_kept(attempt: Tangle, ring: Ring) -> Bool {
+  attempt.legs.any(leg => leg.goes_over(ring))
+    and attempt.legs.any(leg => leg.goes_under(ring))
     and attempt.legs.all(
-      leg => not leg.goes_under(mark) or is_taller(attempt.ranking, mark.top, leg.crab)
+      leg => not leg.goes_under(ring) or is_taller(attempt.ranking, ring.top, leg.crab)
     )
 }

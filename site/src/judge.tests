@@ -1,16 +1,16 @@
 import ./chart
 import ./helpers { spot, tangle_of, two_crabs }
 
-test "a mark needs both of its legs, and then the right ranking" {
-  mark = two_crabs().marks[0]
-  expect mark_state(tangle_of(two_crabs(), "sky:C5"), mark) == :uncrossed
-  expect mark_state(tangle_of(two_crabs(), "coral:D3"), mark) == :uncrossed
+test "a ring needs both of its legs, and then the right ranking" {
+  ring = two_crabs().rings[0]
+  expect ring_state(tangle_of(two_crabs(), "sky:C5"), ring) == :uncrossed
+  expect ring_state(tangle_of(two_crabs(), "coral:D3"), ring) == :uncrossed
 
   var attempt = tangle_of(two_crabs(), "sky:C5 coral:D3")
-  expect crossings(attempt.legs, [mark]) == [Crossing { at: spot("C3"), over: :sky, under: :coral }]
-  expect mark_state(attempt, mark) == :upside_down
+  expect crossings(attempt.legs, [ring]) == [Crossing { at: spot("C3"), over: :sky, under: :coral }]
+  expect ring_state(attempt, ring) == :upside_down
   attempt.move_rank(1, 0)
-  expect mark_state(attempt, mark) == :right
+  expect ring_state(attempt, ring) == :right
 }
 
 test "a seabed is solved only with every leg placed and the crabs in order" {
@@ -22,14 +22,14 @@ test "a seabed is solved only with every leg placed and the crabs in order" {
   expect not is_solved(attempt)
 }
 
-test "where three legs meet, the mark's crab has to be over both of the others" {
+test "where three legs meet, the ring's crab has to be over both of the others" {
   ground = chart.parse("""
     C S .  | 2 | 2
     K s *  | 2
     . * *
     """)
   var attempt = tangle_of(ground, "coral:C3 sky:B3 kelp:C2")
-  expect crossings(attempt.legs, ground.marks).map(it => it.under) == [:coral, :kelp]
+  expect crossings(attempt.legs, ground.rings).map(it => it.under) == [:coral, :kelp]
   expect not is_solved(attempt)
   attempt.move_rank(1, 0)
   expect is_solved(attempt)

@@ -8,7 +8,7 @@ import ./deduce
 import ./draft { Draft }
 import ./grid { Spot }
 import ./judge
-import ./seabed { Body, Crab, Leg, Mark, Seabed }
+import ./seabed { Body, Crab, Leg, Ring, Seabed }
 import ./sketch { Sketch }
 import ./tangle { Tangle }
 import ./verdict
@@ -71,7 +71,7 @@ fn encode(ground: Seabed) -> Text {
 
 fn cell_at(ground: Seabed, at: Spot) -> Text {
   if ground.bodies.first_where(it => it.at == at) is some(body) { return body.crab.label[..1] }
-  if ground.marks.first_where(it => it.at == at) is some(mark) { return mark.top.name[..1] }
+  if ground.rings.first_where(it => it.at == at) is some(ring) { return ring.top.name[..1] }
   if ground.feet.has(at) { "1" } else { "0" }
 }
 
@@ -81,7 +81,7 @@ fn decode(code: Str) -> Seabed? {
   cells = lists.remove(0)
   size = try width_of(cells.size)
   spots = grid.all_spots(size)
-  var bodies = List<Body>(), feet = List<Spot>(), marks = List<Mark>()
+  var bodies = List<Body>(), feet = List<Spot>(), rings = List<Ring>()
   for crab in Crab.all {
     i = cells.bytes.find(crab.label[0]) else continue
     digits = try lists.get(bodies.size)
@@ -93,11 +93,11 @@ fn decode(code: Str) -> Seabed? {
   for i, at in spots {
     if cells[i] == '1' { feet.push(at) }
     if Crab.all.first_where(it => it.name[0] == cells[i]) is some(top) {
-      marks.push(Mark { at, top })
+      rings.push(Ring { at, top })
     }
   }
 
-  Seabed.of(size, bodies, feet, marks)
+  Seabed.of(size, bodies, feet, rings)
 }
 
 fn width_of(spot_count: Int) -> Int? {

@@ -82,8 +82,8 @@ fn unchecked(drawn: Sketch) -> Seabed {
     Body { crab: it.crab, at: it.at, reaches: reaches.sorted() }
   })
 
-  marks = drawn.rings.map(at => Mark { at, top: bodies[0].crab })
-  Seabed.of(drawn.size, bodies, drawn.legs.map(leg => leg.foot), marks) else panic("it's no seabed")
+  rings = drawn.rings.map(at => Ring { at, top: bodies[0].crab })
+  Seabed.of(drawn.size, bodies, drawn.legs.map(leg => leg.foot), rings) else panic("it's no seabed")
 }
 
 test "a seabed that has one answer but breaks a limit doesn't open" {

@@ -8,7 +8,7 @@ import ./tangle { Tangle }
 
 pub view Panel() {
   live ground = game.attempt.seabed
-  live right_marks = @ground.marks.count(mark => judge.mark_state(game.attempt, mark) == :right)
+  live right_rings = @ground.rings.count(ring => judge.ring_state(game.attempt, ring) == :right)
 
   <aside>
     <hgroup>
@@ -19,7 +19,7 @@ pub view Panel() {
     if not game.found_circles.is_empty() { <CircleReport/> }
     <div class="tallies">
       <Tally label="Feet" done={game.attempt.legs.size} total={@ground.feet.size}/>
-      <Tally label="Rings" done={@right_marks} total={@ground.marks.size}/>
+      <Tally label="Rings" done={@right_rings} total={@ground.rings.size}/>
     </div>
     <Heights
       attempt={game.attempt}

@@ -15,7 +15,7 @@
 .distance circle { fill: var(--shade); }
 .distance text { fill: white; font-size: 20px; font-weight: 800; text-anchor: middle; }
 
-.mark { pointer-events: none; }
+.ring { pointer-events: none; }
 .rim { fill: none; stroke: var(--shade); stroke-width: 10; }
 .band { fill: none; stroke: var(--shell); stroke-width: 6; }
 .right .rim { stroke-width: 6; }

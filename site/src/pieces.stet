@@ -2,11 +2,11 @@
 import ./art { Emblem, Shell }
 import ./game
 import ./grid { Spot }
-import ./judge { MarkState }
+import ./judge { RingState }
 import ./passing { MakingWay }
 import ./play { Move }
 import ./point
-import ./seabed { Body, Crab, Mark }
+import ./seabed { Body, Crab, Ring }
 
 pub view CrabBody(body: Body, on.press: PointerEvent) {
   live slots = game.attempt.slots(body)
@@ -85,26 +85,26 @@ pub view Band() {
   <circle class="band" r="19"/>
 }
 
-table describe(state: MarkState) -> Str {
+table describe(state: RingState) -> Str {
   :uncrossed   => "not crossed yet"
   :upside_down => "with the wrong crab on top"
   :right       => "crossed"
 }
 
-pub view Ring(mark: Mark) {
-  live state = judge.mark_state(game.attempt, mark)
-  live is_in_circle = game.found_circles.flatten().any(crossing => crossing.at == mark.at)
+pub view RingPiece(ring: Ring) {
+  live state = judge.ring_state(game.attempt, ring)
+  live is_in_circle = game.found_circles.flatten().any(crossing => crossing.at == ring.at)
 
   <g
-    class="mark {@state.name} crab-{mark.top.name}"
-    id="mark-{mark.at.label()}"
-    transform={point.of(mark.at).translation()}
+    class="ring {@state.name} crab-{ring.top.name}"
+    id="ring-{ring.at.label()}"
+    transform={point.of(ring.at).translation()}
     role="img"
-    aria-label="{mark.top.label}'s ring at {mark.at.label()}, {describe(@state)}"
+    aria-label="{ring.top.label}'s ring at {ring.at.label()}, {describe(@state)}"
   >
     <Band/>
     // Once its own crab's leg is there, the ring leaves the crossing in plain view.
-    if not game.attempt.legs.any(leg => leg.goes_over(mark)) { <Emblem crab={mark.top}/> }
+    if not game.attempt.legs.any(leg => leg.goes_over(ring)) { <Emblem crab={ring.top}/> }
     if @state != :uncrossed and not @is_in_circle {
       <g class="verdict" transform="translate(10 -22)">
         <circle r="10"/>

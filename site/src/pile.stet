@@ -1,7 +1,7 @@
 // A heap of whole crabs, which the generator builds a leg at a time before it hides the legs.
 import random { Rng }
 import ./grid { Spot }
-import ./seabed { Body, Crab, Leg, Mark, Seabed }
+import ./seabed { Body, Crab, Leg, Ring, Seabed }
 
 // A body is drawn wider than one step, so nothing stands right beside it.
 const min_reach = 2
@@ -16,8 +16,8 @@ pub data Pile {
   bodies: List<Body>,  // The tallest comes first. Their lists are filled in by `hide_legs`.
   lanes: List<Leg>,    // Every leg, real or not, that no body or foot is in the way of.
   legs: List<Leg> = [],
-  marks: List<Mark> = [],
-  swappable: List<Leg> = [],  // Real legs that could trade feet. No mark may give these away.
+  rings: List<Ring> = [],
+  swappable: List<Leg> = [],  // Real legs that could trade feet. No ring may give these away.
   decoys: List<Leg> = [],     // The false legs of those trades. No foot may block these.
 }
 
@@ -47,7 +47,7 @@ pub fn Pile.has_room_for(self, leg: Leg) -> Bool {
   @leg_count(leg.crab) < @max_legs
     and @legs.all(it => it.foot != leg.foot and not it.passes(leg.foot) and not leg.passes(it.foot))
     and not @decoys.any(decoy => decoy.passes(leg.foot))
-    and not @marks.any(mark => leg.passes(mark.at))
+    and not @rings.any(ring => leg.passes(ring.at))
 }
 
 // Returns false if there's no room for the leg.
@@ -71,9 +71,9 @@ pub fn Pile.with_swappable(self, legs: [Leg], decoys: [Leg]) -> Pile? {
   grown
 }
 
-// The pile with a marked crossing of just these two crabs, and any new legs that it takes.
+// The pile with a ringed crossing of just these two crabs, and any new legs that it takes.
 pub fn Pile.with_crossing(self, at: Spot, over: Crab, under: Crab, edit rng: Rng) -> Pile? {
-  if not @can_mark(at) { return none }
+  if not @can_ring(at) { return none }
   var crossed = copy self
   for crab in [over, under] {
     if crossed.legs.any(leg => leg.crab == crab and leg.passes(at)) { continue }
@@ -83,14 +83,14 @@ pub fn Pile.with_crossing(self, at: Spot, over: Crab, under: Crab, edit rng: Rng
   }
 
   if crossed.legs.count(leg => leg.passes(at)) > 2 { return none }
-  crossed.marks.push(Mark { at, top: over })
+  crossed.rings.push(Ring { at, top: over })
   crossed
 }
 
-// A mark fits at a body's corner, but would be hidden at its side.
-fn Pile.can_mark(self, at: Spot) -> Bool {
+// A ring fits at a body's corner, but would be hidden at its side.
+fn Pile.can_ring(self, at: Spot) -> Bool {
   @bodies.all(body => (body.at.x - at.x).abs() + (body.at.y - at.y).abs() > 1)
-    and not @marks.any(mark => mark.at == at)
+    and not @rings.any(ring => ring.at == at)
     and not @swappable.any(leg => leg.passes(at))
 }
 
@@ -106,6 +106,6 @@ pub fn Pile.hide_legs(self) -> Seabed? {
     @size,
     bodies.sorted_by(body => Int(body.crab)),
     @legs.map(leg => leg.foot).sorted_by(foot => (foot.y, foot.x)),
-    @marks.sorted_by(mark => (mark.at.y, mark.at.x)),
+    @rings.sorted_by(ring => (ring.at.y, ring.at.x)),
   )
 }

@@ -17,7 +17,7 @@ test "each depth gives seabeds that have one answer" {
   }
 }
 
-table pinned_marks(depth: Depth) -> Str {
+table pinned_rings(depth: Depth) -> Str {
   :shallows => "F2 G2 F8"
   :reef     => "G2 H4 C7 E8"
   :trench   => "H3 I5 C6 K7 H8 G9"
@@ -33,7 +33,7 @@ test "a link that has been shared still leads to the same crabs" {
   set_time_limit(120s)
   depth = each(Depth.all)
   ground = generator.generate(depth.recipe, 5150)
-  expect ground.marks.map(mark => mark.at.label()).join(" ") == pinned_marks(depth)
+  expect ground.rings.map(ring => ring.at.label()).join(" ") == pinned_rings(depth)
   expect ground.feet.map(foot => foot.label()).join("") == pinned_feet(depth)
 }
 

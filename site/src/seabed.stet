@@ -1,4 +1,4 @@
-// A puzzle as it's given: the bodies, the feet and the marked crossings.
+// A puzzle as it's given: the bodies, the feet and the rings.
 import ./grid { Spot }
 
 pub table Crab | label: Str {
@@ -14,8 +14,8 @@ pub table Crab | label: Str {
 // `reaches` has the length of each of the crab's legs, in steps.
 pub data Body { key crab: Crab, at: Spot, reaches: List<Int> }
 
-// Legs cross at this spot, and `top` passes over the others. The page draws it as a ring.
-pub data Mark { at: Spot, top: Crab }
+// Legs cross at this spot, and `top` passes over the others. The brief calls it a marked spot.
+pub data Ring { at: Spot, top: Crab }
 
 pub data Leg { crab: Crab, hip: Spot, foot: Spot }
 
@@ -35,22 +35,22 @@ pub fn Leg.passes(self, spot: Spot) -> Bool {
   grid.is_between(spot, @hip, @foot)
 }
 
-pub fn Leg.goes_over(self, mark: Mark) -> Bool { @crab == mark.top and @passes(mark.at) }
+pub fn Leg.goes_over(self, ring: Ring) -> Bool { @crab == ring.top and @passes(ring.at) }
 
-pub fn Leg.goes_under(self, mark: Mark) -> Bool { @crab != mark.top and @passes(mark.at) }
+pub fn Leg.goes_under(self, ring: Ring) -> Bool { @crab != ring.top and @passes(ring.at) }
 
 pub type Seabed {
   pub readonly size: Int,
   pub readonly bodies: List<Body>,
   pub readonly feet: List<Spot>,
-  pub readonly marks: List<Mark>,
+  pub readonly rings: List<Ring>,
 }
-  claim is_well_formed(@size, @bodies, @feet, @marks)
+  claim is_well_formed(@size, @bodies, @feet, @rings)
 
 // Everything has a spot of its own on the grid, no crab has two bodies, and there are as many feet
 // as there are legs on the lists.
-spec fn is_well_formed(size: Int, bodies: [Body], feet: [Spot], marks: [Mark]) -> Bool {
-  spots = bodies.map(body => body.at) + feet + marks.map(mark => mark.at)
+spec fn is_well_formed(size: Int, bodies: [Body], feet: [Spot], rings: [Ring]) -> Bool {
+  spots = bodies.map(body => body.at) + feet + rings.map(ring => ring.at)
   size <= grid.max_size
     and (every spot in spots { spot.x < size and spot.y < size })
     and spots.all_distinct(spot => spot)
@@ -62,18 +62,18 @@ pub fn Seabed.of(
   size: Int,
   take bodies: List<Body>,
   take feet: List<Spot>,
-  take marks: List<Mark>,
+  take rings: List<Ring>,
 ) -> Seabed? {
-  claim (result is not none) == is_well_formed(size, bodies, feet, marks)
+  claim (result is not none) == is_well_formed(size, bodies, feet, rings)
   claim if result is some(it) {
-    it.size == size and it.bodies == bodies and it.feet == feet and it.marks == marks
+    it.size == size and it.bodies == bodies and it.feet == feet and it.rings == rings
   }
 
-  spots = bodies.map(body => body.at) + feet + marks.map(mark => mark.at)
+  spots = bodies.map(body => body.at) + feet + rings.map(ring => ring.at)
   if size > grid.max_size or spots.any(spot => max(spot.x, spot.y) >= size) { return none }
   if has_repeats(spots) or has_repeats(bodies.map(body => body.crab)) { return none }
   if feet.size != bodies.sum(body => body.reaches.size) { return none }
-  Seabed { size, bodies, feet, marks }
+  Seabed { size, bodies, feet, rings }
 }
 
 fn has_repeats<T: Equal>(items: [T]) -> Bool {

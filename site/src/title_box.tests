@@ -50,7 +50,7 @@ test "each title is one step for Undo, a refused one is none, and Start over cle
   tab.click("Undo")
   expect tab.value("Title") == "Low Tide"
   tab.click("Undo")
-  expect tab.value("Title") == "" and tab.count(css(".mark")) == 1
+  expect tab.value("Title") == "" and tab.count(css(".ring")) == 1
   for button in ["Redo", "Start over"] { tab.click(button) }
   expect tab.value("Title") == "" and leg_count(tab) == 0
   tab.click("Undo")

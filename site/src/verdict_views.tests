@@ -4,7 +4,8 @@ import ./page_steps {
   feet_tally, finish_by_hints, foot, give, leg_count, open_seabed, ranking, take_hints,
 }
 import ./workshop_steps {
-  cell, draw, draw_pair, link_of, list_of, marked, send_to_friend, shrink_to_seven, verdict_of,
+  cell, draw, draw_pair, link_of, list_of, send_to_friend, shrink_to_seven, unsettled_feet,
+  verdict_of,
 }
 
 with test_tabs
@@ -35,9 +36,9 @@ test "the link follows what a player sees, and not how it was drawn" {
   expect link_of(tab) == first
 
   draw(tab, "Sky", "E7")
-  expect tab.count(css(".mark")) == 0 and list_of(tab, "sky") == "3 4 4" and link_of(tab) is none
+  expect tab.count(css(".ring")) == 0 and list_of(tab, "sky") == "3 4 4" and link_of(tab) is none
   tab.click("Undo")
-  expect tab.count(css(".mark")) == 1 and leg_count(tab) == 8
+  expect tab.count(css(".ring")) == 1 and leg_count(tab) == 8
 
   tab.click("Start over")
   expect tab.is_visible("9 wide") and tab.is_disabled("Start over")
@@ -54,10 +55,10 @@ test "feet that could be swapped are marked, once every crab has a leg" {
   shrink_to_seven(tab)
   draw(tab, "Coral", "B2 D2")
   draw(tab, "Sky", "D4")
-  expect verdict_of(tab) == too_bare and marked(tab) == ""
+  expect verdict_of(tab) == too_bare and unsettled_feet(tab) == ""
   draw(tab, "Sky", "B4")
   expect verdict_of(tab) == "Hints couldn't settle the marked feet: D2, B4."
-  expect marked(tab) == "D2 B4" and link_of(tab) is none
+  expect unsettled_feet(tab) == "D2 B4" and link_of(tab) is none
   expect tab.name_of(cell("B4")) == "Sky's foot at B4, unsettled"
 }
 

@@ -8,7 +8,7 @@ import ./page_steps {
 }
 import ./sketch { Sketch }
 import ./workshop_steps {
-  cell, draw, draw_pair, link_of, marked, saved_draft, set_title, store_draft, verdict_of,
+  cell, draw, draw_pair, link_of, saved_draft, set_title, store_draft, unsettled_feet, verdict_of,
 }
 
 with test_tabs
@@ -27,7 +27,7 @@ test "a finished seabed can be changed, and Undo brings back the earlier draft" 
   for button in ["Change this seabed", "Replace it"] { tab.click(button) }
   expect verdict_of(tab) == "It's fair. One hint needs heights." and leg_count(tab) == 16
   draw(tab, "Ring", "B2")
-  expect marked(tab) == "G1 I3 C9"
+  expect unsettled_feet(tab) == "G1 I3 C9"
   for _ in 0..2 { tab.click("Undo") }
   expect saved_draft(tab) == pair and leg_count(tab) == 8 and tab.is_disabled("Undo")
 
@@ -58,8 +58,8 @@ test "a homemade seabed's title comes along when it's changed, and the tour's do
 
 // Each piece's name has its spot, and a body's has its list.
 fn pieces(tab: BrowserTab) -> List<Text> {
-  List.filled_by(tab.count(css(".piece, .mark")), i => {
-    tab.name_of(css(":nth-child({i + 1} of .piece, .mark)"))
+  List.filled_by(tab.count(css(".piece, .ring")), i => {
+    tab.name_of(css(":nth-child({i + 1} of .piece, .ring)"))
   })
 }
 
@@ -71,7 +71,7 @@ test "the last seabed is changed on a phone, and its link opens the same pieces 
   tab.tap("Change this seabed")
   expect verdict_of(tab).starts_with("It's fair.") and not tab.overflows_horizontally(css("html"))
   for target in [css(".palette button", text: "Ring"), cell("E9")] { tab.tap(target) }
-  expect marked(tab) == "A10 E10"
+  expect unsettled_feet(tab) == "A10 E10"
   tab.tap("Undo")
 
   address = link_of(tab) else panic("it has a link")

@@ -19,16 +19,16 @@ pub fn status(current: Play) -> Text {
 
 // Points out a circle, or says what's left to do once every foot has an owner.
 fn verdict(attempt: Tangle) -> Text? {
-  marks = attempt.seabed.marks
-  crossings = judge.crossings(attempt.legs, marks)
+  rings = attempt.seabed.rings
+  crossings = judge.crossings(attempt.legs, rings)
   if not circles.find_all(crossings).is_empty() {
     return "No ranking can satisfy the circled rings. One of the legs through them has the wrong foot."
   }
 
   if attempt.legs.size < attempt.seabed.feet.size { return none }
   if judge.is_solved(attempt) { return "Every leg is accounted for." }
-  if marks.first_where(it => judge.mark_state(attempt, it) == :uncrossed) is some(mark) {
-    return "Every foot is taken, but {mark.top.label} crosses nobody at {mark.at.label()}. Some feet have to change owners."
+  if rings.first_where(it => judge.ring_state(attempt, it) == :uncrossed) is some(ring) {
+    return "Every foot is taken, but {ring.top.label} crosses nobody at {ring.at.label()}. Some feet have to change owners."
   }
 
   wrong = try crossings.first_where(it => not judge.is_taller(attempt.ranking, it.over, it.under))
@@ -46,9 +46,9 @@ fn explain(step: Step, attempt: Tangle) -> Text {
   }
 
   match step.need {
-    :over(mark) =>
-      "{name} has to pass through its ring at {mark.at.label()}, and that leads to {foot}."
-    :under(mark) => "Someone has to pass under {mark.top.label} at {mark.at.label()}. Only {name} can, on the way to {foot}."
+    :over(ring) =>
+      "{name} has to pass through its ring at {ring.at.label()}, and that leads to {foot}."
+    :under(ring) => "Someone has to pass under {ring.top.label} at {ring.at.label()}. Only {name} can, on the way to {foot}."
     :owner(_) => "Only {name} has a leg left that reaches {foot}."
     :reach(crab, steps) if attempt.spare(crab, steps) == 1 =>
       "{name} needs a leg of {steps}, and {foot} is the only free foot that fits."

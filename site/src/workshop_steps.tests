@@ -45,9 +45,10 @@ pub fn store_draft(tab: BrowserTab, drawn: Sketch, is_heard: Bool = true) {
 pub fn verdict_of(tab: BrowserTab) -> Text { tab.texts(css(".verdict-card p")).join("") }
 
 // The feet that are marked as unsettled, in reading order.
-pub fn marked(tab: BrowserTab) -> Text {
+pub fn unsettled_feet(tab: BrowserTab) -> Text {
   ids = List.filled_by(tab.count(css(".unsettled")), i => {
-    tab.attribute(css(":nth-child({i + 1} of .unsettled)"), "id") else panic("a mark has no id")
+    tab.attribute(css(":nth-child({i + 1} of .unsettled)"), "id")
+      else panic("an unsettled foot has no id")
   })
 
   ids.join(" ").replace("unsettled-", "")

@@ -69,6 +69,6 @@ pub fn describe(at: Spot, attempt: Tangle) -> Text {
   }
 
   if attempt.owner(at) is some(crab) { return "{crab.label}'s foot at {at.label()}" }
-  mark = attempt.seabed.marks.first_where(it => it.at == at) else return at.label()
-  "{mark.top.label}'s ring at {at.label()}"
+  ring = attempt.seabed.rings.first_where(it => it.at == at) else return at.label()
+  "{ring.top.label}'s ring at {at.label()}"
 }

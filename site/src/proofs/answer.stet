@@ -17,21 +17,21 @@ proof fn drawing_is_an_answer(built: Tangle, drawn: Sketch) {
   require built.legs == drawn.legs, built.ranking == drawn.stands.map(it => it.crab)
   claim judge.is_answer(built, built.seabed)
 
-  prove every mark in built.seabed.marks { is_crossed_from_above(mark, built) } by {
-    ring_is_kept(mark, built, drawn)
+  prove every ring in built.seabed.rings { is_crossed_from_above(ring, built) } by {
+    ring_is_kept(ring, built, drawn)
   }
 }
 
-spec fn is_crossed_from_above(mark: Mark, built: Tangle) -> Bool {
-  built.legs.any(leg => leg.goes_under(mark)) and every leg in built.legs {
-    if leg.goes_under(mark) { judge.is_taller(built.ranking, mark.top, leg.crab) }
+spec fn is_crossed_from_above(ring: Ring, built: Tangle) -> Bool {
+  built.legs.any(leg => leg.goes_under(ring)) and every leg in built.legs {
+    if leg.goes_under(ring) { judge.is_taller(built.ranking, ring.top, leg.crab) }
   }
 }
 
-proof fn ring_is_kept(mark: Mark, built: Tangle, drawn: Sketch) {
+proof fn ring_is_kept(ring: Ring, built: Tangle, drawn: Sketch) {
   require built.legs == drawn.legs, built.ranking == drawn.stands.map(it => it.crab)
-  require sketch.are_crossed(drawn.legs, mark.at), is_on_top(mark.top, mark.at, drawn)
-  claim is_crossed_from_above(mark, built)
+  require sketch.are_crossed(drawn.legs, ring.at), is_on_top(ring.top, ring.at, drawn)
+  claim is_crossed_from_above(ring, built)
 
   prove every leg in built.legs { built.ranking.has(leg.crab) }
 }
