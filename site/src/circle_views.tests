@@ -80,14 +80,14 @@ test "two separate circles are both shown, and mending one leaves the other" {
     second,
   ]
   expect arrows(tab) == "F2>E6 E6>F2 I5>K7 K7>I5"
-  expect tab.count(css(".innocent, .verdict")) == 0
+  expect tab.count(css(".innocent, .ring-badge")) == 0
 
   tab.press("escape")
   tab.click(foot("F1"))
   expect reported(tab) == [second] and arrows(tab) == "I5>K7 K7>I5"
   expect tab.count(css(".innocent")) == 3
   expect tab.count(css(".innocent.crab-sky, .innocent.crab-kelp")) == 0
-  expect tab.count(css("#ring-E6 .verdict")) == 1
+  expect tab.count(css("#ring-E6 .ring-badge")) == 1
   expect message(tab).starts_with("No ranking can satisfy")
 }
 
@@ -101,7 +101,7 @@ test "two circles through one ring each have their own arrows" {
     "Kelp over Rose at G2. Rose over Kelp at C3. So Kelp would be taller than itself.",
   ]
   expect arrows(tab) == "G2>H5 H5>G2 G2>C3 C3>G2"
-  expect tab.count(css(".innocent, .verdict")) == 0
+  expect tab.count(css(".innocent, .ring-badge")) == 0
 }
 
 test "a crossing that's in two circles is shown in both, after a reload too" {
@@ -115,5 +115,5 @@ test "a crossing that's in two circles is shown in both, after a reload too" {
     "Amber over Kelp at D2. Kelp over Amber at G7. So Amber would be taller than itself.",
   ]
   expect arrows(tab) == "D2>C6 C6>G7 G7>D2 D2>G7 G7>D2"
-  expect tab.count(css(".innocent, .verdict")) == 0
+  expect tab.count(css(".innocent, .ring-badge")) == 0
 }

@@ -73,9 +73,9 @@ fn load(wanted: Place) -> Seabed? {
   }
 }
 
-pub fn address_of(wanted: Place, given: Title? = none) -> Href { "?seabed={wanted.link_id(given)}" }
+pub fn address_of(wanted: Place, title: Title? = none) -> Href { "?seabed={wanted.link_id(title)}" }
 
-pub fn go_to(wanted: Place, given: Title? = none) { router.push(address_of(wanted, given: given)) }
+pub fn go_to(wanted: Place, title: Title? = none) { router.push(address_of(wanted, title: title)) }
 
 pub fn go_wild(depth: Depth) { go_to(:wild(depth, u32(Random.below(1_000_000)))) }
 
@@ -119,11 +119,11 @@ pub fn toggle_finale() {
   (@shows_finale, @holds_still) = (@is_solved and not @shows_finale, false)
 }
 
-fn save(at: Place, take latest: Tangle, take given: Title?) {
-  @store.change(it => it.record(at, latest, title: given))
+fn save(at: Place, take latest: Tangle, take title: Title?) {
+  @store.change(it => it.record(at, latest, title: title))
 }
 
-fn retitle(at: Place, take given: Title?) { @store.change(it => it.retitle(at, given)) }
+fn retitle(at: Place, take title: Title?) { @store.change(it => it.retitle(at, title)) }
 
 // If another tab has played on this seabed, Undo here would erase its moves, so the history goes.
 fn catch_up() {

@@ -1,8 +1,8 @@
 // The grid that everything stands on. A step goes to any of a spot's eight neighbors.
 
-pub const max_size = 26  // Each column is named by a letter.
+pub const max_columns = 26  // Each column is named by a letter.
 
-pub type Coordinate = Int where 0 <= it < max_size
+pub type Coordinate = Int where 0 <= it < max_columns
 pub data Spot { x: Coordinate, y: Coordinate }
 
 // The spot's name on the board, such as "C4". A1 is at the top left.

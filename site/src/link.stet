@@ -50,8 +50,8 @@ spec fn keeps_limits(ground: Seabed) -> Bool {
 // Whoever opens a fair draft's link can finish it only with the legs and the ranking that were
 // drawn.
 pub proof fn link_has_the_drawn_answer(made: Draft, finished: Tangle) {
-  claim if answer.of(made) returns drawn and verdict.on(drawn) returns fairness {
-    if fairness is :fair(_) and code_of(drawn.seabed) returns code and open(code) returns opened {
+  claim if answer.of(made) returns drawn and verdict.on(drawn) returns :fair(_) {
+    if code_of(drawn.seabed) returns code and open(code) returns opened {
       if opened is some(ground) and judge.is_answer(finished, ground) {
         finished.ranking == made.drawn.stands.map(it => it.crab)
           and every leg: Leg { finished.legs.has(leg) == made.drawn.legs.has(leg) }

@@ -13,7 +13,7 @@ pub view Panel() {
   <aside>
     <hgroup>
       <p class="caption">{game.here.caption(game.title)}</p>
-      <h2><bdi>{game.here.title(game.title)}</bdi></h2>
+      <h2><bdi>{game.here.headline(game.title)}</bdi></h2>
       if game.found_circles.is_empty() { <p>{game.here.tip()}</p> }
     </hgroup>
     if not game.found_circles.is_empty() { <CircleReport/> }

@@ -73,11 +73,11 @@ view UnfinishedTile(entry: Unfinished, on.choose) {
     class="plain tile"
     aria-current={if is_here(entry.at) { "page" }}
     on.click={
-      game.go_to(entry.at, given: entry.title)
+      game.go_to(entry.at, title: entry.title)
       on.choose()
     }
   >
-    <strong><bdi>{entry.at.title(entry.title)}</bdi></strong>
+    <strong><bdi>{entry.at.headline(entry.title)}</bdi></strong>
     <small>{entry.at.caption(entry.title)}</small>
     <small>"{entry.leg_count.with_noun("leg")} placed"</small>
   </button>

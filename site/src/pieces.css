@@ -21,7 +21,7 @@
 .right .rim { stroke-width: 6; }
 .right .band { stroke-width: 3; }
 
-.verdict circle { fill: white; stroke: var(--shade); stroke-width: 1.5; }
-.verdict path { fill: none; stroke: var(--shade); stroke-width: 2.2; stroke-linecap: round; stroke-linejoin: round; }
-.upside_down .verdict circle { fill: var(--ink); stroke: white; }
-.upside_down .verdict path { stroke: white; }
+.ring-badge circle { fill: white; stroke: var(--shade); stroke-width: 1.5; }
+.ring-badge path { fill: none; stroke: var(--shade); stroke-width: 2.2; stroke-linecap: round; stroke-linejoin: round; }
+.upside_down .ring-badge circle { fill: var(--ink); stroke: white; }
+.upside_down .ring-badge path { stroke: white; }

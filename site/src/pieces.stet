@@ -106,7 +106,7 @@ pub view RingPiece(ring: Ring) {
     // Once its own crab's leg is there, the ring leaves the crossing in plain view.
     if not game.attempt.legs.any(leg => leg.goes_over(ring)) { <Emblem crab={ring.top}/> }
     if @state != :uncrossed and not @is_in_circle {
-      <g class="verdict" transform="translate(10 -22)">
+      <g class="ring-badge" transform="translate(10 -22)">
         <circle r="10"/>
         if @state == :right {
           <path class="tick" d="M-4 0-1 3.5 4.5-3"/>

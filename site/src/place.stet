@@ -40,12 +40,12 @@ pub proof fn ids_differ(one: Place, other: Place) {
 
 // What an address holds. The title isn't part of the place, so that a seabed has one saved game
 // whatever it's called. It comes before the code, so that a link that's cut short is broken.
-pub fn Place.link_id(self, given: Title?) -> Text {
-  claim if given is none { result == @id() }
+pub fn Place.link_id(self, title: Title?) -> Text {
+  claim if title is none { result == @id() }
   claim if self is :homemade(_) { "?seabed=".size + result.size < 300 }
 
-  if self is :homemade(code) and given is some(title) {
-    "made-{titles.spell(title)}.{code}"
+  if self is :homemade(code) and title is some(text) {
+    "made-{titles.spell(text)}.{code}"
   } else {
     @id()
   }
@@ -60,25 +60,26 @@ pub fn parse_link(link_id: Str) -> (Place, Title?)? {
 }
 
 // A friend gets the maker's seabed, with the very title that the maker gave it.
-pub proof fn link_reads_back(at: Place, given: Title?) {
-  claim parse_link(at.link_id(given)) == (at, if at is :homemade(_) { given } else { none })
+pub proof fn link_reads_back(at: Place, title: Title?) {
+  claim parse_link(at.link_id(title)) == (at, if at is :homemade(_) { title } else { none })
 }
 
-pub fn Place.title(self, given: Title?) -> Text {
+// The name over a seabed. Only a homemade one takes it from its maker's title.
+pub fn Place.headline(self, title: Title?) -> Text {
   match self {
     :level(number) => tour.levels[number - 1].title
     :wild(depth, _) => depth.title
-    :homemade(_) => given else "Homemade"
+    :homemade(_) => title else "Homemade"
   }
 }
 
-pub fn Place.caption(self, given: Title?) -> Text {
+pub fn Place.caption(self, title: Title?) -> Text {
   match self {
     :level(number) => "Seabed {number} of {tour.levels.size}"
     :wild(_, seed) => "Wild seabed {seed}"
     :homemade(code) => {
       crabs = link.crab_count(code).with_noun("crab")
-      if given is none { crabs } else { "Homemade, {crabs}" }
+      if title is none { crabs } else { "Homemade, {crabs}" }
     }
   }
 }

@@ -51,7 +51,7 @@ pub type Seabed {
 // as there are legs on the lists.
 spec fn is_well_formed(size: Int, bodies: [Body], feet: [Spot], rings: [Ring]) -> Bool {
   spots = bodies.map(body => body.at) + feet + rings.map(ring => ring.at)
-  size <= grid.max_size
+  size <= grid.max_columns
     and (every spot in spots { spot.x < size and spot.y < size })
     and spots.all_distinct(spot => spot)
     and bodies.all_distinct(body => body.crab)
@@ -70,7 +70,7 @@ pub fn Seabed.of(
   }
 
   spots = bodies.map(body => body.at) + feet + rings.map(ring => ring.at)
-  if size > grid.max_size or spots.any(spot => max(spot.x, spot.y) >= size) { return none }
+  if size > grid.max_columns or spots.any(spot => max(spot.x, spot.y) >= size) { return none }
   if has_repeats(spots) or has_repeats(bodies.map(body => body.crab)) { return none }
   if feet.size != bodies.sum(body => body.reaches.size) { return none }
   Seabed { size, bodies, feet, rings }

@@ -10,9 +10,9 @@ import ./workshop
 import ./workshop_words
 
 pub view VerdictCard() {
-  <section class="verdict-card" class.fair={workshop.fairness is :fair(_)}>
-    <p role="status">{workshop_words.sum_up(workshop.fairness)}</p>
-    if workshop.fairness is :fair(_) {
+  <section class="verdict-card" class.fair={workshop.verdict is :fair(_)}>
+    <p role="status">{workshop_words.sum_up(workshop.verdict)}</p>
+    if workshop.verdict is :fair(_) {
       <Sharing at={:homemade(link.code_of(workshop.tangle.seabed))}/>
     }
   </section>
@@ -23,7 +23,7 @@ view Sharing(at: Place) {
   live is_too_long = workshop.box_fault is not none
 
   // The site may be served from any folder.
-  live address = "{window.origin}{router.url.cut('?').0}{game.address_of(at, given: @title)}"
+  live address = "{window.origin}{router.url.cut('?').0}{game.address_of(at, title: @title)}"
 
   action copy_link() {
     skip if running
@@ -39,7 +39,7 @@ view Sharing(at: Place) {
   }
 
   <div class="sharing">
-    <button class="primary" disabled={@is_too_long} on.click={game.go_to(at, given: @title)}>
+    <button class="primary" disabled={@is_too_long} on.click={game.go_to(at, title: @title)}>
       <Icon name={icons.play}/>"Play"
     </button>
     <button disabled={@is_too_long} on.click={copy_link()}>

@@ -13,12 +13,12 @@ pub fn status(current: Play) -> Text {
     some(:hint(:lift(leg))) => "The foot at {leg.foot.label()} isn't {leg.crab.label}'s."
     some(:hint(:place(step))) => explain(step, current.attempt)
     some(:hint(:raise(crossing))) => ask_to_raise(crossing)
-    none => verdict(current.attempt) else prompt(current)
+    none => what_is_left(current.attempt) else prompt(current)
   }
 }
 
 // Points out a circle, or says what's left to do once every foot has an owner.
-fn verdict(attempt: Tangle) -> Text? {
+fn what_is_left(attempt: Tangle) -> Text? {
   rings = attempt.seabed.rings
   crossings = judge.crossings(attempt.legs, rings)
   if not circles.find_all(crossings).is_empty() {

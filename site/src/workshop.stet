@@ -20,8 +20,8 @@ pub live drawn = @made.drawn
 pub live title = @made.title()
 pub live box_fault = @current.box_fault()
 pub live tangle = answer.of(@made)
-pub live fairness = verdict.on(answer.of(@made))
-pub live unsettled: List<Spot> = if @fairness is :unsettled(feet) { feet } else { [] }
+pub live verdict = verdict.on(answer.of(@made))
+pub live unsettled: List<Spot> = if @verdict is :unsettled(feet) { feet } else { [] }
 
 // An address that names a seabed leads there, whatever else it says.
 pub live is_open = router.query("workshop") is not none and router.query("seabed") is none
@@ -60,11 +60,11 @@ pub fn open() {
 
 // Returns false, and changes nothing, if the maker has to be asked first. That goes by the latest
 // saved draft, and an agreement holds only for the one that this tab last saw.
-pub fn start_from(solved: Tangle, given: Title?, is_agreed: Bool) -> Bool {
+pub fn start_from(solved: Tangle, title: Title?, is_agreed: Bool) -> Bool {
   given_up = if is_agreed { copy @made } else { none }
   @store.read_again()
   adopted =
-    answer.as_draft(solved, title: given) else panic("an answer breaks the workshop's rules")
+    answer.as_draft(solved, title: title) else panic("an answer breaks the workshop's rules")
   make(:adopt(adopted, given_up))
   if @made != adopted { return false }
   open()

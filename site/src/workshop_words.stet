@@ -18,8 +18,8 @@ pub fn status(current: Bench) -> Text {
   }
 }
 
-pub fn sum_up(fairness: Verdict) -> Text {
-  match fairness {
+pub fn sum_up(verdict: Verdict) -> Text {
+  match verdict {
     :too_bare => "It needs two crabs, and a leg on every crab."
     :unsettled(feet) =>
       "Hints couldn't settle the marked feet: {feet.map(foot => foot.label()).join(", ")}."
