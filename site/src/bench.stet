@@ -5,18 +5,17 @@ import ./draft { Change, Draft }
 import ./grid { Spot }
 import ./seabed { Crab }
 import ./sketch { Fault, Piece, Sketch, Stand }
-import ./titles { Title }
+import ./typing { Occasion, Typing }
 
 // What choosing a spot puts there. A crab's tool stands it, and from then on stretches its legs.
 pub type Tool = nothing | crab(Crab) | ring
 
-// `refusal` is a reply to the last move, which lasts until the next. `typed` is text in the title's
-// box that hasn't been set.
+// `refusal` is a reply to the last move, which lasts until the next.
 pub type Bench {
   pub readonly made: Draft,
   pub readonly tool: Tool = :nothing,
   pub readonly refusal: Fault? = none,
-  pub readonly typed: Text? = none,
+  pub readonly box: Typing = Typing {},
   pub readonly history: History<Draft> = History<Draft>.new(),
 }
   claim @history.max_steps > 0
@@ -27,74 +26,45 @@ pub fn Bench.new(take made: Draft) -> Bench {
   Bench { made }
 }
 
-pub fn Bench.box_text(self) -> Text { @typed else @made.drawn.title }
-
-// Why the text in the box can't be the title.
-pub fn Bench.box_fault(self) -> Fault? { draft.changed(@made.drawn, :retitle(try @typed)).fault() }
-
-// The title for a link, which is the box's even before it's set.
-pub fn Bench.box_title(self) -> Title? {
-  claim if @box_fault() is none { (result else "") == unicode.trim(@box_text()) }
-
-  Title.of(unicode.trim(@box_text()))
-}
-
-pub fn Bench.type_title(edit self, take text: Text) {
-  claim identical(self, Bench { ..old self, typed: old text })
-
-  @typed = text
-}
-
-pub fn Bench.reset_box(edit self) { @typed = none }
-
-// Makes the text in the box the draft's title, if it fits.
-fn Bench.set_title(edit self) {
-  spec start = old @made
-  spec wanted = Sketch { ..start.drawn, title: unicode.trim((old self).box_text()) }
-
-  claim if wanted.is_lawful() {
-    @made.drawn == wanted and @typed is none and @tool == old @tool
-  } else {
-    identical(self, old self)
-  }
-
-  // That's one step for Undo.
-  claim if @made == start {
-    identical(@history, old @history)
-  } else {
-    undone(@history, @made) == start
-  }
-
-  text = copy @typed else return
-  before = copy @made
-  @made.apply(:retitle(text)) catch _ { return }
-  @typed = none
-  if @made != before { @history.record(before) }
-}
-
 // If another tab has edited the draft, Undo here would erase its edits, so the history goes. What's
 // being typed stays.
 pub fn Bench.catch_up(edit self, saved: Draft) {
-  claim @made == saved and @typed == old @typed
+  claim @made == saved and @box == old @box
 
-  if saved != @made { self = Bench { made: saved, typed: @typed } }
+  if saved != @made { self = Bench { made: saved, box: @box } }
 }
 
-// `given_up` is the draft that the maker has agreed to lose, if any.
+pub fn Bench.type_title(edit self, take text: Text) {
+  claim identical(self, Bench { ..old self, box: Typing { text: old text } })
+
+  @box = Typing { text }
+}
+
+// This is the only way in which a typed title reaches the draft. It's a step of its own for Undo.
+pub fn Bench.settle_box(edit self, occasion: Occasion) {
+  claim (@box, @made) == settled(old @box, old @made, occasion)
+  claim @tool == old @tool and @is_one_step_from(old self)
+  claim @refusal == if old @box.text is none { old @refusal } else { none }
+
+  if @box.text is none { return }
+  before = copy @made
+  @refusal = none
+  @box.settle(edit @made, occasion)
+  @record(before)
+}
+
 pub type Move =
   | choose(Tool)
   | choose_spot(Spot)
   | drop_leg(Crab, foot: Spot)
   | erase(Spot)
   | change(Change)
-  | set_title
-  | adopt(Draft, given_up: Draft?)
   | start_over
   | undo
   | redo
 
-// Every move begins by setting the title, which is a step of its own.
 pub fn Bench.make(edit self, move: Move) {
+  spec is_fresh_start = move is :start_over | :undo | :redo
   spec ready = with_title_set(old self)
   spec start = ready.made
 
@@ -102,36 +72,22 @@ pub fn Bench.make(edit self, move: Move) {
   claim if @refusal is not none { @made == start and @tool == old @tool }
 
   // Each edit is one step for Undo, and nothing else is.
-  claim if move is not (:undo | :redo) {
-    if @made == start {
-      identical(@history, ready.history)
-    } else {
-      undone(@history, @made) == start
-    }
+  claim match move {
+    :undo => @made == undone(ready.history, start)
+    :redo => @made == redone(ready.history, start)
+    else => @is_one_step_from(ready)
   }
 
-  claim if move == :undo { @made == undone(ready.history, start) }
-  claim if move == :redo { @made == redone(ready.history, start) }
   claim if move == :start_over { @made == Draft() }
-  claim if move is :adopt(other, given_up) {
-    @made == if given_up == start or not start.is_lost_to(other) { other } else { start }
-  }
-
   claim if move is :choose(tool) { @made == start and @tool == tool }
 
-  // Another seabed costs the maker no crab, leg, ring, rank or title, unless that was agreed to for
-  // this very draft.
-  claim if move is :adopt(_, given_up) and given_up != start { is_all_in(start.drawn, @made.drawn) }
-
-  // No move but these loses what's in the box, or sets a title that doesn't fit.
-  claim if move is :undo | :redo | :start_over {
-    @box_text() == @made.drawn.title
-  } else if move is not (:adopt(_, _) | :change(:retitle(_))) {
-    if (old self).box_fault() is none {
-      @made.drawn.title == unicode.trim((old self).box_text())
-    } else {
-      @typed == old @typed and @made.drawn.title == old @made.drawn.title
-    }
+  // No other move loses what's in the box, or sets a title that doesn't fit.
+  claim if is_fresh_start {
+    @box.shown(@made) == @made.drawn.title
+  } else if (old @box).fault(old @made) is none {
+    @made.drawn.title == unicode.trim((old @box).shown(old @made))
+  } else {
+    @box == old @box and @made.drawn.title == old @made.drawn.title
   }
 
   // An edit is made if it keeps the rules, and is otherwise refused with a rule that it breaks.
@@ -140,32 +96,76 @@ pub fn Bench.make(edit self, move: Move) {
       and (@refusal is not none or @made.drawn == draft.changed(start.drawn, change))
   }
 
-  @set_title()
-  if move is :undo | :redo | :start_over { @reset_box() }
-  before = copy @made
+  @settle_box(if move is :start_over | :undo | :redo { :fresh_start } else { :pause })
   @refusal = none
-  if @asked_for(move) is some(change) {
-    @made.apply(change) catch fault { @refusal = fault }
-  } else {
-    match move {
-      :choose(tool) => @tool = tool
-      :choose_spot(at) => if @made.drawn.piece_at(at) is some(:body(crab)) { @tool = :crab(crab) }
-      :adopt(other, given_up) => {
-        if given_up == @made or not @made.is_lost_to(other) { (@made, @tool) = (other, :nothing) }
-      }
-      :start_over => (@made, @tool) = (Draft(), :nothing)
-      :undo => @history.undo(edit @made)
-      :redo => @history.redo(edit @made)
-      :drop_leg(_, _) | :erase(_) | :change(_) | :set_title => {}
-    }
+  match move {
+    :choose(tool) => @tool = tool
+    :choose_spot(_) | :drop_leg(_, _) | :erase(_) | :change(_) => @draw(move)
+    :start_over => @start_from(Draft())
+    :undo => @history.undo(edit @made)
+    :redo => @history.redo(edit @made)
   }
+}
 
-  if move is not (:undo | :redo) and @made != before { @history.record(before) }
+// Puts another seabed in the draft's place, or returns false if the maker has to be asked first.
+// `given_up` is the draft that the maker has agreed to lose, if any.
+pub fn Bench.adopt(edit self, other: Draft, given_up: Draft?) -> Bool {
+  spec ready = with_title_set(old self)
+  spec start = ready.made
+
+  claim result == (given_up == start or not start.is_lost_to(other))
+  claim @made == if result { other } else { start }
+  claim @refusal is none and @is_one_step_from(ready)
+
+  // Another seabed costs the maker no crab, leg, ring, rank or title, unless that was agreed to for
+  // this very draft.
+  claim if given_up != start { is_all_in(start.drawn, @made.drawn) }
+
+  @settle_box(:pause)
+  @refusal = none
+  if given_up != @made and @made.is_lost_to(other) { return false }
+  @start_from(other)
+  true
+}
+
+fn Bench.draw(edit self, move: Move) {
+  if @asked_for(move) is some(change) {
+    before = copy @made
+    @made.apply(change) catch fault { @refusal = fault }
+    @record(before)
+  } else if move is :choose_spot(at) and @made.drawn.piece_at(at) is some(:body(crab)) {
+    @tool = :crab(crab)
+  }
+}
+
+fn Bench.start_from(edit self, take other: Draft) {
+  @tool = :nothing
+  before = replace(edit @made, other)
+  @record(before)
+}
+
+fn Bench.record(edit self, take before: Draft) {
+  if @made != before { @history.record(before) }
+}
+
+// One Undo leads back to the earlier draft, or else nothing has changed and there's no new step.
+spec fn Bench.is_one_step_from(self, earlier: Bench) -> Bool {
+  if @made == earlier.made {
+    identical(@history, earlier.history)
+  } else {
+    undone(@history, @made) == earlier.made
+  }
+}
+
+spec fn settled(box: Typing, made: Draft, occasion: Occasion) -> (Typing, Draft) {
+  var later_box = copy box, later = copy made
+  later_box.settle(edit later, occasion)
+  (later_box, later)
 }
 
 spec fn with_title_set(bench: Bench) -> Bench {
   var later = copy bench
-  later.set_title()
+  later.settle_box(:pause)
   later
 }
 

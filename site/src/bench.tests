@@ -52,27 +52,33 @@ test "Undo and Redo match a plain list of the edits" {
   var now = 0
   for _ in 0..1500 {
     (crab, at) = (Crab.all[rng.below(4)], Spot { x: rng.below(9), y: rng.below(9) })
-    move: Move = match rng.below(100) {
-      0 => :start_over
-      1 => :adopt(draft_of(the_pair()), bench.made)
-      2..=4 => :change(:resize(6 + rng.below(8)))
-      5..=8 => :change(:rank(crab, rng.below(4)))
-      9..=16 => :undo
-      17..=24 => :redo
-      25..=29 => :erase(at)
-      30..=33 => :choose(:ring)
-      34..=44 => :choose(:crab(crab))
-      45..=54 => :drop_leg(crab, at)
-      55..=58 => :change(:retitle(" {"W".repeat(rng.below(4) * 7)}"))
-      else => :choose_spot(at)
+    match rng.below(100) {
+      0 => bench.make(:start_over)
+      1 => expect bench.adopt(draft_of(the_pair()), copy bench.made)
+      2..=4 => bench.make(:change(:resize(6 + rng.below(8))))
+      5..=8 => bench.make(:change(:rank(crab, rng.below(4))))
+      9..=16 => {
+        bench.make(:undo)
+        now = max(now - 1, 0)
+        expect bench.made.drawn == versions[now]
+      }
+      17..=24 => {
+        bench.make(:redo)
+        now = min(now + 1, versions.size - 1)
+        expect bench.made.drawn == versions[now]
+      }
+      25..=29 => bench.make(:erase(at))
+      30..=33 => bench.make(:choose(:ring))
+      34..=44 => bench.make(:choose(:crab(crab)))
+      45..=54 => bench.make(:drop_leg(crab, at))
+      55..=58 => {
+        bench.type_title(" {"W".repeat(rng.below(4) * 7)}")
+        bench.settle_box(:pause)
+      }
+      else => bench.make(:choose_spot(at))
     }
 
-    bench.make(move)
-    if move == :undo {
-      now = max(now - 1, 0)
-    } else if move == :redo {
-      now = min(now + 1, versions.size - 1)
-    } else if bench.made.drawn != versions[now] {
+    if bench.made.drawn != versions[now] {
       now += 1
       versions.truncate(now)
       versions.push(bench.made.drawn)

@@ -27,6 +27,20 @@ pub fn Draft.title(self) -> Title? {
   Title.of(@drawn.title)
 }
 
+// Fails with the rule that the title would break.
+pub fn Draft.retitle(edit self, typed: Str) {
+  spec wanted = Sketch { ..old @drawn, title: unicode.trim(typed) }
+  claim fails == not wanted.is_lawful()
+  claim if fails { identical(self, old self) } else { @drawn == wanted }
+
+  @redraw_as(retitled(@drawn, typed))
+}
+
+// What the text asks for, whether or not it fits.
+pub fn retitled(before: Sketch, typed: Str) -> Sketch {
+  Sketch { ..before, title: unicode.trim(typed) }
+}
+
 // Whether it takes the maker's agreement to put `other` in this draft's place. The order in which
 // legs and rings were drawn makes no difference.
 pub fn Draft.is_lost_to(self, other: Draft) -> Bool {
@@ -42,6 +56,7 @@ fn have_same_items<T: Equal>(one: [T], other: [T]) -> Bool {
   one.all(it => other.has(it)) and other.all(it => one.has(it))
 }
 
+// An edit to the drawing, which is all of a draft but its title.
 pub type Change =
   | stand(Stand)
   | remove(Crab)
@@ -51,14 +66,16 @@ pub type Change =
   | remove_ring(Spot)
   | rank(Crab, place: Int)
   | resize(Int)
-  | retitle(typed: Text)
 
 // Fails with the rule that the change would break.
 pub fn Draft.apply(edit self, change: Change) {
   claim fails == not changed(old @drawn, change).is_lawful()
   claim if fails { identical(self, old self) } else { @drawn == changed(old @drawn, change) }
 
-  proposed = changed(@drawn, change)
+  @redraw_as(changed(@drawn, change))
+}
+
+fn Draft.redraw_as(edit self, take proposed: Sketch) {
   if proposed.fault() is some(fault) { fail fault }
   @drawn = proposed
 }
@@ -77,10 +94,9 @@ pub fn changed(before: Sketch, change: Change) -> Sketch {
     :rank(_, _) => is_permutation(result.stands, before.stands)
       and result == Sketch { ..before, stands: result.stands }
     :resize(size) => result == Sketch { ..before, size }
-    :retitle(typed) => result == Sketch { ..before, title: unicode.trim(typed) }
   }
 
-  claim change is :retitle(_) or result.title == before.title
+  claim result.title == before.title
 
   // A ring goes when its crossing does, and not before.
   claim if change is :remove(_) | :lift(_) {
@@ -109,7 +125,6 @@ pub fn changed(before: Sketch, change: Change) -> Sketch {
     :remove_ring(at) => after.rings.retain(it => it != at)
     :rank(crab, place) => rank(edit after.stands, crab, place)
     :resize(size) => after.size = size
-    :retitle(typed) => after.title = unicode.trim(typed)
   }
 
   if change is :remove(_) | :lift(_) {

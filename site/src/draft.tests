@@ -17,7 +17,6 @@ test "a change that would break a rule is refused with that rule, and changes no
     (Change.add_ring(spot("B3")), Fault.no_crossing(spot("B3"))),
     (Change.add_ring(spot("E3")), Fault.ring_at_side(coral, spot("E3"))),
     (Change.resize(6), Fault.wrong_size),
-    (Change.retitle(" Rock, Paper, Pincers! "), Fault.wrong_title(21)),
   )
 
   var made = draft_of(the_pair())
@@ -70,14 +69,20 @@ test "the spaces at a title's ends are dropped before it's counted, and the rest
   )
 
   var made = draft_of(Sketch { ..the_pair(), title: "Earlier" })
-  made.apply(:retitle(typed))
+  made.retitle(typed)
   expect made.drawn == Sketch { ..the_pair(), title: kept }
+}
+
+test "a title that's too long is refused with its length, and changes nothing" {
+  var made = draft_of(the_pair())
+  expect made.retitle(" Rock, Paper, Pincers! ") fails Fault.wrong_title(21)
+  expect made.drawn == the_pair()
 }
 
 test "whatever a box can hold is taken as a title, unless it's too long" (text: Text) {
   typed = text.replace("\n", " ").replace("\r", " ")
   var made = Draft(), was_refused = false
-  made.apply(:retitle(typed)) catch _ { was_refused = true }
+  made.retitle(typed) catch _ { was_refused = true }
   expect was_refused == (unicode.trim(typed).char_count() > 20)
 }
 

@@ -147,6 +147,16 @@ test "however the workshop is left, the title in the box is saved" {
   expect saved_draft(open_tab("/?workshop")) == json.encode(titled_pair("Ebb"))
 }
 
+test "Enter in the box puts a refusal away only if something has been typed" {
+  set_time_limit(120s)
+  tab = open_tab("/?workshop")
+  draw(tab, "Coral", "A1 A2")
+  tab.press_in("Title", "enter")
+  expect tab.count(css(".notice")) == 1
+  set_title(tab, each("Ebb", "Rock, Paper, Pincers!"))
+  expect tab.count(css(".notice")) == 0
+}
+
 test "drawing goes on while the title is too long, and the reason stays by the box" {
   set_time_limit(120s)
   tab = open_tab("/?workshop")

@@ -19,7 +19,7 @@ pub view VerdictCard() {
 }
 
 view Sharing(at: Place) {
-  live title = workshop.current.box_title()
+  live title = workshop.box_title
   live is_too_long = workshop.box_fault is not none
 
   // The site may be served from any folder.

@@ -8,6 +8,7 @@ import ./grid { Spot }
 import ./sketch { Sketch }
 import ./tangle { Tangle }
 import ./titles { Title }
+import ./typing { Occasion }
 import ./verdict
 
 live store = storage.slot("draft", Sketch {}, on.outside_change: catch_up())
@@ -18,7 +19,9 @@ pub var current = Bench(@saved)
 live made = @current.made
 pub live drawn = @made.drawn
 pub live title = @made.title()
-pub live box_fault = @current.box_fault()
+pub live box_text = @current.box.shown(@made)
+pub live box_fault = @current.box.fault(@made)
+pub live box_title = @current.box.title(@made)
 pub live tangle = answer.of(@made)
 pub live verdict = verdict.on(answer.of(@made))
 pub live unsettled: List<Spot> = if @verdict is :unsettled(feet) { feet } else { [] }
@@ -30,28 +33,11 @@ pub live is_open = router.query("workshop") is not none and router.query("seabed
 tested claim @saved == @made
 
 // As in play, Undo's history is left behind.
-task tidy_up {
+task leave {
   run while not @is_open
 
-  finish_typing()
+  settle_box(:fresh_start)
   @current = Bench(@saved)
-}
-
-// The box hears nothing of a reload, or of a visit to another site, from which Back may return.
-task leave_with_the_page {
-  loop {
-    await Window.wait_for(["pagehide"])
-    finish_typing()
-    @current.reset_box()
-  }
-}
-
-// A phone may drop a hidden tab without a word.
-task save_when_hidden {
-  loop {
-    await Window.wait_for(["visibilitychange"])
-    finish_typing()
-  }
 }
 
 pub fn open() {
@@ -65,31 +51,17 @@ pub fn start_from(solved: Tangle, title: Title?, is_agreed: Bool) -> Bool {
   @store.read_again()
   adopted =
     answer.as_draft(solved, title: title) else panic("an answer breaks the workshop's rules")
-  make(:adopt(adopted, given_up))
-  if @made != adopted { return false }
+  if not @current.adopt(adopted, given_up) { return false }
+  save()
   open()
   true
 }
 
+// A move that was meant for a draft that has since changed is dropped.
 pub fn make(move: Move) {
-  before = copy @made
-
-  // This tab may not have heard of another's edits. If it catches up now, the move is dropped,
-  // since it was meant for the draft that the maker saw. So is the title that it would have set.
-  @store.read_again()
-  if @made != before {
-    if @box_fault is none { @current.reset_box() }
-    return
-  }
-
+  if catch_up_if_behind() { return }
   @current.make(move)
-  if @made != before { @store.set(@drawn) }
-}
-
-pub fn type_title(text: Str) { @current.type_title(text) }
-
-pub fn finish_typing() {
-  if @current.typed is not none { make(:set_title) }
+  save()
 }
 
 // A key that's held counts as one press, unless it's for Undo or Redo.
@@ -97,4 +69,26 @@ pub fn make_by_key(move: Move, key: KeyEvent) {
   if not key.repeat or move is :undo | :redo { make(move) }
 }
 
+pub fn type_title(text: Str) { @current.type_title(text) }
+
+pub fn settle_box(occasion: Occasion) {
+  if @current.box.text is none { return }
+  _ = catch_up_if_behind()
+  @current.settle_box(occasion)
+  save()
+}
+
+// This tab may not have heard of another's edits. Returns true if it only finds out now.
+fn catch_up_if_behind() -> Bool {
+  before = copy @made
+  @store.read_again()
+  if @made == before { return false }
+  @current.settle_box(:missed_edit)
+  true
+}
+
 fn catch_up() { @current.catch_up(@saved) }
+
+fn save() {
+  if @made != @saved { @store.set(@drawn) }
+}

@@ -23,15 +23,10 @@ h2 { margin: 0; color: var(--sand); font-size: 1.7rem; line-height: 1.15; }
 .row button:not(.primary) { border-color: #ffffff2e; background: var(--glass); }
 .row button:not(.primary):hover { background: #ffffff26; }
 
-.title-box { display: grid; gap: 0.4rem; }
-.title-box small { padding: 0.3rem 0.7rem; border-radius: 0.6rem; background: var(--sand); color: var(--ink); }
-.title-box label { display: flex; flex-direction: row; align-items: center; gap: 0.6rem; }
-.title-box input { flex: 1; width: 0; min-width: 0; border-color: #ffffff2e; background: var(--glass); }
-
 /* On a phone, the heading, what's needed to draw, and the verdict come right under the draft. */
 @media (max-width: 50rem), (max-width: 64rem) and (orientation: portrait) {
   h2, .palette { order: -2; }
-  .title-box, aside > :global(.verdict-card) { order: -1; }
+  aside > :global(.title-box), aside > :global(.verdict-card) { order: -1; }
 
   /* As in play, the tools stay under a finger. What's above them keeps its height, and there's
      always a window's height below them. */

@@ -8,6 +8,7 @@ import ./panel { UndoTools }
 import ./pieces { Band }
 import ./seabed { Crab }
 import ./sketch { Sketch }
+import ./title_box { TitleBox }
 import ./verdict_views { VerdictCard }
 import ./workshop
 import ./workshop_words
@@ -96,25 +97,4 @@ view RemoveButton() {
       <Icon name={icons.trash_2}/>"Remove {crab.label}"
     </button>
   }
-}
-
-view TitleBox() {
-  <div class="title-box">
-    <label>
-      "Title"
-      <input
-        dir="auto"
-        autocomplete="off"
-        aria-invalid={workshop.box_fault is not none}
-        aria-describedby={if workshop.box_fault is not none { "title-reason" }}
-        value={workshop.current.box_text()}
-        on.input={workshop.type_title(value)}
-        on.keydown={if event.key == "Enter" { workshop.finish_typing() }}
-        on.blur={workshop.finish_typing()}
-      />
-    </label>
-    if workshop.box_fault is some(fault) {
-      <small id="title-reason" role="alert">{workshop_words.refusal(fault, workshop.drawn)}</small>
-    }
-  </div>
 }
