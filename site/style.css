@@ -50,6 +50,7 @@ dialog h2 { margin: 0; color: var(--sand); font: 600 1.4rem var(--font-heading);
 
 .play { display: grid; grid-template-columns: var(--pool) minmax(0, 1fr); gap: 0 1.75rem; }
 .pool { container-type: inline-size; position: relative; overflow: hidden; border-radius: 1.5rem; box-shadow: 0 1rem 3rem #0006; }
+.board { display: block; width: 100%; height: auto; user-select: none; touch-action: manipulation; }
 
 .message {
   display: flex;

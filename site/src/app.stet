@@ -4,12 +4,13 @@ import site
 import widgets/shortcuts
 import widgets/toasts
 import ./board { Board }
-import ./finale { Finale, WhatNext }
+import ./finale { Finale }
 import ./game
 import ./help { Help }
 import ./keys
 import ./panel { Panel }
 import ./picker { Picker }
+import ./what_next { WhatNext }
 import ./words
 import ./workshop
 import ./workshop_views { Workshop }

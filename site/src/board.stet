@@ -1,14 +1,11 @@
 // The seabed as the player sees it, drawn from the sand upward.
-import ./art { Limb }
+import ./board_parts { Legs, line_of }
 import ./circle_views { CircleArrows }
 import ./game
-import ./judge { Crossing }
 import ./pieces { CrabBody, Foot, RingPiece }
 import ./point
 import ./pulling { PulledLeg }
 import ./sand { Sand }
-import ./seabed { Leg }
-import ./tangle { Tangle }
 
 pub view Board() {
   live ground = game.attempt.seabed
@@ -41,21 +38,3 @@ pub view Board() {
     <CircleArrows/>
   </svg>
 }
-
-// While there's a circle, the legs that have no part in it are paler.
-pub view Legs(attempt: Tangle, blamed: [Crossing] = []) {
-  for leg in attempt.legs key leg { <path class="shadow" d={line_of(leg)}/> }
-  for leg in attempt.legs_from_lowest() key leg {
-    hip = point.of(leg.hip)
-    <g
-      class="leg crab-{leg.crab.name}"
-      class.innocent={not blamed.is_empty() and not blamed.any(it => it.involves(leg))}
-      id="leg-{leg.foot.label()}"
-      style.transform-origin="{hip.x}px {hip.y}px"
-    >
-      <Limb joints={point.straight_leg(hip, point.of(leg.foot))}/>
-    </g>
-  }
-}
-
-fn line_of(leg: Leg) -> Text { point.path([point.of(leg.hip), point.of(leg.foot)]) }

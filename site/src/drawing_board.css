@@ -1,5 +1,3 @@
-.board { display: block; width: 100%; height: auto; user-select: none; touch-action: manipulation; }
-
 .halo { fill: white; fill-opacity: 0.3; stroke: var(--shade); stroke-width: 2; }
 .opening { fill: var(--pale); fill-opacity: 0.6; stroke: var(--shade); stroke-width: 2; stroke-dasharray: 4 3; }
 

@@ -1,9 +1,8 @@
 // The draft as its maker sees it. Every spot is a button, which lies over whatever is drawn there.
 import ./art { Shell }
-import ./board { Legs }
+import ./board_parts { Band, Legs, Sock }
 import ./grid { Spot }
 import ./passing { MakingWay }
-import ./pieces { Band, Sock }
 import ./point
 import ./pulling { PulledLeg }
 import ./sand { Sand }

@@ -21,10 +21,6 @@
 .lineup li { width: min(7rem, 20vw); min-width: 0; margin: 0; color: var(--pale); font-size: min(1rem, 3vw); }
 .lineup svg { display: block; width: 100%; height: auto; }
 
-.row { justify-content: center; row-gap: 0.25rem; }
-.question { display: grid; gap: 1rem; }
-:global(dialog):has(.raised) { margin-top: 1rem; }
-
 @keyframes surface {
   from { opacity: 0; }
 }

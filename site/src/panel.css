@@ -10,16 +10,12 @@ hgroup p { color: var(--mist); }
 .tally span { color: var(--mist); }
 .tally progress { grid-column: span 2; width: 100%; background: var(--glass); }
 
-.tools { display: flex; gap: 0.4rem; }
-.tools button:not(.icon) { flex: auto; }
-.tools button.primary { width: 5.25rem; padding-inline: 0; } /* It's as wide for "Do it" as for "Hint". */
-.tools button:not(.primary) { border-color: #ffffff2e; background: var(--glass); }
-.tools button:not(.primary, :disabled):hover { background: #ffffff26; }
+.hint { width: 5.25rem; padding-inline: 0; } /* It's as wide for "Do it" as for "Hint". */
 
 /* On a phone, what's needed in play comes right under the seabed. The tools have to stay under a
    finger, so whatever changes its height comes after them. */
 @media (max-width: 50rem), (max-width: 64rem) and (orientation: portrait) {
   aside { display: contents; }
-  .tools { order: -2; }
+  aside > :global(.tools) { order: -2; }
   aside > :global([role="alert"]) { order: -1; }
 }

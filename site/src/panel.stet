@@ -5,6 +5,7 @@ import ./game
 import ./heights { Heights }
 import ./judge
 import ./tangle { Tangle }
+import ./undo_tools { UndoTools }
 
 pub view Panel() {
   live ground = game.attempt.seabed
@@ -39,30 +40,11 @@ view Tools() {
     on.redo={game.make_by_tool(:redo)}
     on.start_over={game.make(:start_over)}
   >
-    <button class="primary" disabled={game.is_solved} on.click={game.make_by_tool(:hint)}>
+    <button class="primary hint" disabled={game.is_solved} on.click={game.make_by_tool(:hint)}>
       <Icon name={icons.lightbulb}/>
       if game.current.shown_hint() is none { "Hint" } else { "Do it" }
     </button>
   </UndoTools>
-}
-
-pub view UndoTools(
-  can_undo: Bool,
-  can_redo: Bool,
-  can_start_over: Bool,
-  children: view(),
-  on.undo,
-  on.redo,
-  on.start_over,
-) {
-  <div class="tools">
-    children()
-    <button disabled={not can_undo} on.click={on.undo()}><Icon name={icons.undo_2}/>"Undo"</button>
-    <button class="icon" aria-label="Redo" disabled={not can_redo} on.click={on.redo()}>
-      <Icon name={icons.redo_2}/>
-    </button>
-    <button disabled={not can_start_over} on.click={on.start_over()}>"Start over"</button>
-  </div>
 }
 
 view Tally(label: Str, done: Int, total: Int) {

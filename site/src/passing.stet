@@ -1,6 +1,7 @@
 // Bodies are drawn over all the legs, and are wider than a step. So a body is cut away where
 // another crab's leg passes it: wholly under a taller crab's, and nearly so over a shorter one's.
 // No leg comes close enough for that to touch its numbers.
+import ./board_parts { line_of }
 import ./grid
 import ./judge
 import ./point { Point }
@@ -28,7 +29,7 @@ pub view MakingWay(body: Body, attempt: Tangle, children: view()) {
     <g transform={Point { x: -center.x, y: -center.y }.translation()}>
       for leg in @passing key leg {
         <path
-          d={point.path([point.of(leg.hip), point.of(leg.foot)])}
+          d={line_of(leg)}
           stroke={
             if judge.is_taller(attempt.ranking, leg.crab, body.crab) { "black" } else { "#555" }
           }

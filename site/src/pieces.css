@@ -11,15 +11,10 @@
 
 .dimple { fill: #a8956650; stroke: #fffbe8; stroke-width: 2; }
 .print { fill: #4d4132; }
-.sock { fill: var(--shell); stroke: var(--shade); stroke-width: 2.5; }
 .distance circle { fill: var(--shade); }
 .distance text { fill: white; font-size: 20px; font-weight: 800; text-anchor: middle; }
 
 .ring { pointer-events: none; }
-.rim { fill: none; stroke: var(--shade); stroke-width: 10; }
-.band { fill: none; stroke: var(--shell); stroke-width: 6; }
-.right .rim { stroke-width: 6; }
-.right .band { stroke-width: 3; }
 
 .ring-badge circle { fill: white; stroke: var(--shade); stroke-width: 1.5; }
 .ring-badge path { fill: none; stroke: var(--shade); stroke-width: 2.2; stroke-linecap: round; stroke-linejoin: round; }

@@ -1,12 +1,13 @@
-// The things that stand on the seabed.
+// The bodies, feet and rings on the player's board.
 import ./art { Emblem, Shell }
+import ./board_parts { Band, Sock }
 import ./game
 import ./grid { Spot }
 import ./judge { RingState }
 import ./passing { MakingWay }
 import ./play { Move }
 import ./point
-import ./seabed { Body, Crab, Ring }
+import ./seabed { Body, Ring }
 
 pub view CrabBody(body: Body, on.press: PointerEvent) {
   live slots = game.attempt.slots(body)
@@ -73,18 +74,6 @@ pub view Foot(foot: Spot) {
   </g>
 }
 
-pub view Sock(crab: Crab) {
-  <g class="crab-{crab.name}">
-    <circle class="sock" r="12"/>
-    <g transform="scale(0.7)"><Emblem crab={crab}/></g>
-  </g>
-}
-
-pub view Band() {
-  <circle class="rim" r="19"/>
-  <circle class="band" r="19"/>
-}
-
 table describe(state: RingState) -> Str {
   :uncrossed   => "not crossed yet"
   :upside_down => "with the wrong crab on top"
@@ -102,7 +91,7 @@ pub view RingPiece(ring: Ring) {
     role="img"
     aria-label="{ring.top.label}'s ring at {ring.at.label()}, {describe(@state)}"
   >
-    <Band/>
+    <Band is_thin={@state == :right}/>
     // Once its own crab's leg is there, the ring leaves the crossing in plain view.
     if not game.attempt.legs.any(leg => leg.goes_over(ring)) { <Emblem crab={ring.top}/> }
     if @state != :uncrossed and not @is_in_circle {

@@ -25,7 +25,7 @@ h2 { margin: 0; color: var(--sand); font-size: 1.7rem; line-height: 1.15; }
 
 /* On a phone, the heading, what's needed to draw, and the verdict come right under the draft. */
 @media (max-width: 50rem), (max-width: 64rem) and (orientation: portrait) {
-  h2, .palette { order: -2; }
+  h2, .palette, aside > :global(.tools) { order: -2; }
   aside > :global(.title-box), aside > :global(.verdict-card) { order: -1; }
 
   /* As in play, the tools stay under a finger. What's above them keeps its height, and there's

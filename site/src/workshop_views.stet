@@ -2,13 +2,13 @@
 import icons { Icon }
 import ./art { Shell }
 import ./bench { Tool }
+import ./board_parts { Band }
 import ./drawing_board { DrawingBoard }
 import ./heights { Heights }
-import ./panel { UndoTools }
-import ./pieces { Band }
 import ./seabed { Crab }
 import ./sketch { Sketch }
 import ./title_box { TitleBox }
+import ./undo_tools { UndoTools }
 import ./verdict_views { VerdictCard }
 import ./workshop
 import ./workshop_words
