@@ -9,6 +9,8 @@
   --sand: #f8edcf;
   --mist: #a9cdd0;
   --glass: #ffffff12;
+  --glass-lit: #ffffff26;
+  --glass-edge: #ffffff2e;
   --alarm: #d6164a;
   background: #07222e;
 }
@@ -44,6 +46,10 @@ bdi { white-space: pre-wrap; overflow-wrap: anywhere; }
 dialog { border-radius: 1.25rem; background: #0c3843; }
 dialog header { display: flex; align-items: center; justify-content: space-between; }
 dialog h2 { margin: 0; color: var(--sand); font: 600 1.4rem var(--font-heading); }
+
+/* The buttons and fields beside a board, other than the primary one. */
+.glass { border-color: var(--glass-edge); background: var(--glass); }
+button.glass:enabled:hover { background: var(--glass-lit); }
 
 .masthead { display: flex; align-items: center; gap: 0.25rem; min-height: 4rem; }
 .masthead h1 { margin: 0 auto 0 0; color: var(--sand); font-size: 1.75rem; font-style: italic; }

@@ -19,7 +19,7 @@
 }
 
 .wild .tile, .own .tile { padding-block: 1rem; }
-.tile:hover { background: #ffffff26; }
+.tile:hover { background: var(--glass-lit); }
 .tile[aria-current] { box-shadow: inset 0 0 0 2px var(--sand); }
 .tile small { color: var(--mist); }
 

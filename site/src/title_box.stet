@@ -23,6 +23,7 @@ pub view TitleBox() {
     <label>
       "Title"
       <input
+        class="glass"
         dir="auto"
         autocomplete="off"
         aria-invalid={workshop.box_fault is not none}

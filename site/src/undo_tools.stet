@@ -13,10 +13,14 @@ pub view UndoTools(
 ) {
   <div class="tools">
     children()
-    <button disabled={not can_undo} on.click={on.undo()}><Icon name={icons.undo_2}/>"Undo"</button>
-    <button class="icon" aria-label="Redo" disabled={not can_redo} on.click={on.redo()}>
+    <button class="glass" disabled={not can_undo} on.click={on.undo()}>
+      <Icon name={icons.undo_2}/>"Undo"
+    </button>
+    <button class="glass icon" aria-label="Redo" disabled={not can_redo} on.click={on.redo()}>
       <Icon name={icons.redo_2}/>
     </button>
-    <button disabled={not can_start_over} on.click={on.start_over()}>"Start over"</button>
+    <button class="glass" disabled={not can_start_over} on.click={on.start_over()}>
+      "Start over"
+    </button>
   </div>
 }

@@ -42,9 +42,11 @@ view Sharing(at: Place) {
     <button class="primary" disabled={@is_too_long} on.click={game.go_to(at, title: @title)}>
       <Icon name={icons.play}/>"Play"
     </button>
-    <button disabled={@is_too_long} on.click={copy_link()}>
+    <button class="glass" disabled={@is_too_long} on.click={copy_link()}>
       <Icon name={icons.link}/>"Copy link"
     </button>
-    if not @is_too_long { <input readonly aria-label="The link" value={@address}/> }
+    if not @is_too_long {
+      <input class="glass" readonly aria-label="The link" value={@address}/>
+    }
   </div>
 }

@@ -15,13 +15,11 @@ h2 { margin: 0; color: var(--sand); font-size: 1.7rem; line-height: 1.15; }
   text-align: center;
 }
 
-.palette button:hover { background: #ffffff26; }
+.palette button:hover { background: var(--glass-lit); }
 .palette button[aria-pressed="true"] { background: var(--sand); color: var(--ink); }
 
 .spread { justify-content: space-between; }
 .size span { min-width: 3.4rem; text-align: center; }
-.row button:not(.primary) { border-color: #ffffff2e; background: var(--glass); }
-.row button:not(.primary):hover { background: #ffffff26; }
 
 /* On a phone, the heading, what's needed to draw, and the verdict come right under the draft. */
 @media (max-width: 50rem), (max-width: 64rem) and (orientation: portrait) {

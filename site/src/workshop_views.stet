@@ -74,7 +74,7 @@ view GridSize() {
 
   <div class="row size" role="group" aria-label="The grid">
     <button
-      class="icon"
+      class="glass icon"
       aria-label="Shrink the grid"
       on.click={workshop.make(:change(:resize(@size - 1)))}
     >
@@ -82,7 +82,7 @@ view GridSize() {
     </button>
     <span role="status">"{@size} wide"</span>
     <button
-      class="icon"
+      class="glass icon"
       aria-label="Grow the grid"
       on.click={workshop.make(:change(:resize(@size + 1)))}
     >
@@ -93,7 +93,7 @@ view GridSize() {
 
 view RemoveButton() {
   if workshop.current.tool is :crab(crab) and workshop.drawn.stand_of(crab) is not none {
-    <button on.click={workshop.make(:change(:remove(crab)))}>
+    <button class="glass" on.click={workshop.make(:change(:remove(crab)))}>
       <Icon name={icons.trash_2}/>"Remove {crab.label}"
     </button>
   }
