@@ -1,4 +1,5 @@
 @import "stet/look";
+@import "./layout.css";
 
 @palette { color: #1aa6a0 }
 
@@ -25,13 +26,6 @@
 .crab-pearl { --shell: #e6ecf0; --shade: #36434f; --pale: #ffffff; --beat: -5s; }
 
 .sea {
-  /* The seabed is square, and as large as fits in the window beside the ranking. */
-  --pool: clamp(20rem, min(100dvh - 9.5rem, 100vw - 27rem), 58rem);
-  display: grid;
-  grid-template-columns: calc(var(--pool) + 24rem);
-  justify-content: center;
-  align-content: start;
-  min-height: 100dvh;
   color: #eef7f5;
   background:
     repeating-conic-gradient(from 150deg at 30% -40%, #0000 0deg, #b9fff00a 3deg, #0000 7deg 9deg),
@@ -51,11 +45,10 @@ dialog h2 { margin: 0; color: var(--sand); font: 600 1.4rem var(--font-heading);
 .glass { border-color: var(--glass-edge); background: var(--glass); }
 button.glass:enabled:hover { background: var(--glass-lit); }
 
-.masthead { display: flex; align-items: center; gap: 0.25rem; min-height: 4rem; }
-.masthead h1 { margin: 0 auto 0 0; color: var(--sand); font-size: 1.75rem; font-style: italic; }
+.masthead { display: flex; align-items: center; gap: 0.25rem; }
+.masthead h1 { margin: 0 auto 0 0; color: var(--sand); font-style: italic; }
 
-.play { display: grid; grid-template-columns: var(--pool) minmax(0, 1fr); gap: 0 1.75rem; }
-.pool { container-type: inline-size; position: relative; overflow: hidden; border-radius: 1.5rem; box-shadow: 0 1rem 3rem #0006; }
+.pool { container-type: inline-size; position: relative; overflow: hidden; box-shadow: 0 1rem 3rem #0006; }
 .board { display: block; width: 100%; height: auto; user-select: none; touch-action: manipulation; }
 
 .message {
@@ -64,8 +57,6 @@ button.glass:enabled:hover { background: var(--glass-lit); }
   align-items: center;
   justify-content: center;
   gap: 0.4rem 1.25rem;
-  min-height: 4rem;
-  margin: 0.6rem 0;
   padding: 0.4rem 1rem;
   border-radius: 1rem;
   font-size: 1rem;
@@ -76,11 +67,3 @@ button.glass:enabled:hover { background: var(--glass-lit); }
 
 .message p { margin: 0; }
 .message.notice { position: relative; background: var(--sand); color: var(--ink); }
-
-@media (max-width: 50rem), (max-width: 64rem) and (orientation: portrait) {
-  .sea { --pool: min(100vw - 1rem, 36rem); grid-template-columns: var(--pool); }
-  .masthead { min-height: 3.25rem; }
-  .masthead h1 { font-size: 1.35rem; }
-  .play { grid-template-columns: minmax(0, 1fr); }
-  .pool { border-radius: 1rem; }
-}

@@ -46,10 +46,10 @@ view Page() {
     </header>
     if workshop.is_open {
       <Workshop/>
-    } else if game.is_loading {
-      <p class="message" role="status">"The crabs are piling in…"</p>
-    } else {
+    } else if game.is_open {
       <Game key={game.here.id()}/>
+    } else {
+      <p class="message" role="status">"The crabs are piling in…"</p>
     }
     if @overlay == :picker { <Picker on.close={@overlay = none}/> }
     if @overlay == :help { <Help on.close={@overlay = none}/> }
@@ -58,7 +58,7 @@ view Page() {
 }
 
 view Game() {
-  <main class="play">
+  <main class="screen game">
     <div>
       <div class="pool" id="pool">
         if game.shows_finale { <Finale attempt={game.attempt}/> } else { <Board/> }

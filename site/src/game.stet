@@ -7,6 +7,7 @@ import ./circles
 import ./generator
 import ./judge
 import ./link
+import ./phone
 import ./place { Depth, Place }
 import ./play { Move, Play }
 import ./progress { Progress }
@@ -16,12 +17,9 @@ import ./titles { Title }
 import ./tour
 import ./workshop
 
-// The style sheets have the same query.
-const phone_layout = "(max-width: 50rem), (max-width: 64rem) and (orientation: portrait)"
-
 pub var here = Place.level(1)
 pub var title: Title? = none
-pub var is_loading = true  // It stays true while the workshop is open, so that no move is made.
+pub var is_open = false  // The seabed that the address names is on the page, and takes moves.
 pub var shows_finale = false
 pub var holds_still = false  // The page mustn't scroll, since a finger is on the tools.
 pub var current = Play(Tangle(tour.levels[0].seabed))
@@ -37,19 +35,20 @@ pub live saved = @store.value
 live linked_id = router.query("seabed")
 
 // After any event, a reload or Back would lead to the seabed, title and tangle on the page.
-tested claim @is_loading or place.parse_link(@linked_id else "") == (@here, @title)
-tested claim @is_loading or @saved.restore(@here, @attempt.seabed) == @attempt
+tested claim not @is_open or place.parse_link(@linked_id else "") == (@here, @title)
+tested claim not @is_open or @saved.restore(@here, @attempt.seabed) == @attempt
 
 task follow_address {
   restart on @linked_id, workshop.is_open
 
-  (@is_loading, @shows_finale, @holds_still) = (true, false, false)
+  @is_open = false
+  show(finale: false)
   if workshop.is_open { return }
   (@here, @title) = place.parse_link(@linked_id else "") else return begin_at_first_unsolved()
   ground = await load(@here) else return begin_at_first_unsolved()
   @current = Play(@saved.restore(@here, ground))
   if @saved.has_other_title(@here, @title) { retitle(@here, @title) }
-  @is_loading = false
+  @is_open = true
 }
 
 fn begin_at_first_unsolved() {
@@ -87,20 +86,11 @@ pub fn go_on() {
   }
 }
 
-pub fn make(move: Move) {
-  if @is_loading { return }
-  @holds_still = false
-  before = copy @attempt
-
-  // This tab may not have heard of another's moves. If it catches up now, the move is dropped,
-  // since it was meant for the tangle that the player saw.
-  @store.read_again()
-  if @attempt != before { return }
-
-  @current.make(move)
-  if @attempt == before { return }
-  @shows_finale = @is_solved
-  save(@here, @attempt, @title)
+// `is_by_tool` is for the buttons Hint, Undo and Redo.
+pub fn make(move: Move, is_by_tool: Bool = false) {
+  if not @is_open { return }
+  has_changed = play_and_save(move)
+  show(finale: if has_changed { @is_solved } else { @shows_finale }, is_by_tool: is_by_tool)
 }
 
 // A key that's held counts as one press, unless it's for Undo or Redo. Stet sees to that for a
@@ -109,14 +99,28 @@ pub fn make_by_key(move: Move, key: KeyEvent) {
   if not key.repeat or move is :undo | :redo { make(move) }
 }
 
-// If a phone scrolled to the walk, the next tap would land on something else.
-pub fn make_by_tool(move: Move) {
-  make(move)
-  @holds_still = Window.matches_media(phone_layout)
+pub fn toggle_finale() { show(finale: @is_solved and not @shows_finale) }
+
+// All that the player does ends here. If a phone scrolled to the walk after a tap on a tool, the
+// next tap would land on something else.
+fn show(finale: Bool, is_by_tool: Bool = false) {
+  @shows_finale = finale
+  @holds_still = is_by_tool and phone.is_laid_out()
 }
 
-pub fn toggle_finale() {
-  (@shows_finale, @holds_still) = (@is_solved and not @shows_finale, false)
+// Returns whether the move changed the tangle.
+fn play_and_save(move: Move) -> Bool {
+  before = copy @attempt
+
+  // This tab may not have heard of another's moves. If it catches up now, the move is dropped,
+  // since it was meant for the tangle that the player saw.
+  @store.read_again()
+  if @attempt != before { return false }
+
+  @current.make(move)
+  if @attempt == before { return false }
+  save(@here, @attempt, @title)
+  true
 }
 
 fn save(at: Place, take latest: Tangle, take title: Title?) {

@@ -36,11 +36,15 @@ view Tools() {
     can_undo={game.current.history.can_undo()}
     can_redo={game.current.history.can_redo()}
     can_start_over={game.attempt != Tangle(game.attempt.seabed)}
-    on.undo={game.make_by_tool(:undo)}
-    on.redo={game.make_by_tool(:redo)}
+    on.undo={game.make(:undo, is_by_tool: true)}
+    on.redo={game.make(:redo, is_by_tool: true)}
     on.start_over={game.make(:start_over)}
   >
-    <button class="primary hint" disabled={game.is_solved} on.click={game.make_by_tool(:hint)}>
+    <button
+      class="primary hint"
+      disabled={game.is_solved}
+      on.click={game.make(:hint, is_by_tool: true)}
+    >
       <Icon name={icons.lightbulb}/>
       if game.current.shown_hint() is none { "Hint" } else { "Do it" }
     </button>

@@ -14,7 +14,7 @@ import ./workshop
 import ./workshop_words
 
 pub view Workshop() {
-  <main class="play">
+  <main class="screen workshop">
     <div>
       <div class="pool"><DrawingBoard/></div>
       <div class="message" class.notice={workshop.current.refusal is not none}>
@@ -22,7 +22,7 @@ pub view Workshop() {
       </div>
     </div>
     <aside>
-      <h2>"The workshop"</h2>
+      <h2 class="heading">"The workshop"</h2>
       <Palette/>
       <UndoTools
         can_undo={workshop.current.history.can_undo()}
