@@ -26,11 +26,9 @@ view Page() {
 
   fn press(key: KeyEvent) {
     if workshop.is_open {
-      if @listener.press(key, keys.workshop_commands()) is some(move) {
-        workshop.make_by_key(move, key)
-      }
-    } else if @listener.press(key, @commands) is some(move) {
-      game.make_by_key(move, key)
+      workshop.make(keys.move_for(edit @listener, key, keys.workshop_commands()) else return)
+    } else {
+      game.make(keys.move_for(edit @listener, key, @commands) else return)
     }
   }
 

@@ -2,6 +2,7 @@
 import ./art { Shell }
 import ./board_parts { Band, Legs, Sock }
 import ./grid { Spot }
+import ./keys
 import ./passing { MakingWay }
 import ./point
 import ./pulling { PulledLeg }
@@ -122,8 +123,8 @@ view SpotButton(at: Spot, is_cursor: Bool, on.focus, on.press: PointerEvent) {
     on.click={workshop.make(:choose_spot(at))}
     on.keydown={
       match event.key {
-        "Enter" | " " => workshop.make_by_key(:choose_spot(at), event)
-        "Delete" | "Backspace" => workshop.make_by_key(:erase(at), event)
+        "Enter" | " " => if keys.counts(event) { workshop.make(:choose_spot(at)) }
+        "Delete" | "Backspace" => if keys.counts(event) { workshop.make(:erase(at)) }
         else => return
       }
       event.prevent_default()

@@ -93,12 +93,6 @@ pub fn make(move: Move, is_by_tool: Bool = false) {
   show(finale: if has_changed { @is_solved } else { @shows_finale }, is_by_tool: is_by_tool)
 }
 
-// A key that's held counts as one press, unless it's for Undo or Redo. Stet sees to that for a
-// <button>, and every other key's move comes through here.
-pub fn make_by_key(move: Move, key: KeyEvent) {
-  if not key.repeat or move is :undo | :redo { make(move) }
-}
-
 pub fn toggle_finale() { show(finale: @is_solved and not @shows_finale) }
 
 // All that the player does ends here. If a phone scrolled to the walk after a tap on a tool, the

@@ -4,6 +4,7 @@ import ./board_parts { Band, Sock }
 import ./game
 import ./grid { Spot }
 import ./judge { RingState }
+import ./keys
 import ./passing { MakingWay }
 import ./play { Move }
 import ./point
@@ -26,8 +27,8 @@ pub view CrabBody(body: Body, on.press: PointerEvent) {
     aria-pressed={game.current.selection == :crab(body.crab)}
     on.pointerdown={on.press(event)}
     on.click={game.make(choice)}
-    on.keydown.enter={game.make_by_key(choice, event)}
-    on.keydown.space.prevent={game.make_by_key(choice, event)}
+    on.keydown.enter={if keys.counts(event) { game.make(choice) }}
+    on.keydown.space.prevent={if keys.counts(event) { game.make(choice) }}
   >
     <circle class="halo" cy="-5" r="56"/>
     <MakingWay body={body} attempt={game.attempt}>
@@ -54,8 +55,8 @@ pub view Foot(foot: Spot) {
     aria-label="{@owner?.label else "Nobody"}'s foot at {foot.label()}"
     aria-pressed={game.current.selection == :foot(foot)}
     on.click={game.make(choice)}
-    on.keydown.enter={game.make_by_key(choice, event)}
-    on.keydown.space.prevent={game.make_by_key(choice, event)}
+    on.keydown.enter={if keys.counts(event) { game.make(choice) }}
+    on.keydown.space.prevent={if keys.counts(event) { game.make(choice) }}
   >
     <rect class="target" x="-30" y="-30" width="60" height="60"/>
     <circle class="halo" r="25"/>

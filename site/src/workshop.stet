@@ -64,11 +64,6 @@ pub fn make(move: Move) {
   save()
 }
 
-// A key that's held counts as one press, unless it's for Undo or Redo.
-pub fn make_by_key(move: Move, key: KeyEvent) {
-  if not key.repeat or move is :undo | :redo { make(move) }
-}
-
 pub fn type_title(text: Str) { @current.type_title(text) }
 
 pub fn settle_box(occasion: Occasion) {
