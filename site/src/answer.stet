@@ -14,7 +14,7 @@ pub fn of(made: Draft) -> Tangle {
   claim is_drawn_by(result, made.drawn) and judge.is_answer(result, result.seabed)
 
   drawn = made.drawn
-  var built = Tangle(hide_legs(made))
+  var built = Tangle(hide_legs(drawn) else panic("a draft isn't a seabed"))
   spec ground = built.seabed
   for done, leg in drawn.legs {
     // The legs so far are just the draft's first ones.
@@ -66,14 +66,13 @@ spec fn is_on_top(crab: Crab, at: Spot, drawn: Sketch) -> Bool {
   }
 }
 
-// Everything is sorted, so that its order doesn't tell how it was drawn.
-fn hide_legs(made: Draft) -> Seabed {
-  claim is_seen_of(result, made.drawn)
+// What a player sees of an answer, whether a maker or the generator drew it. Everything is sorted,
+// so that its order gives nothing away. Returns none if that isn't a seabed.
+pub fn hide_legs(drawn: Sketch) -> Seabed? {
+  claim if result is some(ground) { is_seen_of(ground, drawn) }
 
-  drawn = made.drawn
   feet = drawn.legs.map(leg => leg.foot).sorted_by(foot => (foot.y, foot.x))
   Seabed.of(drawn.size, bodies_of(drawn), feet, rings_of(drawn))
-    else panic("a draft isn't a seabed")
 }
 
 fn bodies_of(drawn: Sketch) -> List<Body> {

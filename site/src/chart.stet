@@ -34,19 +34,13 @@ pub fn parse(chart: Str) -> Seabed {
 // The way to add a seabed to the source is to generate one and print it with this.
 pub fn format(ground: Seabed) -> Text {
   rows = List.filled_by(ground.size, y => {
-    cells = List.filled_by(ground.size, x => cell_at(ground, Spot { x, y }))
+    cells = List.filled_by(ground.size, x => ground.symbol_at(Spot { x, y }, foot: "*", sand: "."))
     bodies = ground.bodies.filter(body => body.at.y == y).sorted_by(body => body.at.x)
     lists = bodies.map(body => "  | " + body.reaches.map(reach => "{reach}").join(" "))
     cells.join(" ") + lists.join("")
   })
 
   rows.join("\n")
-}
-
-fn cell_at(ground: Seabed, at: Spot) -> Text {
-  if ground.bodies.first_where(it => it.at == at) is some(body) { return body.crab.label[..1] }
-  if ground.rings.first_where(it => it.at == at) is some(ring) { return ring.top.name[..1] }
-  if ground.feet.has(at) { "*" } else { "." }
 }
 
 fn crab_named(initial: Str) -> Crab {

@@ -1,10 +1,12 @@
 // Makes seabeds. It only proposes them: one is kept if the solver can finish it without a guess.
 import random { Rng }
+import ./answer
 import ./deduce
 import ./grid
 import ./judge
 import ./pile { Pile }
-import ./seabed { Body, Crab, Leg, Seabed }
+import ./seabed { Crab, Leg, Seabed }
+import ./sketch { Stand }
 
 // A trap is a set of feet that could change owners and still fit every list and every ring, if it
 // weren't for the circle that this would make.
@@ -35,7 +37,7 @@ fn propose(recipe: Recipe, edit rng: Rng) -> Seabed? {
   var heap = try pile.scatter(recipe.size, recipe.max_legs, ranking, edit rng)
   for _ in 0..recipe.traps { heap = try with_trap(heap, ranking, edit rng) }
   for rank in 1..ranking.size {
-    heap = try with_link(heap, heap.bodies[rank - 1], heap.bodies[rank], edit rng)
+    heap = try with_link(heap, heap.stands[rank - 1], heap.stands[rank], edit rng)
   }
 
   for wanted in 1..=recipe.max_legs {
@@ -44,7 +46,8 @@ fn propose(recipe: Recipe, edit rng: Rng) -> Seabed? {
     }
   }
 
-  if ranking.all(crab => heap.leg_count(crab) >= min_legs) { heap.hide_legs() } else { none }
+  if ranking.any(crab => heap.leg_count(crab) < min_legs) { return none }
+  answer.hide_legs(heap.as_sketch())
 }
 
 // Adds a trade, and has two shorter crabs cross in the path of one of its false legs.
@@ -52,7 +55,7 @@ fn with_trap(heap: Pile, ranking: [Crab], edit rng: Rng) -> Pile? {
   for _ in 0..tries_per_trap {
     traded = with_trade(heap, edit rng) else continue
     for decoy in traded.decoys[heap.decoys.size..] {
-      shorter = traded.bodies[(try ranking.find(decoy.crab)) + 1..]
+      shorter = traded.stands[(try ranking.find(decoy.crab)) + 1..]
       for at in grid.all_spots(heap.size).filter(it => decoy.passes(it)) {
         [.., over, under] = shorter.filter(it => grid.are_in_line(it.at, at)) else continue
         if traded.with_crossing(at, over.crab, under.crab, edit rng) is some(done) { return done }
@@ -87,7 +90,7 @@ fn fills_same_slot(leg: Leg, other: Leg) -> Bool {
 }
 
 // Each crab has to cross the next one down at a ring, or the ranking couldn't be known.
-fn with_link(heap: Pile, over: Body, under: Body, edit rng: Rng) -> Pile? {
+fn with_link(heap: Pile, over: Stand, under: Stand, edit rng: Rng) -> Pile? {
   for ring in heap.rings.filter(it => it.top == over.crab) {
     if heap.legs.any(leg => leg.crab == under.crab and leg.goes_under(ring)) { return heap }
   }

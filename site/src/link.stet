@@ -64,15 +64,9 @@ pub proof fn link_has_the_drawn_answer(made: Draft, finished: Tangle) {
 pub fn crab_count(code: Str) -> Int { code.bytes.count(it => it == '-') }
 
 fn encode(ground: Seabed) -> Text {
-  cells = grid.all_spots(ground.size).map(at => cell_at(ground, at))
+  cells = grid.all_spots(ground.size).map(at => ground.symbol_at(at, foot: "1", sand: "0"))
   lists = ground.bodies.map(body => "-" + body.reaches.map(reach => "{reach}").join(""))
   cells.join("") + lists.join("")
-}
-
-fn cell_at(ground: Seabed, at: Spot) -> Text {
-  if ground.bodies.first_where(it => it.at == at) is some(body) { return body.crab.label[..1] }
-  if ground.rings.first_where(it => it.at == at) is some(ring) { return ring.top.name[..1] }
-  if ground.feet.has(at) { "1" } else { "0" }
 }
 
 // This passes over what it doesn't know, which `open` then finds by writing the seabed out again.

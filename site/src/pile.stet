@@ -1,9 +1,12 @@
 // A heap of whole crabs, which the generator builds a leg at a time before it hides the legs.
 import random { Rng }
 import ./grid { Spot }
-import ./seabed { Body, Crab, Leg, Ring, Seabed }
+import ./seabed { Crab, Leg, Ring }
+import ./sketch { Sketch, Stand }
 
-// A body is drawn wider than one step, so nothing stands right beside it.
+// These copy the workshop's limits on purpose. A wild seabed's address holds only a seed, so they
+// have to stay as they are even if the workshop's are widened. A body is drawn wider than one step,
+// so nothing stands right beside it.
 const min_reach = 2
 const max_reach = 7
 
@@ -13,8 +16,8 @@ const max_gap = 4
 pub data Pile {
   size: Int,
   max_legs: Int,
-  bodies: List<Body>,  // The tallest comes first. Their lists are filled in by `hide_legs`.
-  lanes: List<Leg>,    // Every leg, real or not, that no body or foot is in the way of.
+  stands: List<Stand>,  // The tallest comes first.
+  lanes: List<Leg>,     // Every leg, real or not, that no body or foot is in the way of.
   legs: List<Leg> = [],
   rings: List<Ring> = [],
   swappable: List<Leg> = [],  // Real legs that could trade feet. No ring may give these away.
@@ -23,22 +26,22 @@ pub data Pile {
 
 // Stands the crabs on an empty seabed. Returns none if they happen not to fit.
 pub fn scatter(size: Int, max_legs: Int, ranking: [Crab], edit rng: Rng) -> Pile? {
-  var bodies = List<Body>(), free = grid.all_spots(size)
+  var stands = List<Stand>(), free = grid.all_spots(size)
   for crab in ranking {
     var choices = free.filter(it => 0 < it.x < size - 1 and 0 < it.y < size - 1)
-    if bodies.last() is some(last) {
+    if stands.last() is some(last) {
       choices.retain(it => grid.steps_between(last.at, it) <= max_gap)
     }
 
     at = try rng.choice(choices)
     free.retain(it => grid.steps_between(at, it) >= min_reach)
-    bodies.push(Body { crab, at, reaches: [] })
+    stands.push(Stand { crab, at })
   }
 
-  lanes = bodies
-    .flat_map(body => free.filter(it => grid.are_in_line(body.at, it)).map(it => body.leg_to(it)))
-    .filter(leg => leg.reach() <= max_reach and not bodies.any(body => leg.passes(body.at)))
-  Pile { size, max_legs, bodies, lanes }
+  lanes = stands
+    .flat_map(stand => free.filter(it => grid.are_in_line(stand.at, it)).map(it => stand.leg_to(it)))
+    .filter(leg => leg.reach() <= max_reach and not stands.any(stand => leg.passes(stand.at)))
+  Pile { size, max_legs, stands, lanes }
 }
 
 pub fn Pile.leg_count(self, crab: Crab) -> Int { @legs.count(leg => leg.crab == crab) }
@@ -87,25 +90,13 @@ pub fn Pile.with_crossing(self, at: Spot, over: Crab, under: Crab, edit rng: Rng
   crossed
 }
 
-// A ring fits at a body's corner, but would be hidden at its side.
 fn Pile.can_ring(self, at: Spot) -> Bool {
-  @bodies.all(body => (body.at.x - at.x).abs() + (body.at.y - at.y).abs() > 1)
+  not @stands.any(stand => stand.at == at or stand.hides(at))
     and not @rings.any(ring => ring.at == at)
     and not @swappable.any(leg => leg.passes(at))
 }
 
-// What's left to see. Everything is sorted, so that its order gives nothing away. Returns none if
-// that isn't a seabed.
-pub fn Pile.hide_legs(self) -> Seabed? {
-  bodies = @bodies.map(body => {
-    reaches = @legs.filter(leg => leg.crab == body.crab).map(leg => leg.reach())
-    Body { ..body, reaches: reaches.sorted() }
-  })
-
-  Seabed.of(
-    @size,
-    bodies.sorted_by(body => Int(body.crab)),
-    @legs.map(leg => leg.foot).sorted_by(foot => (foot.y, foot.x)),
-    @rings.sorted_by(ring => (ring.at.y, ring.at.x)),
-  )
+// Each ring's crab is the taller of the two that cross there, so a sketch needs only its spot.
+pub fn Pile.as_sketch(self) -> Sketch {
+  Sketch { size: @size, stands: @stands, legs: @legs, rings: @rings.map(ring => ring.at) }
 }

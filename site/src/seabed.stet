@@ -1,5 +1,6 @@
 // A puzzle as it's given: the bodies, the feet and the rings.
 import ./grid { Spot }
+import ./repeats { first_repeat }
 
 pub table Crab | label: Str {
   coral        | "Coral"
@@ -71,17 +72,10 @@ pub fn Seabed.of(
 
   spots = bodies.map(body => body.at) + feet + rings.map(ring => ring.at)
   if size > grid.max_columns or spots.any(spot => max(spot.x, spot.y) >= size) { return none }
-  if has_repeats(spots) or has_repeats(bodies.map(body => body.crab)) { return none }
+  if first_repeat(spots) is not none { return none }
+  if first_repeat(bodies.map(body => body.crab)) is not none { return none }
   if feet.size != bodies.sum(body => body.reaches.size) { return none }
   Seabed { size, bodies, feet, rings }
-}
-
-fn has_repeats<T: Equal>(items: [T]) -> Bool {
-  for i, item in items {
-    if items[..i].has(item) { return true }
-  }
-
-  false
 }
 
 pub fn Seabed.crabs(self) -> List<Crab> {
@@ -121,4 +115,12 @@ pub fn Seabed.obstacle(self, leg: Leg) -> Spot? {
 
   if @bodies.first_where(body => leg.passes(body.at)) is some(body) { return body.at }
   @feet.first_where(foot => leg.passes(foot))
+}
+
+// How a spot is written in a chart or a link. A body is its crab's initial, and a ring is that as a
+// small letter. Links are shared, so these letters can't change.
+pub fn Seabed.symbol_at(self, at: Spot, foot: Str, sand: Str) -> Text {
+  if @bodies.first_where(it => it.at == at) is some(body) { return body.crab.label[..1] }
+  if @rings.first_where(it => it.at == at) is some(ring) { return ring.top.name[..1] }
+  if @feet.has(at) { foot } else { sand }
 }

@@ -1,6 +1,7 @@
 // An answer as its maker draws it, and the rules that the drawing has to keep.
 import json { Json }
 import ./grid { Spot }
+import ./repeats { first_repeat, is_repeated }
 import ./seabed { Crab, Leg }
 import ./titles
 
@@ -13,6 +14,12 @@ pub const max_reach = 7
 pub data Stand { crab: Crab, at: Spot }
 
 pub fn Stand.leg_to(self, foot: Spot) -> Leg { Leg { crab: @crab, hip: @at, foot } }
+
+// A ring fits at a body's corner, but would be hidden at its side. The generator goes by this too,
+// so a change here changes the crabs that wild addresses lead to.
+pub fn Stand.hides(self, ring: Spot) -> Bool {
+  (ring.x - @at.x).abs() + (ring.y - @at.y).abs() == 1
+}
 
 // `stands` begins with the tallest crab. The lists and the rings' colors aren't kept, since they
 // follow from the rest. A sketch may break the rules, and a Draft is one that doesn't.
@@ -110,10 +117,6 @@ spec fn Fault.is_true_of(self, drawn: Sketch) -> Bool {
   }
 }
 
-spec fn is_repeated<T: Equal>(item: T, items: [T]) -> Bool {
-  any i in 0..items.size { items[i] == item and items[..i].has(item) }
-}
-
 // If several rules are broken, this gives the one that's plainest to see.
 pub fn Sketch.fault(self) -> Fault? {
   claim (result is none) == @is_lawful()
@@ -157,7 +160,7 @@ fn Sketch.path_fault(self, solid: [Spot]) -> Fault? {
   none
 }
 
-// A body is drawn wider than one step. A ring fits at its corner, but would be hidden at its side.
+// A body is drawn wider than one step.
 fn Sketch.spacing_fault(self, solid: [Spot]) -> Fault? {
   proved require solid == @solid_spots()
   claim (result is none) == @has_room_round_bodies()
@@ -168,19 +171,7 @@ fn Sketch.spacing_fault(self, solid: [Spot]) -> Fault? {
       return :crowded(stand, spot)
     }
 
-    at_side = @rings.first_where(it => (it.x - stand.at.x).abs() + (it.y - stand.at.y).abs() == 1)
-    if at_side is some(ring) { return :ring_at_side(stand, ring) }
-  }
-
-  none
-}
-
-fn first_repeat<T: Equal + Copy>(items: [T]) -> T? {
-  claim (result is none) == items.all_distinct(it => it)
-  claim if result is some(item) { is_repeated(item, items) }
-
-  for i, item in items {
-    if items[..i].has(item) { return item }
+    if @rings.first_where(it => stand.hides(it)) is some(ring) { return :ring_at_side(stand, ring) }
   }
 
   none
