@@ -101,7 +101,7 @@ pub fn Bench.make(edit self, move: Move) {
   match move {
     :choose(tool) => @tool = tool
     :choose_spot(_) | :drop_leg(_, _) | :erase(_) | :change(_) => @draw(move)
-    :start_over => @start_from(Draft())
+    :start_over => @replace_draft(Draft())
     :undo => @history.undo(edit @made)
     :redo => @history.redo(edit @made)
   }
@@ -124,7 +124,7 @@ pub fn Bench.adopt(edit self, other: Draft, given_up: Draft?) -> Bool {
   @settle_box(:pause)
   @refusal = none
   if given_up != @made and @made.is_lost_to(other) { return false }
-  @start_from(other)
+  @replace_draft(other)
   true
 }
 
@@ -138,7 +138,7 @@ fn Bench.draw(edit self, move: Move) {
   }
 }
 
-fn Bench.start_from(edit self, take other: Draft) {
+fn Bench.replace_draft(edit self, take other: Draft) {
   @tool = :nothing
   before = replace(edit @made, other)
   @record(before)
