@@ -39,7 +39,9 @@ pub fn scatter(size: Int, max_legs: Int, ranking: [Crab], edit rng: Rng) -> Pile
   }
 
   lanes = stands
-    .flat_map(stand => free.filter(it => grid.are_in_line(stand.at, it)).map(it => stand.leg_to(it)))
+    .flat_map(
+      stand => free.filter(it => grid.are_in_line(stand.at, it)).map(it => stand.leg_to(it))
+    )
     .filter(leg => leg.reach() <= max_reach and not stands.any(stand => leg.passes(stand.at)))
   Pile { size, max_legs, stands, lanes }
 }
